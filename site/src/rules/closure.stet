@@ -1,0 +1,85 @@
+// Measures a loop's gap, and judges it against the error that the instruments could explain.
+import ./instruments { Errors }
+import ./leg { Leg, Offset }
+
+// A gap is ordinary if it's within this many standard deviations.
+pub const deviations_allowed = 3
+
+// With this many of the longest legs, the square of a gap still fits in an Int.
+pub const most_legs = 500
+
+// What a loop's legs add up to. The gap runs from the first station to where the readings end.
+pub data Totals { gap: Offset, level_variance: Int, height_variance: Int }
+
+pub fn totals_of(legs: [Leg], errors: Errors) -> Totals {
+  Totals {
+    gap: Offset {
+      east: legs.sum(leg => leg.offset().east),
+      north: legs.sum(leg => leg.offset().north),
+      up: legs.sum(leg => leg.offset().up),
+    },
+    level_variance: legs.sum(leg => Int(errors.variance_of(leg).level)),
+    height_variance: legs.sum(leg => Int(errors.variance_of(leg).height)),
+  }
+}
+
+// A gap and the most that's expected of it, in hundredths, which is just as the page shows them. So
+// a verdict can't disagree with the figures beside it.
+pub data Gauge { gap: Int, allowed: Int }
+
+pub fn Gauge.is_within(self) -> Bool { @gap <= @allowed }
+
+// The allowance is rounded up, so that rounding never counts against a loop.
+fn gauge(squared_gap: Int, variance: Int) -> Gauge {
+  squared_allowance = deviations_allowed * deviations_allowed * variance
+  Gauge { gap: hundredths(squared_gap), allowed: squared_allowance.isqrt() / 10 + 1 }
+}
+
+// The distance whose square is given in square thousandths, to the nearest hundredth.
+fn hundredths(squared: Int) -> Int { (squared.isqrt() + 5) / 10 }
+
+// `distance` is the whole gap in hundredths. It's judged once from above and once from the side,
+// since a survey is usually much surer of its heights than of its plan.
+pub data Closure { gap: Offset, distance: Int, level: Gauge, height: Gauge }
+
+pub fn Closure.is_ordinary(self) -> Bool { @level.is_within() and @height.is_within() }
+
+pub fn Totals.closure(self) -> Closure {
+  claim result.gap == @gap
+  claim if @is_within_expected_error() { result.is_ordinary() }
+  claim is_nearest(result.distance, @level_squared() + @height_squared())
+  claim is_nearest(result.level.gap, @level_squared())
+  claim is_nearest(result.height.gap, @height_squared())
+  claim is_next_above(result.level.allowed, 9 * @level_variance)
+  claim is_next_above(result.height.allowed, 9 * @height_variance)
+
+  level = @gap.east * @gap.east + @gap.north * @gap.north
+  height = @gap.up * @gap.up
+  Closure {
+    gap: @gap,
+    distance: hundredths(level + height),
+    level: gauge(level, @level_variance),
+    height: gauge(height, @height_variance),
+  }
+}
+
+spec fn Totals.level_squared(self) -> Int { @gap.east * @gap.east + @gap.north * @gap.north }
+spec fn Totals.height_squared(self) -> Int { @gap.up * @gap.up }
+
+// What the brief means by "within the expected error": three standard deviations, unrounded.
+pub spec fn Totals.is_within_expected_error(self) -> Bool {
+  @level_squared() <= 9 * @level_variance and @height_squared() <= 9 * @height_variance
+}
+
+// These two compare a figure in hundredths with the root of `squared`, which is in thousandths.
+spec fn is_nearest(figure: Int, squared: Int) -> Bool {
+  (low, high) = (max(0, 10 * figure - 5), 10 * figure + 5)
+  figure >= 0 and low * low <= squared < high * high
+}
+
+spec fn is_next_above(figure: Int, squared: Int) -> Bool {
+  (low, high) = (10 * figure - 10, 10 * figure)
+  figure >= 1 and low * low <= squared < high * high
+}
+
+pub fn closure_of(legs: [Leg], errors: Errors) -> Closure { totals_of(legs, errors).closure() }

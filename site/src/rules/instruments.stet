@@ -1,0 +1,32 @@
+// The instruments' usual errors, and how much doubt they leave about where a leg ends.
+import ./leg { Leg, radians }
+
+// One standard deviation, in thousandths of a degree or of the unit of length.
+pub type UsualError = Int where 0 <= it <= 10_000
+
+// `station` is how far an instrument may be held from the station's mark.
+pub data Errors { tape: UsualError, compass: UsualError, clino: UsualError, station: UsualError }
+
+// The variance of a position, in square thousandths. `level` is for east and north together.
+pub data Variance { level: Size, height: Size }
+
+// The errors are taken to be small and independent, so each moves the leg's end along a straight
+// line: the tape along the leg, the compass to its side, and the clino at right angles to both.
+pub fn Errors.variance_of(self, leg: Leg) -> Variance {
+  (sine, cosine) = (radians(leg.slope).sin(), radians(leg.slope).cos())
+  along = F64(@tape)
+  sideways = F64(leg.length) * cosine * radians(@compass)
+  tilted = F64(leg.length) * radians(@clino)
+  on_each_axis = squared(F64(@station)) / 3.0
+
+  level = squared(along * cosine) + squared(sideways) + squared(tilted * sine) + 2.0 * on_each_axis
+  height = squared(along * sine) + squared(tilted * cosine) + on_each_axis
+  Variance { level: rounded_up(level), height: rounded_up(height) }
+}
+
+fn squared(x: F64) -> F64 { x * x }
+
+// The 1 that's added allows for each offset having been rounded to a whole thousandth.
+fn rounded_up(variance: F64) -> Size {
+  1 + (variance.ceil().to_int(0, 1 << 40) else panic("lengths and errors are both limited"))
+}
