@@ -30,7 +30,8 @@ pub fn Field.allows(self, value: Int) -> Bool {
 // Respells a number as Stet writes one. People also use a decimal comma and a degree sign, and a
 // word processor turns their hyphen into a minus.
 pub fn plain_spelling(text: Str) -> Text {
-  text.replace(",", ".").replace("−", "-").replace("°", "").trim()
+  number = text.trim().strip_suffix("°") else text.trim()
+  number.replace(",", ".").replace("−", "-")
 }
 
 pub fn parse_thousandths(text: Str) -> Int? {

@@ -8,7 +8,7 @@ test "a number is read in the ways that people write it" {
 }
 
 test "anything else isn't a number" {
-  text = each("", "-", ".", "1e2", "1.2.3", "12 m", "1 2", "0.0001", "99999999999999999999")
+  text = each("", "-", ".", "1e2", "1.2.3", "12 m", "1 2", "1°30", "0.0001", "99999999999999999999")
   expect parse_thousandths(text) is none
 }
 

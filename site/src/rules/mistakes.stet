@@ -1,0 +1,74 @@
+// The copying mistakes that are tried. These work on a reading as it's written, since that's what
+// gets miscopied.
+import ./reading { Field, full_turn, parse_thousandths, plain_spelling }
+
+pub table Mistake  | label: Str {
+  reversed_bearing | "Reversed bearing"
+  wrong_sign       | "Wrong sign"
+  swapped_digits   | "Swapped digits"
+}
+
+// What a reading would really have been, if this mistake was made in copying it.
+pub data Guess { mistake: Mistake, text: Text }
+
+// Every guess is a valid reading, and has a value unlike the typed one and unlike each other's. For
+// instance, 020 is 200 whether it was reversed or swapped, and that's only offered once.
+pub fn guesses(field: Field, typed: Str) -> List<Guess> {
+  value = parse_thousandths(typed) else return []
+
+  var found = List<Guess>(), values_seen: List<Int> = [value]
+  for guess in unchecked_guesses(field, as_in_a_notebook(field, typed), value) {
+    guessed = parse_thousandths(guess.text) else continue
+    if not field.allows(guessed) or values_seen.has(guessed) { continue }
+    values_seen.push(guessed)
+    found.push(guess)
+  }
+
+  if not typed.has(',') { return found }
+  found.map(guess => Guess { ..guess, text: guess.text.replace(".", ",") })
+}
+
+fn unchecked_guesses(field: Field, written: Str, value: Int) -> List<Guess> {
+  swaps = swaps_of(written).map(text => Guess { mistake: :swapped_digits, text })
+  match field {
+    :length => swaps
+    :bearing => [Guess { mistake: :reversed_bearing, text: reversed(written, value) }] + swaps
+    :slope => [Guess { mistake: :wrong_sign, text: with_other_sign(written) }] + swaps
+  }
+}
+
+// Puts back the leading zeros that people leave out, so that 47 can be a slip for 407 or 074.
+fn as_in_a_notebook(field: Field, typed: Str) -> Text {
+  spelled = plain_spelling(typed)
+  sign = if spelled.starts_with("-") { "-" } else if spelled.starts_with("+") { "+" } else { "" }
+  (whole, _) = spelled[sign.size..].cut('.')
+  sign + "0".repeat(max(0, field.whole_digits - whole.size)) + spelled[sign.size..]
+}
+
+fn reversed(written: Str, bearing: Int) -> Text {
+  degrees = ((bearing + full_turn / 2) % full_turn / 1000).zero_pad(3)
+  if written.cut('.') is (_, some(decimals)) { "{degrees}.{decimals}" } else { degrees }
+}
+
+fn with_other_sign(written: Str) -> Text {
+  if written.strip_prefix("-") is some(size) { return "+{size}" }
+  "-{written.strip_prefix("+") else written}"
+}
+
+// Swaps each digit with the next one, even if the decimal point is between them.
+fn swaps_of(written: Str) -> List<Text> {
+  var swaps = List<Text>(), previous: Size? = none
+  for at, byte in written.bytes {
+    if not byte.is_digit() { continue }
+    if previous is some(before) {
+      between = written[before + 1..at]
+      swaps.push(
+        "{written[..before]}{Char(byte)}{between}{Char(written[before])}{written[at + 1..]}"
+      )
+    }
+
+    previous = at
+  }
+
+  swaps
+}
