@@ -12,6 +12,8 @@ pub const most_legs = 500
 pub data Totals { gap: Offset, level_variance: Int, height_variance: Int }
 
 pub fn totals_of(legs: [Leg], errors: Errors) -> Totals {
+  claim result.add_up(legs, errors)
+
   Totals {
     gap: Offset {
       east: legs.sum(leg => leg.offset().east),
@@ -20,6 +22,28 @@ pub fn totals_of(legs: [Leg], errors: Errors) -> Totals {
     },
     level_variance: legs.sum(leg => Int(errors.variance_of(leg).level)),
     height_variance: legs.sum(leg => Int(errors.variance_of(leg).height)),
+  }
+}
+
+// Whether these are the totals of those legs. Unlike `totals_of`, it can be asked of any list.
+pub spec fn Totals.add_up(self, legs: [Leg], errors: Errors) -> Bool {
+  @gap.east == legs.sum(leg => leg.offset().east)
+    and @gap.north == legs.sum(leg => leg.offset().north)
+    and @gap.up == legs.sum(leg => leg.offset().up)
+    and @level_variance == legs.sum(leg => Int(errors.variance_of(leg).level))
+    and @height_variance == legs.sum(leg => Int(errors.variance_of(leg).height))
+}
+
+// The totals with one leg exchanged for another, without adding them all up again.
+pub fn Totals.exchanging(self, legs: [Leg], index: Size, leg: Leg, errors: Errors) -> Totals {
+  proved require @add_up(legs, errors)
+  claim result.add_up(legs.with_item_at(index, leg), errors)
+
+  (less, more) = (errors.variance_of(legs[index]), errors.variance_of(leg))
+  Totals {
+    gap: @gap.minus(legs[index].offset()).plus(leg.offset()),
+    level_variance: @level_variance - less.level + more.level,
+    height_variance: @height_variance - less.height + more.height,
   }
 }
 

@@ -31,7 +31,7 @@ fn touches(row: Row, station: Str) -> Bool {
 
 // Surveyors often leapfrog, and measure every other leg backward. A leg's neighbor tells which of
 // its ends comes first.
-fn is_backward(rows: [Row], index: Size) -> Bool {
+pub fn is_backward(rows: [Row], index: Size) -> Bool {
   if index > 0 { return not touches(rows[index - 1], rows[index].from) }
   rows.size > 1 and touches(rows[1], rows[0].from) and not touches(rows[1], rows[0].to)
 }

@@ -1,0 +1,53 @@
+// Decides what to say about a loop.
+import ./closure { Closure, closure_of, totals_of }
+import ./instruments { Errors }
+import ./row { Row }
+import ./suspects { Suspect, rank, try_everything }
+import ./traverse { Hitch, Traverse, are_read_from, follow }
+
+// `tried` counts the corrections that were tried, and `suspects` has those that help, best first.
+pub data Inquiry { closure: Closure, suspects: List<Suspect>, tried: Size }
+
+pub type Verdict = unfinished(Hitch) | ordinary(Closure) | blunder(Inquiry)
+
+pub data Diagnosis { traverse: Traverse, verdict: Verdict }
+
+pub fn diagnose(rows: [Row], errors: Errors) -> Diagnosis {
+  spec legs = result.traverse.legs
+
+  // A verdict is given on every finished loop and on nothing else, and is about the typed readings.
+  claim (result.verdict is :unfinished(_)) == (result.traverse.hitch is not none)
+  claim if result.verdict is not :unfinished(_) {
+    are_read_from(legs, rows) and result.closure() == closure_of(legs, errors)
+  }
+
+  // A loop that's within the expected error is never accused, and one that's beyond it always is.
+  claim if totals_of(legs, errors).is_within_expected_error() { result.verdict is not :blunder(_) }
+  claim if result.closure() is some(closure) {
+    (result.verdict is :ordinary(_)) == closure.is_ordinary()
+  }
+
+  claim every suspect in result.suspects() { suspect.is_honest(rows, legs, errors) }
+
+  traverse = follow(rows)
+  if traverse.hitch is some(hitch) { return Diagnosis { traverse, verdict: :unfinished(hitch) } }
+
+  closure = closure_of(traverse.legs, errors)
+  if closure.is_ordinary() { return Diagnosis { traverse, verdict: :ordinary(closure) } }
+
+  tried = try_everything(rows, traverse.legs, errors)
+  inquiry = Inquiry { closure, suspects: rank(tried, closure), tried: tried.size }
+  Diagnosis { traverse, verdict: :blunder(inquiry) }
+}
+
+pub fn Diagnosis.closure(self) -> Closure? {
+  match @verdict {
+    :unfinished(_) => none
+    :ordinary(closure) => closure
+    :blunder(inquiry) => inquiry.closure
+  }
+}
+
+pub fn Diagnosis.suspects(self) -> [Suspect] {
+  if @verdict is :blunder(inquiry) { inquiry.suspects } else { [] }
+}

@@ -1,0 +1,41 @@
+// Makes up loops, and surveys them. None of this uses the page's own geometry.
+import random
+import ./instruments { Errors }
+import ./row { Row }
+
+pub const usual_errors = Errors { tape: 50, compass: 500, clino: 500, station: 0 }
+
+// Level legs of 30 north, 40 east and 50 back to the start.
+pub fn triangle() -> List<Row> {
+  [
+    Row("A", "B", "30.0", "000", "0"),
+    Row("B", "C", "40.0", "090", "0"),
+    Row("C", "A", "50.0", "233", "0"),
+  ]
+}
+
+// A loop of 4 to 20 legs, read by instruments that have `usual_errors` and copied without a slip.
+// About a third of the legs are measured backward.
+pub fn honest_survey(seed: Int) -> List<Row> {
+  var rng = random.new(seed)
+  count = rng.between(4, 20)
+  var places = List<(F64, F64, F64)>()
+  for i in 0..count {
+    angle = (360.0 * F64(i) / F64(count)).to_radians()
+    radius = F64(count) * (1.0 + rng.float())
+    places.push((radius * angle.sin(), radius * angle.cos(), 6.0 * rng.float()))
+  }
+
+  var rows = List<Row>()
+  for i in 0..count {
+    (from, to) = if rng.below(3) == 0 { ((i + 1) % count, i) } else { (i, (i + 1) % count) }
+    (a, b) = (places[from], places[to])
+    (east, north, up) = (b.0 - a.0, b.1 - a.1, b.2 - a.2)
+    length = east.hypot(north).hypot(up) + 0.05 * rng.normal()
+    bearing = (east.atan2(north).to_degrees() + 0.5 * rng.normal()).floor_mod(360.0)
+    slope = up.atan2(east.hypot(north)).to_degrees() + 0.5 * rng.normal()
+    rows.push(Row("S{from}", "S{to}", length.to_fixed(2), bearing.to_fixed(1), slope.to_fixed(1)))
+  }
+
+  rows
+}

@@ -1,0 +1,98 @@
+// Tries each copying mistake on each leg, and ranks those that would help.
+import ./closure { Closure, Totals, closure_of, totals_of }
+import ./instruments { Errors }
+import ./leg { Leg }
+import ./mistakes { Mistake, guesses }
+import ./reading { Field }
+import ./row { Correction, Row, differs_only_by }
+import ./traverse { are_read_from, is_backward, read_leg }
+
+// `leg` is the corrected leg, and `remaining` is the closure that the loop would then have.
+pub data Suspect { mistake: Mistake, correction: Correction, leg: Leg, remaining: Closure }
+
+// Whether the suspect can be accepted, and tells the truth about what that would do.
+pub spec fn Suspect.is_honest(self, rows: [Row], legs: [Leg], errors: Errors) -> Bool {
+  index = @correction.index
+  @correction.fits(rows)
+    and read_leg(rows[index].corrected(@correction), legs[index].is_backward) == @leg
+    and any totals: Totals {
+      totals.add_up(legs.with_item_at(index, @leg), errors) and @remaining == totals.closure()
+    }
+}
+
+// Every guess about every reading, whether or not it helps.
+pub fn try_everything(rows: [Row], legs: [Leg], errors: Errors) -> List<Suspect> {
+  require rows.size == legs.size
+  claim every suspect in result { suspect.is_honest(rows, legs, errors) }
+
+  totals = totals_of(legs, errors)
+  var tried = List<Suspect>()
+  for index, row in rows {
+    for (mistake, correction) in corrections_of(row, index) {
+      if not correction.fits(rows) { continue }
+      leg = read_leg(row.corrected(correction), legs[index].is_backward) else continue
+      new_totals = totals.exchanging(legs, index, leg, errors)
+      remaining = new_totals.closure()
+      tried.push(Suspect { mistake, correction, leg, remaining })
+    }
+  }
+
+  tried
+}
+
+fn corrections_of(row: Row, index: Size) -> List<(Mistake, Correction)> {
+  claim every (_, correction) in result { correction.index == index }
+
+  var found = List<(Mistake, Correction)>()
+  for field in Field.all {
+    was = row.cell(field).text
+    for guess in guesses(field, was) {
+      found.push((guess.mistake, Correction { index, field, was, text: guess.text }))
+    }
+  }
+
+  found
+}
+
+pub fn Suspect.closes_the_loop(self) -> Bool { @remaining.is_ordinary() }
+
+pub fn Suspect.helps(self, as_typed: Closure) -> Bool {
+  @closes_the_loop() or @remaining.distance < as_typed.distance
+}
+
+// Those that close the loop come first, and after that a smaller gap is better.
+pub spec fn Suspect.is_no_worse_than(self, other: Suspect) -> Bool {
+  if @closes_the_loop() != other.closes_the_loop() { return @closes_the_loop() }
+  @remaining.distance <= other.remaining.distance
+}
+
+pub fn rank(tried: [Suspect], as_typed: Closure) -> List<Suspect> {
+  claim is_permutation(result, tried.filter(suspect => suspect.helps(as_typed)))
+  claim every later in 0..result.size {
+    every earlier in 0..later { result[earlier].is_no_worse_than(result[later]) }
+  }
+
+  tried
+    .filter(suspect => suspect.helps(as_typed))
+    .sorted_by(suspect => (not suspect.closes_the_loop(), suspect.remaining.distance))
+}
+
+// The gap that's shown beside a suspect is the gap that's measured once it has been accepted.
+pub proof fn keeps_its_promise(
+  suspect: Suspect,
+  errors: Errors,
+  rows: [Row],
+  legs: [Leg],
+  new_rows: [Row],
+  new_legs: [Leg],
+) {
+  require are_read_from(legs, rows) and suspect.is_honest(rows, legs, errors)
+  require differs_only_by(new_rows, rows, suspect.correction) and are_read_from(new_legs, new_rows)
+  claim if closure_of(new_legs, errors) returns measured { measured == suspect.remaining }
+
+  index = suspect.correction.index
+  prove every i in 0..rows.size { is_backward(new_rows, i) == is_backward(rows, i) }
+  prove new_legs[index] == suspect.leg
+  prove every i in 0..rows.size { i == index or new_legs[i] == legs[i] }
+  prove new_legs == legs.with_item_at(index, suspect.leg)
+}
