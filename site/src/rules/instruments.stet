@@ -7,6 +7,12 @@ pub type UsualError = Int where 0 <= it <= 10_000
 // `station` is how far an instrument may be held from the station's mark.
 pub data Errors { tape: UsualError, compass: UsualError, clino: UsualError, station: UsualError }
 
+pub table Kit | label: Str | errors: Errors {
+  laser       | "Laser"    | Errors { tape: 10, compass: 500, clino: 250, station: 30 }
+  careful     | "Careful"  | Errors { tape: 50, compass: 750, clino: 500, station: 50 }
+  rough       | "Rough"    | Errors { tape: 250, compass: 2000, clino: 1500, station: 250 }
+}
+
 // The variance of a position, in square thousandths. `level` is for east and north together.
 pub data Variance { level: Size, height: Size }
 

@@ -1,0 +1,74 @@
+// The page's figures and its longer sentences.
+import ./rules/closure { most_legs }
+import ./rules/diagnosis { Diagnosis, Inquiry }
+import ./rules/row { Row }
+import ./rules/traverse { Hitch, fewest_legs }
+
+type Hundredths = Decimal(2)
+
+pub fn distance(hundredths: Int) -> Text { "{Hundredths.units(hundredths).text()} m" }
+
+// Rounds a half away from zero, as the gap's own figures do.
+pub fn to_hundredths(thousandths: Int) -> Int { (thousandths + 5 * thousandths.sign()) / 10 }
+
+pub data Summary { headline: Text, detail: Text }
+
+pub fn summary(diagnosis: Diagnosis, rows: [Row]) -> Summary {
+  match diagnosis.verdict {
+    :unfinished(hitch) => Summary {
+      headline: "Not a loop yet",
+      detail: explain(hitch, rows, diagnosis.traverse.stations),
+    }
+    :ordinary(_) => Summary {
+      headline: "The loop closes",
+      detail: "These instruments could leave this gap by themselves, so no reading is suspected. "
+        + "The gap is spread round the loop instead.",
+    }
+    :blunder(inquiry) => accusation(inquiry, rows)
+  }
+}
+
+fn accusation(inquiry: Inquiry, rows: [Row]) -> Summary {
+  closing = inquiry.suspects.filter(suspect => suspect.closes_the_loop())
+  opening =
+    "The gap is too wide for these instruments. Of {inquiry.tried.with_noun("correction")} tried,"
+  match closing {
+    [] => Summary {
+      headline: "No single slip explains it",
+      detail: "{opening} none closes the loop. There may be two slips, a missing leg or a misread instrument.",
+    }
+    [only] => Summary {
+      headline: "Suspect the {only.correction.field.name} of {rows[only.correction.index].name()}",
+      detail: "{opening} just one closes the loop: {only.correction.text} in place of {only.correction.was.trim()}.",
+    }
+    else => Summary {
+      headline: "{closing.size} slips could each explain it",
+      detail: "{opening} {closing.size} close the loop, so check them against the original notes.",
+    }
+  }
+}
+
+// `stations` are those that were reached before the hitch.
+fn explain(hitch: Hitch, rows: [Row], stations: [Text]) -> Text {
+  (first, reached) = (stations.first() else "", stations.last() else "")
+  match hitch {
+    :no_legs => "Add the first leg, or try an example."
+    :unnamed(index) => "Leg {index + 1} needs a station at each end."
+    :going_nowhere(index) => "Leg {index + 1} has the same station at both ends."
+    :detached(index) =>
+      "Leg {index + 1} has to lead on from {reached} to a new station, or back to {first}."
+    :unreadable(index, field) =>
+      "Leg {index + 1}: {field.complaint(rows[index].cell(field).text) else ""}"
+    :revisiting(index) =>
+      "Leg {index + 1} returns to a station other than {first}. Enter one loop at a time."
+    :past_the_end(index) =>
+      "The loop is back at {first} before leg {index + 1}. Enter one loop at a time."
+    :still_open =>
+      "The survey has reached {reached}. It will be judged once a leg comes back to {first}."
+    :too_few_legs => "A loop needs at least {fewest_legs} legs."
+    :too_many_legs => "A loop can have at most {most_legs} legs."
+  }
+}
+
+expect distance(5) == "0.05 m" and distance(-1230) == "-12.30 m"
+expect [14, 15, -15, -4].map(n => to_hundredths(n)) == [1, 2, -2, 0]
