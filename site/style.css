@@ -13,7 +13,8 @@
   --sheet: light-dark(#fffdf8, #211c19);
 }
 
-body { background: var(--paper) }
+html, body { background: var(--paper) }
+h2 { font-family: var(--font-heading); letter-spacing: 0 }
 
 .page { max-width: 100rem; margin: 0 auto; padding: 0 clamp(0.75rem, 2vw, 2rem) 3rem }
 

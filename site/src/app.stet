@@ -1,3 +1,4 @@
+import ./views/panels { Panels }
 import ./views/toolbar { Toolbar }
 import ./views/verdict { VerdictBanner }
 
@@ -14,6 +15,7 @@ view Page() {
     <main>
       <div class="findings">
         <VerdictBanner/>
+        <Panels/>
       </div>
     </main>
   </div>

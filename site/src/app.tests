@@ -6,17 +6,17 @@ with test_tabs
 
 test "the page opens on a loop with one slip in it" {
   tab = open_tab("/")
-  expect headline(tab) == "Suspect the bearing of A5 → A6"
+  expect headline(tab) == "Suspect the bearing of A6 → A7"
   expect tab.has_text(
     css(".verdict"),
-    "Of 63 corrections tried, just one closes the loop: 155 in place of 335.",
+    "Of 62 corrections tried, just one closes the loop: 114 in place of 141.",
   )
-  expect tab.texts(css(".figure > *")) == ["16.55 m", "gap in 115.42 m, or 14.34%"]
+  expect tab.texts(css(".figure > *")) == ["5.22 m", "gap in 115.42 m, or 4.52%"]
 }
 
 test "each example gets its own verdict" {
   tab = open_tab("/")
-  open_example(tab, "Swapped digits")
+  open_example(tab, "A reversed bearing")
   expect headline(tab) == "Suspect the bearing of B6 → B7"
   open_example(tab, "A wrong sign")
   expect headline(tab) == "2 slips could each explain it"

@@ -4,8 +4,8 @@ import ./reading { Field }
 import ./row { Cell, Row }
 
 pub table Example  | label: Str {
-  reversed_bearing | "A reversed bearing"
   swapped_digits   | "Swapped digits"
+  reversed_bearing | "A reversed bearing"
   wrong_sign       | "A wrong sign"
   two_slips        | "Two slips at once"
   clean            | "A clean survey"
@@ -13,8 +13,8 @@ pub table Example  | label: Str {
 
 pub fn Example.notebook(self) -> Notebook {
   match self {
-    :reversed_bearing => miscopied(cascade(), 4, :bearing, "335")
-    :swapped_digits => miscopied(oxbow(), 5, :bearing, "186")
+    :swapped_digits => miscopied(cascade(), 5, :bearing, "141")
+    :reversed_bearing => miscopied(oxbow(), 5, :bearing, "348")
     :wrong_sign => miscopied(pot(), 4, :slope, "-17")
     :two_slips => miscopied(miscopied(oxbow(), 0, :length, "21.92"), 4, :slope, "+26")
     :clean => cascade()

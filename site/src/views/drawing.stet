@@ -1,0 +1,100 @@
+// The picture of the loop, from above or from the side.
+import extra/zoomable { Zoom, Zoomable }
+import ../drawing/frame { Frame, Point, Viewpoint, fit, height, polyline, width }
+import ../drawing/labels { place_labels }
+import ../rules/diagnosis { Diagnosis }
+import ../survey
+import ../words
+
+pub view Drawing(viewpoint: Viewpoint, label: Str) {
+  var zoom = Zoom()
+  live picture = fit(viewpoint, survey.places)
+  live typed = @picture.points_of(survey.places)
+
+  <Zoomable label={label} zoom={edit @zoom}>
+    <svg
+      viewBox="0 0 {width} {height}"
+      role="img"
+      aria-label={label}
+      style.--pen="{1.0 / @zoom.scale}px"
+    >
+      <Grid picture={@picture}/>
+      <polyline class="passage" points={polyline(@typed)}/>
+      <polyline class="typed" points={polyline(@typed)}/>
+      if survey.diagnosis.closure() is some(closure) {
+        <polyline
+          class="gap"
+          class.is-ordinary={closure.is_ordinary()}
+          points={polyline(ends(@typed))}
+        />
+      }
+      <Stations points={@typed} zoom={@zoom.scale}/>
+      <ScaleBar picture={@picture}/>
+      if viewpoint == :above { <NorthArrow/> }
+    </svg>
+  </Zoomable>
+}
+
+fn ends(points: [Point]) -> List<Point> { [points[points.size - 1], points[0]] }
+
+// Each square is as wide as the scale bar.
+view Grid(picture: Frame) {
+  step = F64(picture.scale_bar()) * picture.scale
+
+  <g class="grid">
+    for i in 0..(width / step).to_int_clamped() + 1 {
+      <line x1={20.0 + F64(i) * step} x2={20.0 + F64(i) * step} y1="0" y2={height}/>
+    }
+    for i in 0..(height / step).to_int_clamped() + 1 {
+      <line
+        x1="0"
+        x2={width}
+        y1={height - 18.0 - F64(i) * step}
+        y2={height - 18.0 - F64(i) * step}
+      />
+    }
+  </g>
+}
+
+// A finished loop comes to its first station twice, which needs naming only if the two are apart.
+fn station_names(diagnosis: Diagnosis) -> List<Text> {
+  var names = diagnosis.traverse.stations
+  if diagnosis.verdict is :ordinary(_) { names.pop() }
+  if diagnosis.verdict is :blunder(_) { names[names.size - 1] += "?" }
+  names
+}
+
+// Names keep their size as the picture is zoomed, so they're laid out on the enlarged points.
+view Stations(points: List<Point>, zoom: F64) {
+  live names = station_names(survey.diagnosis)
+  live enlarged = points.map(point => Point { x: point.x * zoom, y: point.y * zoom })
+
+  for i, point in points key i {
+    <circle
+      class="station"
+      class.is-first={i == 0}
+      cx={point.x}
+      cy={point.y}
+      r={(if i == 0 { 5.5 } else { 3.0 }) / zoom}
+    />
+  }
+  for i, label in place_labels(@names, @enlarged) key i {
+    <text class="name" x={label.at.x / zoom} y={label.at.y / zoom}>{label.name}</text>
+  }
+}
+
+view ScaleBar(picture: Frame) {
+  length = F64(picture.scale_bar()) * picture.scale
+
+  <g class="scale-bar" transform="translate(20 {height - 18.0})">
+    <polyline points="0,-5 0,0 {length.to_fixed(1)},0 {length.to_fixed(1)},-5"/>
+    <text x={length + 7.0} y="1">{words.round_distance(picture.scale_bar())}</text>
+  </g>
+}
+
+view NorthArrow() {
+  <g class="north" transform="translate({width - 24.0} 18)">
+    <path d="M0 0 6 20 0 15 -6 20Z"/>
+    <text y="35">"N"</text>
+  </g>
+}

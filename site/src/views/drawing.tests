@@ -1,0 +1,55 @@
+// These read the drawings back as a surveyor would, by measuring them against their scale bars.
+import test_tabs { BrowserTab, css, open_tab }
+import ../steps { open_example }
+
+with test_tabs
+
+fn points_in(tab: BrowserTab, selector: Str) -> List<Point> {
+  text = tab.attribute(css(selector), "points") else panic("a polyline has points")
+  text.words()
+    .list()
+    .map(pair => Point { x: number(pair.cut(',').0), y: number(pair.cut(',').1 else "") })
+}
+
+fn number(text: Str) -> F64 { text.to_float() else panic("{text} isn't a number") }
+
+// Expects a line to pass through these places, in meters right of the first station and above it.
+fn expect_line(tab: BrowserTab, panel: Str, line: Str, places: [(F64, F64)]) {
+  bar = number(tab.texts(css("{panel} .scale-bar text"))[0].cut(' ').0)
+  scale = points_in(tab, "{panel} .scale-bar polyline")[2].x / bar
+  origin = points_in(tab, "{panel} .typed")[0]
+  points = points_in(tab, "{panel} {line}")
+  expect points.size == places.size
+  for i, (right, up) in places {
+    expect ((points[i].x - origin.x) / scale).is_near(right, 0.1)
+    expect ((origin.y - points[i].y) / scale).is_near(up, 0.1)
+  }
+}
+
+// East, north and up for each station of the first example, as it's typed.
+const cascade: List<(F64, F64, F64)> = [
+  (0.0, 0.0, 0.0), (6.72, 8.91, -1.57), (4.14, 17.34, -4.10), (12.96, 23.99, -5.65),
+  (24.39, 21.97, -10.34), (27.87, 14.51, -14.91), (34.77, 5.99, -13.17), (29.87, -5.01, -8.55),
+  (17.84, -8.46, -6.57), (8.82, -11.92, -2.06), (-3.28, -4.06, -0.03),
+]
+
+test "the loop and its gap are drawn to scale from above" {
+  tab = open_tab("/")
+  expect_line(tab, "#plan", ".typed", cascade.map(place => (place.0, place.1)))
+  expect_line(tab, "#plan", ".gap", [(-3.28, -4.06), (0.0, 0.0)])
+  expect tab.texts(css("#plan .name")).join(" ") == "A1 A2 A3 A4 A5 A6 A7 A8 A9 A10 A1?"
+}
+
+test "the view from the side can be turned" {
+  tab = open_tab("/")
+  expect_line(tab, "#side", ".typed", cascade.map(place => (place.0, place.2)))
+  tab.type("Facing", "270")
+  expect_line(tab, "#side", ".typed", cascade.map(place => (place.1, place.2)))
+}
+
+test "a wrong sign opens a gap that's seen from the side" {
+  tab = open_tab("/")
+  open_example(tab, "A wrong sign")
+  expect_line(tab, "#plan", ".gap", [(-0.38, -0.25), (0.0, 0.0)])
+  expect_line(tab, "#side", ".gap", [(-0.38, -8.57), (0.0, 0.0)])
+}

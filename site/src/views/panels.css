@@ -1,0 +1,43 @@
+/* It's dark in a cave, whatever the theme of the page. */
+.panels {
+  --rock: #16120f;
+  --chalk: #cfc4b4;
+  --lamp: #f5b544;
+  --open: #ff8574;
+  --closed: #5fd9ae;
+  display: grid;
+  grid-template-columns: repeat(auto-fit, minmax(min(19rem, 100%), 1fr));
+  gap: 2px;
+  overflow: hidden;
+  border: 1px solid #332a23;
+  border-radius: 0.75rem;
+  background: #332a23;
+  color: var(--chalk);
+  print-color-adjust: exact;
+}
+
+figure { min-width: 0; margin: 0; background: var(--rock) }
+
+header {
+  display: flex;
+  gap: 1rem;
+  align-items: center;
+  justify-content: space-between;
+  height: 2.5rem;
+  padding: 0 1rem;
+}
+
+h2 { margin: 0; color: #f6efe4; font-size: 1.05rem; white-space: nowrap }
+
+label {
+  display: flex;
+  gap: 0.5rem;
+  align-items: center;
+  color: inherit;
+  font-size: 0.8rem;
+  font-weight: 400;
+  font-variant-numeric: tabular-nums;
+  white-space: nowrap;
+}
+
+input { width: 6rem; --primary: var(--lamp) }
