@@ -41,3 +41,13 @@ label {
 }
 
 input { width: 6rem; --primary: var(--lamp) }
+
+figcaption {
+  display: flex;
+  gap: 0.75rem;
+  align-items: center;
+  min-height: 4.75rem;
+  padding: 0 1rem;
+  background: #1f1914;
+  color: inherit;
+}

@@ -1,4 +1,6 @@
 // The two views of the loop, side by side.
+import ../survey
+import ./close_up { Aspect, CloseUp }
 import ./drawing { Drawing }
 
 pub view Panels() {
@@ -8,6 +10,7 @@ pub view Panels() {
     <figure id="plan">
       <header><h2>"From above"</h2></header>
       <Drawing viewpoint={:above} label="The loop from above"/>
+      <Caption aspect={:level}/>
     </figure>
     <figure id="side">
       <header>
@@ -18,6 +21,17 @@ pub view Panels() {
         </label>
       </header>
       <Drawing viewpoint={:side(@facing)} label="The loop from the side"/>
+      <Caption aspect={:height}/>
     </figure>
   </div>
+}
+
+view Caption(aspect: Aspect) {
+  <figcaption>
+    if survey.diagnosis.closure() is some(closure) {
+      <CloseUp closure={closure} aspect={aspect}/>
+    } else {
+      "The gap is measured once the loop is finished."
+    }
+  </figcaption>
 }

@@ -1,0 +1,25 @@
+import test_tabs { css, open_tab }
+import ../steps { open_example }
+
+with test_tabs
+
+test "each view says how its part of the gap compares with the expected error" {
+  tab = open_tab("/")
+  expect tab.texts(css("#plan figcaption div > *"))
+    == ["5.22 m off, toward 219°", "Beyond the 1.54 m expected"]
+  expect tab.texts(css("#side figcaption div > *"))
+    == ["0.03 m too low", "Within the 0.98 m expected"]
+  open_example(tab, "Two slips at once")
+  expect tab.texts(css("#side figcaption div > *"))
+    == ["12.43 m too high", "Beyond the 1.14 m expected"]
+}
+
+test "a close-up marks a small gap to scale, and points toward a wide one" {
+  tab = open_tab("/")
+  open_example(tab, "A wrong sign")
+  expect tab.attribute(css("#plan .mark"), "transform") == "rotate(236)"
+  reach = tab.attribute(css("#plan .mark circle"), "cy")?.to_float() else panic("there's a dot")
+  expect reach.is_near(-24.0 * 0.46 / 1.40, 0.01)
+  expect tab.attribute(css("#side .mark"), "transform") == "rotate(180)"
+  expect tab.count(css("#side .mark path")) == 1
+}
