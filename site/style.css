@@ -6,9 +6,11 @@
   --font-heading: "Iowan Old Style", Charter, "Bitstream Charter", Georgia, serif;
   --font-readings: ui-monospace, "SF Mono", Menlo, Consolas, "DejaVu Sans Mono", monospace;
 
-  /* Red is always a gap that's too wide, and green is one that's as small as expected. */
+  /* Red is always a gap that's too wide, and green is one that's as small as expected. Blue is a
+     correction that's being tried. */
   --open: light-dark(#b8321f, #ff8574);
   --closed: light-dark(#0d7355, #5fd9ae);
+  --trial: light-dark(#1769aa, #7cc4ff);
   --paper: light-dark(#f7f2e8, #171311);
   --sheet: light-dark(#fffdf8, #211c19);
 }
@@ -34,3 +36,7 @@ h2 { font-family: var(--font-heading); letter-spacing: 0 }
 .toolbar { --gap: 0.125rem }
 
 .findings { display: grid; grid-template-columns: minmax(0, 1fr); gap: 1rem; align-content: start }
+
+.heading { display: flex; flex-wrap: wrap; gap: 0 0.75rem; align-items: baseline; margin-bottom: 0.5rem }
+.heading h2 { margin: 0; font-size: 1.15rem }
+.heading p { margin: 0; color: var(--muted-foreground); font-size: 0.85rem }

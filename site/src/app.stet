@@ -1,4 +1,8 @@
+import widgets/toasts
+import widgets/tooltips
+import ./survey
 import ./views/panels { Panels }
+import ./views/suspect_list { SuspectList }
 import ./views/toolbar { Toolbar }
 import ./views/verdict { VerdictBanner }
 
@@ -16,7 +20,10 @@ view Page() {
       <div class="findings">
         <VerdictBanner/>
         <Panels/>
+        if survey.diagnosis.verdict is :blunder(inquiry) { <SuspectList inquiry={inquiry}/> }
       </div>
     </main>
+    <toasts.ToastList/>
+    <tooltips.Tooltips/>
   </div>
 }

@@ -7,3 +7,5 @@ pub fn open_example(tab: BrowserTab, label: Str) {
   tab.click("Examples")
   tab.click(role(:menuitem, label))
 }
+
+pub fn gap(tab: BrowserTab) -> Text { tab.texts(css(".figure strong")).join("") }

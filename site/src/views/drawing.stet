@@ -2,13 +2,15 @@
 import extra/zoomable { Zoom, Zoomable }
 import ../drawing/frame { Frame, Point, Viewpoint, fit, height, polyline, width }
 import ../drawing/labels { place_labels }
+import ../preview
 import ../rules/diagnosis { Diagnosis }
+import ../rules/suspects { Suspect }
 import ../survey
 import ../words
 
 pub view Drawing(viewpoint: Viewpoint, label: Str) {
   var zoom = Zoom()
-  live picture = fit(viewpoint, survey.places)
+  live picture = fit(viewpoint, survey.places + preview.places)
   live typed = @picture.points_of(survey.places)
 
   <Zoomable label={label} zoom={edit @zoom}>
@@ -23,10 +25,13 @@ pub view Drawing(viewpoint: Viewpoint, label: Str) {
       <polyline class="typed" points={polyline(@typed)}/>
       if survey.diagnosis.closure() is some(closure) {
         <polyline
-          class="gap"
+          class="gap typed-gap"
           class.is-ordinary={closure.is_ordinary()}
           points={polyline(ends(@typed))}
         />
+      }
+      if preview.suspect is some(suspect) {
+        <Trial suspect={suspect} typed={@typed} corrected={@picture.points_of(preview.places)}/>
       }
       <Stations points={@typed} zoom={@zoom.scale}/>
       <ScaleBar picture={@picture}/>
@@ -36,6 +41,37 @@ pub view Drawing(viewpoint: Viewpoint, label: Str) {
 }
 
 fn ends(points: [Point]) -> List<Point> { [points[points.size - 1], points[0]] }
+
+const swing_ms = 700.0
+
+// The loop from the suspect leg on, which swings from where it was typed to where it would be.
+view Trial(suspect: Suspect, typed: List<Point>, corrected: List<Point>) {
+  var progress = 0.0
+
+  task swing {
+    restart on suspect.correction
+
+    @progress = if Window.matches_media("(prefers-reduced-motion: reduce)") { 1.0 } else { 0.0 }
+    start = await Window.next_frame()
+    while @progress < 1.0 {
+      now = await Window.next_frame()
+      @progress = min((now - start) / swing_ms, 1.0)
+    }
+  }
+
+  first = suspect.correction.index
+  eased = @progress * @progress * (3.0 - 2.0 * @progress)
+  points =
+    List.filled_by(typed.size - first, i => typed[first + i].toward(corrected[first + i], eased))
+
+  <polyline class="suspect" points={polyline(typed[first..first + 2])}/>
+  <polyline class="trial" points={polyline(points)}/>
+  <polyline
+    class="gap remaining-gap"
+    class.is-ordinary={suspect.closes_the_loop() and @progress == 1.0}
+    points={polyline([points[points.size - 1], typed[0]])}
+  />
+}
 
 // Each square is as wide as the scale bar.
 view Grid(picture: Frame) {

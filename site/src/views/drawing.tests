@@ -1,6 +1,6 @@
 // These read the drawings back as a surveyor would, by measuring them against their scale bars.
-import test_tabs { BrowserTab, css, open_tab }
-import ../steps { open_example }
+import test_tabs { BrowserTab, css, open_tab, wait }
+import ../steps { gap, open_example }
 
 with test_tabs
 
@@ -36,7 +36,7 @@ const cascade: List<(F64, F64, F64)> = [
 test "the loop and its gap are drawn to scale from above" {
   tab = open_tab("/")
   expect_line(tab, "#plan", ".typed", cascade.map(place => (place.0, place.1)))
-  expect_line(tab, "#plan", ".gap", [(-3.28, -4.06), (0.0, 0.0)])
+  expect_line(tab, "#plan", ".typed-gap", [(-3.28, -4.06), (0.0, 0.0)])
   expect tab.texts(css("#plan .name")).join(" ") == "A1 A2 A3 A4 A5 A6 A7 A8 A9 A10 A1?"
 }
 
@@ -50,6 +50,19 @@ test "the view from the side can be turned" {
 test "a wrong sign opens a gap that's seen from the side" {
   tab = open_tab("/")
   open_example(tab, "A wrong sign")
-  expect_line(tab, "#plan", ".gap", [(-0.38, -0.25), (0.0, 0.0)])
-  expect_line(tab, "#side", ".gap", [(-0.38, -8.57), (0.0, 0.0)])
+  expect_line(tab, "#plan", ".typed-gap", [(-0.38, -0.25), (0.0, 0.0)])
+  expect_line(tab, "#side", ".typed-gap", [(-0.38, -8.57), (0.0, 0.0)])
+}
+
+test "picking a suspect draws its correction, and changes nothing" {
+  tab = open_tab("/")
+  wait(1s)
+  expect_line(tab, "#plan", ".suspect", [(27.87, 14.51), (34.77, 5.99)])
+  expect_line(tab, "#plan", ".remaining-gap", [(-0.17, -0.01), (0.0, 0.0)])
+
+  tab.click(css(".suspects li:nth-child(2) .pick"))
+  wait(1s)
+  expect_line(tab, "#plan", ".trial", [(8.82, -11.92), (1.60, 0.57)])
+  expect_line(tab, "#plan", ".typed", cascade.map(place => (place.0, place.1)))
+  expect gap(tab) == "5.22 m" and tab.is_disabled("Undo")
 }

@@ -5,6 +5,7 @@
   --lamp: #f5b544;
   --open: #ff8574;
   --closed: #5fd9ae;
+  --trial: #7cc4ff;
   display: grid;
   grid-template-columns: repeat(auto-fit, minmax(min(19rem, 100%), 1fr));
   gap: 2px;

@@ -4,6 +4,7 @@
   flex-wrap: wrap;
   gap: 0.5rem 2rem;
   align-items: center;
+  outline: none;
   min-height: 5.5rem;
 }
 

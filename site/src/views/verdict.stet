@@ -15,7 +15,12 @@ pub view VerdictBanner() {
   live summary = words.summary(survey.diagnosis, survey.notebook.rows)
   live length = total_length(survey.diagnosis.traverse.legs)
 
-  <section class="verdict {tone(survey.diagnosis.verdict)}" aria-label="Verdict">
+  <section
+    class="verdict {tone(survey.diagnosis.verdict)}"
+    id="verdict"
+    tabindex="-1"
+    aria-label="Verdict"
+  >
     <div role="status">
       <h2>{@summary.headline}</h2>
       <p>{@summary.detail}</p>

@@ -1,0 +1,84 @@
+import icons { Icon }
+import widgets/toasts
+import ../preview
+import ../rules/diagnosis { Inquiry }
+import ../rules/suspects { Suspect }
+import ../survey
+import ../words
+
+const fewest_shown = 4
+
+pub view SuspectList(inquiry: Inquiry) {
+  var shows_all = false
+
+  // Every suspect that closes the loop is shown, however many there are.
+  live short_list = max(fewest_shown, inquiry.suspects.count(it => it.closes_the_loop()))
+  live shown = if @shows_all {
+    inquiry.suspects.size
+  } else {
+    min(@short_list, inquiry.suspects.size)
+  }
+
+  <section class="suspects" aria-label="Suspects">
+    <header class="heading">
+      <h2>"Suspects"</h2>
+      <p>"Pick one to see it drawn. Your readings don't change until you accept it."</p>
+    </header>
+    if inquiry.suspects.is_empty() {
+      <p class="empty">
+        "No reversed bearing, wrong sign or swap of digits makes this gap any smaller."
+      </p>
+    }
+    <ol>
+      for i, suspect in inquiry.suspects[..@shown] key i {
+        <SuspectRow suspect={suspect} rank={i + 1}/>
+      }
+    </ol>
+    if inquiry.suspects.size > @short_list {
+      <button class="ghost small" on.click={@shows_all = not @shows_all}>
+        if @shows_all { "Show fewer" } else { "Show all {inquiry.suspects.size} that would help" }
+      </button>
+    }
+  </section>
+}
+
+view SuspectRow(suspect: Suspect, rank: Int) {
+  correction = suspect.correction
+  row = survey.notebook.rows.get(correction.index) else return
+  reading = "{correction.field.name} of {row.name()}"
+  is_previewed = preview.suspect?.correction == correction
+
+  <li class.is-previewed={is_previewed} class.closes={suspect.closes_the_loop()}>
+    <button class="plain pick" aria-pressed={is_previewed} on.click={preview.pick(correction)}>
+      <span class="rank">"{rank}"</span>
+      <span class="what">
+        <strong>{suspect.mistake.label}</strong><small>"in the {reading}"</small>
+      </span>
+      <span class="change">
+        <del>{correction.was.trim()}</del>
+        <Icon name={icons.arrow_right}/>
+        <ins>{correction.text}</ins>
+      </span>
+      <span class="remaining">
+        <strong>"{words.distance(suspect.remaining.distance)} left"</strong>
+        <small>
+          if suspect.closes_the_loop() { "closes the loop" } else { "still too wide" }
+        </small>
+      </span>
+    </button>
+    <button
+      class.primary={is_previewed and suspect.closes_the_loop()}
+      aria-label="Accept {correction.text} as the {reading}"
+      on.click={accept(suspect, reading, event)}
+    >
+      "Accept"
+    </button>
+  </li>
+}
+
+fn accept(suspect: Suspect, reading: Str, click: PointerEvent) {
+  // The second half of a double click would land on whichever suspect has taken this one's place.
+  if click.click_count > 1 or not survey.accept(suspect.correction) { return }
+  toasts.show("The {reading} is now {suspect.correction.text}.")
+  Window.focus("verdict")
+}

@@ -1,0 +1,59 @@
+import test_tabs { css, open_tab }
+import ../steps { gap, headline, open_example }
+
+with test_tabs
+
+test "the suspects are ranked, each with its one change and the gap that would remain" {
+  tab = open_tab("/")
+  expect tab.texts(css(".suspects .what small")) == [
+    "in the bearing of A6 → A7",
+    "in the bearing of A10 → A1",
+    "in the length of A1 → A2",
+    "in the length of A7 → A8",
+  ]
+  expect tab.texts(css(".suspects del")) == ["141", "303", "11.27", "12.90"]
+  expect tab.texts(css(".suspects ins")) == ["114", "330", "12.17", "12.09"]
+  expect tab.texts(css(".remaining strong"))
+    == ["0.17 m left", "1.70 m left", "4.34 m left", "4.51 m left"]
+  expect tab.texts(css(".remaining small"))[..2] == ["closes the loop", "still too wide"]
+  tab.click("Show all 12 that would help")
+  expect tab.count(css(".suspects li")) == 12
+}
+
+test "each kind of mistake is called by its name" {
+  tab = open_tab("/")
+  expect tab.texts(css(".what strong"))[0] == "Swapped digits"
+  open_example(tab, "A reversed bearing")
+  expect tab.texts(css(".what strong"))[0] == "Reversed bearing"
+  open_example(tab, "A wrong sign")
+  expect tab.texts(css(".what strong"))[0] == "Wrong sign"
+}
+
+test "accepting leaves the gap that was promised, and can be undone" {
+  tab = open_tab("/")
+  expect tab.is_disabled("Undo")
+  tab.click("Accept 330 as the bearing of A10 → A1")
+  expect gap(tab) == "1.70 m" and tab.is_visible("The bearing of A10 → A1 is now 330.")
+  tab.click("Undo")
+  expect gap(tab) == "5.22 m"
+  tab.click("Redo")
+  expect gap(tab) == "1.70 m"
+}
+
+test "a loop that closes has no suspects" {
+  tab = open_tab("/")
+  tab.click("Accept 114 as the bearing of A6 → A7")
+  expect headline(tab) == "The loop closes" and gap(tab) == "0.17 m"
+  expect tab.count(css(".suspects")) == 0
+}
+
+test "two slips are mended one after the other, and a double click accepts only one" {
+  tab = open_tab("/")
+  open_example(tab, "Two slips at once")
+  tab.double_click("Accept -26 as the slope of B5 → B6")
+  expect gap(tab) == "9.27 m"
+  tab.click("Accept 12.92 as the length of B1 → B2")
+
+  // With each leg worked to the millimeter, the gap is 263 east, 168 north and 242 down.
+  expect headline(tab) == "The loop closes" and gap(tab) == "0.39 m"
+}
