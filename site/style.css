@@ -35,8 +35,43 @@ h2 { font-family: var(--font-heading); letter-spacing: 0 }
 .masthead p { margin: 0; color: var(--muted-foreground); font-size: 0.85rem }
 .toolbar { --gap: 0.125rem }
 
+main { display: grid; grid-template-columns: minmax(0, 1fr); gap: 1.5rem 2rem; align-items: start }
+
+@media (min-width: 68rem) {
+  main { grid-template-columns: 27rem minmax(0, 1fr) }
+  .notebook { order: -1 }
+}
+
 .findings { display: grid; grid-template-columns: minmax(0, 1fr); gap: 1rem; align-content: start }
 
 .heading { display: flex; flex-wrap: wrap; gap: 0 0.75rem; align-items: baseline; margin-bottom: 0.5rem }
 .heading h2 { margin: 0; font-size: 1.15rem }
 .heading p { margin: 0; color: var(--muted-foreground); font-size: 0.85rem }
+
+.notebook {
+  padding: 0.75rem 1rem 1rem;
+  border: 1px solid var(--border);
+  border-radius: 0.75rem;
+  background: var(--sheet);
+}
+
+.notebook .title {
+  width: 100%;
+  margin-left: -0.375rem;
+  padding: 0 0.375rem;
+  border-color: transparent;
+  background: none;
+  box-shadow: none;
+  font: 700 1.3rem var(--font-heading);
+}
+
+.notebook .title:hover { border-color: var(--input) }
+.hint { margin: 0.125rem 0 0.5rem; color: var(--muted-foreground); font-size: 0.85rem }
+
+/* These restyle extra/data_table. */
+.readings { --row-background: var(--sheet); max-height: 70vh; margin-bottom: 0.75rem }
+.readings table { width: 100%; min-width: 0; table-layout: fixed }
+.readings :is(td, th) { height: auto; padding: 1px 2px }
+.readings thead th { padding: 0.375rem 0.5rem }
+.readings tr > :first-child { width: 2rem; padding: 0; color: var(--muted-foreground); font-size: 0.8rem; text-align: start }
+.readings tr > :last-child { width: 2rem; padding: 0 }

@@ -1,6 +1,7 @@
 import widgets/toasts
 import widgets/tooltips
 import ./survey
+import ./views/notebook_sheet { NotebookSheet }
 import ./views/panels { Panels }
 import ./views/suspect_list { SuspectList }
 import ./views/toolbar { Toolbar }
@@ -22,6 +23,7 @@ view Page() {
         <Panels/>
         if survey.diagnosis.verdict is :blunder(inquiry) { <SuspectList inquiry={inquiry}/> }
       </div>
+      <NotebookSheet/>
     </main>
     <toasts.ToastList/>
     <tooltips.Tooltips/>

@@ -3,11 +3,14 @@ import extra/undo
 import ./rules/diagnosis { diagnose }
 import ./rules/examples { Example }
 import ./rules/leg { positions }
-import ./rules/notebook { Notebook }
+import ./rules/notebook { Column, Notebook }
 import ./rules/row { Correction }
+
+type Spot = title | cell(Size, Column)
 
 pub var notebook = Example.swapped_digits.notebook()
 var history = undo.History<Notebook>.new(max_steps: 200)
+var being_written: Spot? = none
 
 pub live diagnosis = diagnose(@notebook.rows, @notebook.errors)
 pub live places = positions(@diagnosis.traverse.legs)
@@ -15,14 +18,48 @@ pub live places = positions(@diagnosis.traverse.legs)
 pub live can_undo = @history.can_undo()
 pub live can_redo = @history.can_redo()
 
-pub fn open(other: Notebook) { @history.change(edit @notebook, it => it = other) }
+// Makes a change that Undo takes back as one step.
+fn change(make_change: fn(edit Notebook)) {
+  @being_written = none
+  @history.change(edit @notebook, it => make_change(edit it))
+}
+
+// All that's typed into one field, until the focus leaves it, is a single step.
+fn keep_writing(spot: Spot, make_change: fn(edit Notebook)) {
+  if @being_written == spot { return make_change(edit @notebook) }
+  change(it => make_change(edit it))
+  @being_written = spot
+}
+
+pub fn finish_writing() { @being_written = none }
+
+pub fn write(index: Size, column: Column, text: Str) {
+  keep_writing(:cell(index, column), it => it.write(index, column, text))
+}
+
+pub fn write_title(text: Str) { keep_writing(:title, it => it.title = text) }
+
+pub fn open(other: Notebook) { change(it => it = other) }
+pub fn add_leg() { change(it => it.add_leg()) }
+pub fn insert_leg_after(index: Size) { change(it => it.insert_leg_after(index)) }
+
+pub fn remove_leg(index: Size) {
+  change(it => if index < it.rows.size { _ = it.rows.remove(index) })
+}
 
 // Returns false if the reading has changed since the correction was suggested.
 pub fn accept(correction: Correction) -> Bool {
   var is_accepted = false
-  @history.change(edit @notebook, it => is_accepted = row.accept(edit it.rows, correction))
+  change(it => is_accepted = row.accept(edit it.rows, correction))
   is_accepted
 }
 
-pub fn step_back() { @history.undo(edit @notebook) }
-pub fn step_forward() { @history.redo(edit @notebook) }
+pub fn step_back() {
+  @being_written = none
+  @history.undo(edit @notebook)
+}
+
+pub fn step_forward() {
+  @being_written = none
+  @history.redo(edit @notebook)
+}

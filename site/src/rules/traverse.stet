@@ -25,7 +25,7 @@ pub data Traverse { stations: List<Text> = [], legs: List<Leg> = [], hitch: Hitc
 
 pub fn is_same_station(a: Str, b: Str) -> Bool { unicode.name_key(a) == unicode.name_key(b) }
 
-fn touches(row: Row, station: Str) -> Bool {
+pub fn touches(row: Row, station: Str) -> Bool {
   is_same_station(row.from, station) or is_same_station(row.to, station)
 }
 

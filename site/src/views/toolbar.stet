@@ -1,10 +1,21 @@
 import icons { Icon }
 import widgets/menus
 import ../rules/examples { Example }
+import ../rules/notebook { Notebook }
 import ../survey
+import ./readings { entry_id }
+
+// The surveyor's instruments are likely to be the same, so their errors are kept.
+fn start_new_loop() {
+  var blank = Notebook { errors: survey.notebook.errors }
+  blank.add_leg()
+  survey.open(blank)
+  Window.focus(entry_id(0, :reading(:length)))
+}
 
 pub view Toolbar() {
   <div class="row toolbar">
+    <button class="ghost" on.click={start_new_loop()}><Icon name={icons.plus}/>"New loop"</button>
     <menus.Menu class="ghost">
       view label() { <Icon name={icons.flashlight}/>"Examples" }
       for example in Example.all {

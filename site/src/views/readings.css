@@ -1,0 +1,40 @@
+.entry { position: relative }
+
+input {
+  width: 100%;
+  min-width: 0;
+  height: 2.125rem;
+  min-height: 0;
+  padding: 0 0.375rem;
+  border-color: transparent;
+  background: none;
+  box-shadow: none;
+  font: 0.95rem var(--font-readings);
+  text-align: inherit;
+}
+
+input:hover, input:focus, input:placeholder-shown { border-color: var(--input) }
+input[aria-invalid="true"] { border-color: var(--open); color: var(--open) }
+
+.is-suspect input {
+  border-color: var(--trial);
+  background: color-mix(in srgb, var(--trial) 12%, transparent);
+  font-weight: 700;
+}
+
+/* As in a real notebook, the old reading is crossed out and stays legible. */
+del {
+  display: block;
+  margin-bottom: -0.375rem;
+  padding: 0.25rem 0.4375rem 0;
+  background: none;
+  color: var(--open);
+  font: 0.75rem / 1 var(--font-readings);
+}
+
+del + input { color: var(--closed); font-weight: 700 }
+
+/* A phone zooms in on any field whose text is smaller than this. */
+@media (pointer: coarse) {
+  input { padding: 0 0.25rem; font-size: 16px }
+}

@@ -1,0 +1,123 @@
+// The table that the readings are typed into.
+import fields
+import icons { Icon }
+import extra/data_table
+import widgets/menus
+import ../preview
+import ../rules/closure { most_legs }
+import ../rules/notebook { Column, columns }
+import ../rules/row { Row }
+import ../survey
+
+// The cells read their text from the notebook, so the table needs only each row's number.
+data Line { leg: Size }
+Line is fields.Fields
+
+fn table_columns() -> List<data_table.Column> {
+  [data_table.column("leg", "Leg", sortable: false)]
+    + columns.map(
+      column => data_table.column(
+        column.label(),
+        column.label(),
+        numeric: column is :reading(_),
+        has_data: false,
+      )
+    )
+    + [data_table.actions_column("Actions")]
+}
+
+pub view Readings() {
+  live lines = List.filled_by(survey.notebook.rows.size, index => Line { leg: index + 1 })
+  live table = data_table.table(@lines, line => "{line.leg}", table_columns(), is_paged: false)
+
+  <data_table.Table
+    table={@table}
+    label="Readings"
+    empty="There are no legs yet."
+    cards={false}
+    class="readings"
+  >
+    view cell(line, field) {
+      index = line.leg - 1
+      row = survey.notebook.rows.get(index) else return
+      if columns.first_where(column => column.label() == field) is some(column) {
+        <Entry index={index} row={row} column={column}/>
+      } else if field == "leg" {
+        "{line.leg}"
+      } else {
+        <LegMenu index={index}/>
+      }
+    }
+  </data_table.Table>
+  <button disabled={survey.notebook.rows.size >= most_legs} on.click={add_leg()}>
+    <Icon name={icons.plus}/>
+    "Add a leg"
+  </button>
+}
+
+pub fn entry_id(index: Size, column: Column) -> HtmlName {
+  "leg-{index}-{columns.find(column) else 0}"
+}
+
+view Entry(index: Size, row: Row, column: Column) {
+  text = column.text_in(row)
+  is_invalid =
+    column is :reading(field) and not text.is_blank() and field.complaint(text) is not none
+  is_suspect = preview.suspect is some(suspect)
+    and suspect.correction.index == index
+    and column == :reading(suspect.correction.field)
+
+  <div class="entry" class.is-suspect={is_suspect}>
+    if column is :reading(field) and row.cell(field).was is some(was) {
+      <del data-tip="What was typed, before it was corrected">{was}</del>
+    }
+    <input
+      id={entry_id(index, column)}
+      aria-label="{column.label()}, leg {index + 1}"
+      aria-invalid={is_invalid}
+      inputmode={if column is :reading(:length) | :reading(:bearing) { "decimal" } else { "text" }}
+      placeholder=" "
+      autocomplete="off"
+      spellcheck="false"
+      value={text}
+      on.input={survey.write(index, column, value)}
+      on.blur={survey.finish_writing()}
+      on.keydown.enter={go_on(index, column)}
+      on.keydown.up.prevent={if index > 0 { Window.focus(entry_id(index - 1, column)) }}
+      on.keydown.down.prevent={
+        if index + 1 < survey.notebook.rows.size { Window.focus(entry_id(index + 1, column)) }
+      }
+    />
+  </div>
+}
+
+// Enter goes through the readings in the order that they're copied, and adds legs until the loop is
+// finished.
+fn go_on(index: Size, column: Column) {
+  position = columns.find(column) else return
+  if columns.get(position + 1) is some(next) {
+    Window.focus(entry_id(index, next))
+  } else if index + 1 < survey.notebook.rows.size {
+    Window.focus(entry_id(index + 1, :reading(:length)))
+  } else if survey.diagnosis.verdict == :unfinished(:still_open) {
+    add_leg()
+  }
+}
+
+fn add_leg() {
+  survey.add_leg()
+  Window.focus(entry_id(survey.notebook.rows.size - 1, :reading(:length)))
+}
+
+view LegMenu(index: Size) {
+  fn insert_leg() {
+    survey.insert_leg_after(index)
+    Window.focus(entry_id(index + 1, :to))
+  }
+
+  <menus.Menu class="ghost icon small" aria-label="Actions for leg {index + 1}">
+    view label() { <Icon name={icons.ellipsis_vertical}/> }
+    <menus.MenuItem on.click={insert_leg()}>"Insert a leg below"</menus.MenuItem>
+    <menus.MenuItem on.click={survey.remove_leg(index)}>"Remove this leg"</menus.MenuItem>
+  </menus.Menu>
+}

@@ -1,0 +1,85 @@
+import test_tabs { BrowserTab, css, open_tab, role }
+import ../steps { detail, entries, gap, headline, type_leg }
+
+with test_tabs
+
+fn act_on_leg(tab: BrowserTab, leg: Int, action: Str) {
+  tab.click("Actions for leg {leg}")
+  tab.click(role(:menuitem, action))
+}
+
+test "a loop is typed in with the Enter key, and judged once it's finished" {
+  tab = open_tab("/")
+  tab.click("New loop")
+  expect tab.is_focused("Length, leg 1") and detail(tab) == "Leg 1: The length is missing."
+  type_leg(tab, 1, "30.0", "000", "0")
+  type_leg(tab, 2, "40.0", "270", "0")
+  expect tab.is_focused("Length, leg 3") and headline(tab) == "Not a loop yet"
+  tab.type("To, leg 3", "1")
+  type_leg(tab, 3, "50.0", "233", "0")
+  expect tab.count(css(".entry")) == 15
+  expect headline(tab) == "Suspect the bearing of 2 → 3" and gap(tab) == "79.93 m"
+}
+
+test "looking through the suspects leaves every reading as it was typed" {
+  tab = open_tab("/")
+  tab.type("Length, leg 2", " 9,170")
+  typed = entries(tab, 10)
+  for rank in 1..=4 { tab.click(css(".suspects li:nth-child({rank}) .pick")) }
+  expect entries(tab, 10) == typed and typed[7] == " 9,170"
+  expect tab.attribute(css(".is-suspect input"), "aria-label") == "Length, leg 7"
+}
+
+test "accepting changes one field, and shows what it held crossed out" {
+  tab = open_tab("/")
+  var expected = entries(tab, 10)
+  expected[5 * 5 + 3] = "114"
+  tab.click("Accept 114 as the bearing of A6 → A7")
+  expect entries(tab, 10) == expected and tab.texts(css(".entry del")) == ["141"]
+  tab.type("Bearing, leg 6", "115")
+  expect tab.count(css(".entry del")) == 0
+}
+
+test "a bad reading is marked and kept, and stops the verdict until it's mended" {
+  tab = open_tab("/")
+  tab.type("Slope, leg 4", "-122")
+  tab.focus("From, leg 1")
+  expect detail(tab) == "Leg 4: The slope has to be from -90 to +90."
+  expect tab.value("Slope, leg 4") == "-122"
+    and tab.attribute("Slope, leg 4", "aria-invalid") == "true"
+  expect tab.count(css(".suspects")) == 0 and tab.count(css("#plan .station")) == 4
+  tab.type("Slope, leg 4", "-22")
+  expect gap(tab) == "5.22 m"
+}
+
+test "a leg that's removed breaks the loop, and one that's inserted mends it" {
+  tab = open_tab("/")
+  act_on_leg(tab, 3, "Remove this leg")
+  expect detail(tab) == "Leg 3 has to lead on from A3 to a new station, or back to A1."
+  act_on_leg(tab, 2, "Insert a leg below")
+  expect tab.is_focused("To, leg 3")
+  tab.type("To, leg 3", "A4")
+  type_leg(tab, 3, "11.15", "053", "-08")
+  expect gap(tab) == "5.22 m"
+}
+
+test "the page says what to do when the last leg has gone" {
+  tab = open_tab("/")
+  tab.click("New loop")
+  act_on_leg(tab, 1, "Remove this leg")
+  expect detail(tab) == "Add the first leg, or try an example."
+  tab.click("Add a leg")
+  expect entries(tab, 1) == ["1", "2", "", "", ""]
+}
+
+test "Undo takes back all the typing in one field at a time" {
+  tab = open_tab("/")
+  for text in ["1", "12", "12.5"] { tab.type("Length, leg 1", text) }
+  tab.press("down")
+  expect tab.is_focused("Length, leg 2")
+  tab.type("Length, leg 2", "7")
+  tab.click("Undo")
+  expect tab.value("Length, leg 1") == "12.5" and tab.value("Length, leg 2") == "9.17"
+  tab.click("Undo")
+  expect tab.value("Length, leg 1") == "11.27" and tab.is_disabled("Undo")
+}
