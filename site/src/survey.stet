@@ -2,6 +2,7 @@
 import extra/undo
 import ./rules/diagnosis { diagnose }
 import ./rules/examples { Example }
+import ./rules/instruments { Errors }
 import ./rules/leg { positions }
 import ./rules/notebook { Column, Notebook }
 import ./rules/row { Correction }
@@ -40,6 +41,7 @@ pub fn write(index: Size, column: Column, text: Str) {
 pub fn write_title(text: Str) { keep_writing(:title, it => it.title = text) }
 
 pub fn open(other: Notebook) { change(it => it = other) }
+pub fn set_errors(errors: Errors) { change(it => it.errors = errors) }
 pub fn add_leg() { change(it => it.add_leg()) }
 pub fn insert_leg_after(index: Size) { change(it => it.insert_leg_after(index)) }
 

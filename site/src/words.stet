@@ -8,7 +8,8 @@ type Hundredths = Decimal(2)
 
 pub fn distance(hundredths: Int) -> Text { "{Hundredths.units(hundredths).text()} m" }
 
-pub fn round_distance(thousandths: Int) -> Text { "{F64(thousandths) / 1000.0} m" }
+// Leaves off any trailing zeros, as in 0.05 and 2.
+pub fn plain_number(thousandths: Int) -> Text { "{F64(thousandths) / 1000.0}" }
 
 // Rounds a half away from zero, as the gap's own figures do.
 pub fn to_hundredths(thousandths: Int) -> Int { (thousandths + 5 * thousandths.sign()) / 10 }

@@ -7,6 +7,32 @@ pub type UsualError = Int where 0 <= it <= 10_000
 // `station` is how far an instrument may be held from the station's mark.
 pub data Errors { tape: UsualError, compass: UsualError, clino: UsualError, station: UsualError }
 
+pub table Instrument | label: Str | is_angle: Bool {
+  tape               | "Tape"     | false
+  compass            | "Compass"  | true
+  clino              | "Clino"    | true
+  station            | "Station"  | false
+}
+
+pub fn Errors.error_of(self, instrument: Instrument) -> UsualError {
+  match instrument {
+    :tape => @tape
+    :compass => @compass
+    :clino => @clino
+    :station => @station
+  }
+}
+
+pub fn Errors.with_error(self, instrument: Instrument, error: UsualError) -> Errors {
+  match instrument {
+    :tape => Errors { ..self, tape: error }
+    :compass => Errors { ..self, compass: error }
+    :clino => Errors { ..self, clino: error }
+    :station => Errors { ..self, station: error }
+  }
+}
+
+// Starting points for someone who hasn't measured their own errors.
 pub table Kit | label: Str | errors: Errors {
   laser       | "Laser"    | Errors { tape: 10, compass: 500, clino: 250, station: 30 }
   careful     | "Careful"  | Errors { tape: 50, compass: 750, clino: 500, station: 50 }

@@ -1,4 +1,5 @@
 import ../survey
+import ./instrument_errors { InstrumentErrors }
 import ./readings { Readings }
 
 pub view NotebookSheet() {
@@ -15,5 +16,6 @@ pub view NotebookSheet() {
       "List the legs in order, with lengths in meters and angles in degrees. A leg may be measured in either direction."
     </p>
     <Readings/>
+    <InstrumentErrors/>
   </section>
 }

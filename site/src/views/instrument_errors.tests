@@ -1,0 +1,46 @@
+import test_tabs { BrowserTab, css, open_tab }
+import ../steps { headline }
+
+with test_tabs
+
+fn errors(tab: BrowserTab) -> List<Text> {
+  ["Tape", "Compass", "Clino", "Station"].map(name => tab.value("{name} error"))
+}
+
+fn expected(tab: BrowserTab) -> List<Text> { tab.texts(css("figcaption span")) }
+
+test "a gap is no longer a blunder if the instruments could explain it" {
+  tab = open_tab("/")
+  tab.type("Compass error", "3")
+  tab.press("enter")
+  expect headline(tab) == "The loop closes" and tab.count(css(".suspects")) == 0
+  expect expected(tab) == ["Within the 5.60 m expected", "Within the 0.98 m expected"]
+  tab.click("Undo")
+  expect headline(tab) == "Suspect the bearing of A6 → A7"
+}
+
+test "each field sets its own error" {
+  tab = open_tab("/")
+  for (name, text) in [("Tape", "0.1"), ("Compass", "0,2"), ("Clino", "0.3"), ("Station", "0.4")] {
+    tab.type("{name} error", text)
+    tab.press("enter")
+  }
+
+  expect errors(tab) == ["0.1", "0.2", "0.3", "0.4"]
+  expect expected(tab) == ["Beyond the 3.26 m expected", "Within the 2.28 m expected"]
+}
+
+test "a kind of survey sets all four" {
+  tab = open_tab("/")
+  expect tab.attribute("Careful", "aria-pressed") == "true"
+  tab.click("Rough")
+  expect errors(tab) == ["0.25", "2", "1.5", "0.25"]
+}
+
+test "an error that can't be right is turned down, with the reason" {
+  tab = open_tab("/")
+  tab.type("Clino error", each("", "-1", "10.5", "a bit"))
+  tab.press("enter")
+  expect errors(tab) == ["0.05", "0.75", "0.5", "0.05"]
+  expect tab.has_text(css(".instruments"), "The clino error has to be a number from 0 to 10")
+}
