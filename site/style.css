@@ -75,3 +75,8 @@ main { display: grid; grid-template-columns: minmax(0, 1fr); gap: 1.5rem 2rem; a
 .readings thead th { padding: 0.375rem 0.5rem }
 .readings tr > :first-child { width: 2rem; padding: 0; color: var(--muted-foreground); font-size: 0.8rem; text-align: start }
 .readings tr > :last-child { width: 2rem; padding: 0 }
+
+.adjustment { --row-background: var(--paper) }
+.adjustment .heading { align-items: center }
+.adjustment .heading button { margin-inline-start: auto }
+.adjustment :is(td, th) { height: auto; padding-block: 0.375rem }

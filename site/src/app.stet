@@ -1,6 +1,7 @@
 import widgets/toasts
 import widgets/tooltips
 import ./survey
+import ./views/adjustment { Adjustment }
 import ./views/notebook_sheet { NotebookSheet }
 import ./views/panels { Panels }
 import ./views/suspect_list { SuspectList }
@@ -21,7 +22,11 @@ view Page() {
       <div class="findings">
         <VerdictBanner/>
         <Panels/>
-        if survey.diagnosis.verdict is :blunder(inquiry) { <SuspectList inquiry={inquiry}/> }
+        match survey.diagnosis.verdict {
+          :blunder(inquiry) => <SuspectList inquiry={inquiry}/>
+          :ordinary(_) => <Adjustment/>
+          :unfinished(_) => {}
+        }
       </div>
       <NotebookSheet/>
     </main>

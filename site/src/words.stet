@@ -4,7 +4,7 @@ import ./rules/diagnosis { Diagnosis, Inquiry }
 import ./rules/row { Row }
 import ./rules/traverse { Hitch, fewest_legs }
 
-type Hundredths = Decimal(2)
+pub type Hundredths = Decimal(2)
 
 pub fn distance(hundredths: Int) -> Text { "{Hundredths.units(hundredths).text()} m" }
 

@@ -12,6 +12,12 @@ pub fn Offset.minus(self, other: Offset) -> Offset {
   Offset { east: @east - other.east, north: @north - other.north, up: @up - other.up }
 }
 
+pub fn Offset.times(self, factor: Int) -> Offset {
+  Offset { east: @east * factor, north: @north * factor, up: @up * factor }
+}
+
+pub fn Offset.length(self) -> Int { (@east * @east + @north * @north + @up * @up).isqrt() }
+
 // A leg `is_backward` if it was measured against the direction in which the loop is followed.
 pub data Leg { length: Length, bearing: Bearing, slope: Slope, is_backward: Bool = false }
 

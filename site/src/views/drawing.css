@@ -8,6 +8,7 @@ text { fill: var(--chalk); font: 13px var(--font-readings) }
 .passage { stroke: #3a2d22; stroke-width: calc(22 * var(--pen)) }
 .typed { stroke: var(--lamp); stroke-width: calc(2.5 * var(--pen)) }
 
+.shifts { stroke: var(--closed); stroke-width: calc(2.5 * var(--pen)) }
 .suspect { stroke: #fff; stroke-width: calc(4 * var(--pen)) }
 .trial { stroke: var(--trial); stroke-width: calc(2.5 * var(--pen)) }
 

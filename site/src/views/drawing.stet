@@ -2,6 +2,7 @@
 import extra/zoomable { Zoom, Zoomable }
 import ../drawing/frame { Frame, Point, Viewpoint, fit, height, polyline, width }
 import ../drawing/labels { place_labels }
+import ../drawing/shifts { enlarged_shifts }
 import ../preview
 import ../rules/diagnosis { Diagnosis }
 import ../rules/suspects { Suspect }
@@ -30,6 +31,9 @@ pub view Drawing(viewpoint: Viewpoint, label: Str) {
           points={polyline(ends(@typed))}
         />
       }
+      if survey.diagnosis.verdict is :ordinary(_) {
+        <Shifts picture={@picture}/>
+      }
       if preview.suspect is some(suspect) {
         <Trial suspect={suspect} typed={@typed} corrected={@picture.points_of(preview.places)}/>
       }
@@ -41,6 +45,14 @@ pub view Drawing(viewpoint: Viewpoint, label: Str) {
 }
 
 fn ends(points: [Point]) -> List<Point> { [points[points.size - 1], points[0]] }
+
+view Shifts(picture: Frame) {
+  <g class="shifts">
+    for i, (from, to) in enlarged_shifts(survey.diagnosis.traverse.legs) key i {
+      <polyline points={polyline(picture.points_of([from, to]))}/>
+    }
+  </g>
+}
 
 const swing_ms = 700.0
 

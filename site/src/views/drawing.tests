@@ -66,3 +66,12 @@ test "picking a suspect draws its correction, and changes nothing" {
   expect_line(tab, "#plan", ".typed", cascade.map(place => (place.0, place.1)))
   expect gap(tab) == "5.22 m" and tab.is_disabled("Undo")
 }
+
+test "a station's move is drawn as many times enlarged as the key says" {
+  tab = open_tab("/")
+  open_example(tab, "A clean survey")
+  expect tab.texts(css(".legend li")) == ["As typed", "How each station moves, × 16"]
+
+  // A10 is at 11.93 east, and moves 0.149 further.
+  expect_line(tab, "#plan", ".shifts > :last-child", [(11.93, -7.86), (14.31, -7.78)])
+}

@@ -7,8 +7,8 @@
   --closed: #5fd9ae;
   --trial: #7cc4ff;
   display: grid;
-  grid-template-columns: repeat(auto-fit, minmax(min(19rem, 100%), 1fr));
-  gap: 2px;
+  grid-template-columns: 1fr 1fr;
+  gap: 1px;
   overflow: hidden;
   border: 1px solid #332a23;
   border-radius: 0.75rem;
@@ -51,4 +51,27 @@ figcaption {
   padding: 0 1rem;
   background: #1f1914;
   color: inherit;
+}
+
+.legend {
+  display: flex;
+  flex-wrap: wrap;
+  grid-column: 1 / -1;
+  gap: 0.125rem 1.25rem;
+  justify-content: center;
+  margin: 0;
+  padding: 0.375rem 1rem;
+  background: var(--rock);
+  font-size: 0.8rem;
+}
+
+.legend li { display: flex; gap: 0.4rem; align-items: center; margin: 0 }
+.legend li::before { content: ""; width: 1.125rem; border-top: 3px solid var(--lamp) }
+.legend .key-gap::before { border-top: 3px dotted var(--open) }
+.legend .key-suspect::before { border-color: #fff }
+.legend .key-trial::before { border-color: var(--trial) }
+.legend .key-shift::before { border-color: var(--closed) }
+
+@media (max-width: 40rem) {
+  .panels { grid-template-columns: minmax(0, 1fr) }
 }

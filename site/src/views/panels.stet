@@ -1,4 +1,6 @@
 // The two views of the loop, side by side.
+import ../drawing/shifts { enlargement }
+import ../preview
 import ../survey
 import ./close_up { Aspect, CloseUp }
 import ./drawing { Drawing }
@@ -23,6 +25,7 @@ pub view Panels() {
       <Drawing viewpoint={:side(@facing)} label="The loop from the side"/>
       <Caption aspect={:height}/>
     </figure>
+    <Legend/>
   </div>
 }
 
@@ -34,4 +37,22 @@ view Caption(aspect: Aspect) {
       "The gap is measured once the loop is finished."
     }
   </figcaption>
+}
+
+view Legend() {
+  <ul class="legend" aria-label="Key to the drawings">
+    <li class="key-typed">"As typed"</li>
+    if survey.diagnosis.verdict is :blunder(_) { <li class="key-gap">"The gap"</li> }
+    if preview.suspect is some(suspect) {
+      <li class="key-suspect">"Suspect leg"</li>
+      <li class="key-trial">
+        "With {suspect.correction.text} for {suspect.correction.was.trim()}"
+      </li>
+    }
+    if survey.diagnosis.verdict is :ordinary(_) {
+      <li class="key-shift">
+        "How each station moves, × {enlargement(survey.diagnosis.traverse.legs)}"
+      </li>
+    }
+  </ul>
 }

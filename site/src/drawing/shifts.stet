@@ -1,0 +1,17 @@
+// Spreading an ordinary gap moves the stations too little to see, so their moves are drawn
+// enlarged.
+import ../rules/leg { Leg, Offset, positions }
+import ../rules/spread { spread, total_length }
+
+// This makes the longest move about a fortieth of the way round the loop.
+pub fn enlargement(legs: [Leg]) -> Int {
+  gap = positions(legs)[legs.size].length()
+  (total_length(legs) / 40 / max(gap, 1)).clamp(1, 100)
+}
+
+// For each station, where the readings put it and where its enlarged move ends.
+pub fn enlarged_shifts(legs: [Leg]) -> List<(Offset, Offset)> {
+  if legs.is_empty() { return [] }
+  (places, adjusted, factor) = (positions(legs), spread(legs), enlargement(legs))
+  List.filled_by(legs.size, i => (places[i], places[i].plus(adjusted[i].shift.times(factor))))
+}

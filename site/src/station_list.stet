@@ -1,0 +1,43 @@
+// The stations of a loop whose gap has been spread, as they're listed and downloaded.
+import csv
+import fields
+import ./rules/spread { spread }
+import ./rules/traverse { Traverse }
+import ./words { Hundredths, to_hundredths }
+
+pub data Station {
+  name: Text,
+  east: Hundredths,
+  north: Hundredths,
+  up: Hundredths,
+  moved: Hundredths,
+}
+
+pub Station is fields.Fields
+Station is csv.Csv
+
+pub fn stations_of(traverse: Traverse) -> List<Station> {
+  adjusted = spread(traverse.legs)
+  List.filled_by(traverse.legs.size, i => {
+    (place, shift) = (adjusted[i].place, adjusted[i].shift)
+    Station {
+      name: traverse.stations[i],
+      east: shown(place.east),
+      north: shown(place.north),
+      up: shown(place.up),
+      moved: shown(shift.length()),
+    }
+  })
+}
+
+fn shown(thousandths: Int) -> Hundredths { Hundredths.units(to_hundredths(thousandths)) }
+
+pub fn as_csv(stations: [Station]) -> Text {
+  var writer = csv.Writer.for_people(',')
+  writer.write_header<Station>()
+  for station in stations {
+    writer.write_record(station) catch e { panic("a station is only a name and some numbers: {e}") }
+  }
+
+  writer.take_text()
+}

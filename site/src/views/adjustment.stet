@@ -1,0 +1,34 @@
+import browser
+import icons { Icon }
+import extra/data_table
+import ../station_list { as_csv, stations_of }
+import ../survey
+
+pub view Adjustment() {
+  live stations = if survey.diagnosis.verdict is :ordinary(_) {
+    stations_of(survey.diagnosis.traverse)
+  } else {
+    []
+  }
+
+  live columns = [
+    data_table.column("name", "Station", sortable: false),
+    data_table.column("east", "East (m)", sortable: false),
+    data_table.column("north", "North (m)", sortable: false),
+    data_table.column("up", "Up (m)", sortable: false),
+    data_table.column("moved", "Moved (m)", sortable: false),
+  ]
+  live table = data_table.table(@stations, station => station.name, @columns, is_paged: false)
+
+  <section class="adjustment" aria-label="Adjusted stations">
+    <header class="heading">
+      <h2>"Adjusted stations"</h2>
+      <p>"Each leg takes a share of the gap by its length. Your readings stay as they are."</p>
+      <button class="small" on.click={Files.download(File([as_csv(@stations)], "stations.csv"))}>
+        <Icon name={icons.download}/>
+        "Download CSV"
+      </button>
+    </header>
+    <data_table.Table table={@table} label="Stations" cards={false}/>
+  </section>
+}

@@ -1,0 +1,37 @@
+import csv
+import test_tabs { css, open_tab }
+import ../steps { entries, open_example }
+
+with test_tabs
+
+test "an ordinary gap is spread over the stations, and not over the readings" {
+  tab = open_tab("/")
+  expect tab.count(css(".adjustment")) == 0
+  open_example(tab, "A clean survey")
+  expect tab.texts(css(".adjustment tbody :is(td, th)"))
+      .filter(text => text != "")
+      .chunks(5)
+      .map(row => row.join(" "))
+    == [
+      "A1 0.00 0.00 0.00 0.00",
+      "A2 6.73 8.91 -1.57 0.02",
+      "A3 4.17 17.34 -4.09 0.03",
+      "A4 13.00 23.99 -5.64 0.05",
+      "A5 24.45 21.97 -10.33 0.07",
+      "A6 27.95 14.51 -14.89 0.08",
+      "A7 37.97 10.05 -13.15 0.10",
+      "A8 33.09 -0.95 -8.53 0.12",
+      "A9 21.08 -4.40 -6.54 0.14",
+      "A10 12.08 -7.86 -2.03 0.15",
+    ]
+  expect entries(tab, 1) == ["A1", "A2", "11.27", "037", "-08"]
+}
+
+test "the stations can be downloaded" {
+  tab = open_tab("/")
+  open_example(tab, "A clean survey")
+  tab.click("Download CSV")
+  lines = csv.rows(tab.downloads()[0].text(), ',').map(cells => cells.join(","))
+  expect lines.size == 11 and lines[0] == "name,east,north,up,moved"
+  expect lines[7] == "A7,37.97,10.05,-13.15,0.10"
+}
