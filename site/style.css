@@ -40,6 +40,7 @@ main { display: grid; grid-template-columns: minmax(0, 1fr); gap: 1.5rem 2rem; a
 @media (min-width: 68rem) {
   main { grid-template-columns: 27rem minmax(0, 1fr) }
   .notebook { order: -1 }
+  .echo { display: none }
 }
 
 .findings { display: grid; grid-template-columns: minmax(0, 1fr); gap: 1rem; align-content: start }
@@ -68,6 +69,8 @@ main { display: grid; grid-template-columns: minmax(0, 1fr); gap: 1.5rem 2rem; a
 .notebook .title:hover { border-color: var(--input) }
 .hint { margin: 0.125rem 0 0.5rem; color: var(--muted-foreground); font-size: 0.85rem }
 
+.hint.echo { margin-top: 0.75rem; color: inherit }
+
 /* These restyle extra/data_table. */
 .readings { --row-background: var(--sheet); max-height: 70vh; margin-bottom: 0.75rem }
 .readings table { width: 100%; min-width: 0; table-layout: fixed }
@@ -80,3 +83,12 @@ main { display: grid; grid-template-columns: minmax(0, 1fr); gap: 1.5rem 2rem; a
 .adjustment .heading { align-items: center }
 .adjustment .heading button { margin-inline-start: auto }
 .adjustment :is(td, th) { height: auto; padding-block: 0.375rem }
+
+/* extra/zoomable's buttons are kept small, so that they stay clear of the loop. */
+.panels figure button { width: 1.5rem; min-width: 0; height: 1.5rem; min-height: 0; padding: 0.25rem }
+
+@media (max-width: 30rem) {
+  .notebook { padding-inline: 0.625rem }
+  .readings tr > :first-child { width: 1.5rem }
+  .readings thead th { padding-inline: 0.25rem }
+}

@@ -26,3 +26,14 @@ test "each example gets its own verdict" {
   expect headline(tab) == "The loop closes"
   expect tab.texts(css(".figure > *")) == ["0.17 m", "gap in 115.42 m, or 0.15%"]
 }
+
+test "the page fits a phone, with no reading cut short" {
+  tab = open_tab("/")
+  tab.resize(360, 800)
+  tab.type("Bearing, leg 6", "141.5")
+  expect not tab.overflows_horizontally(css("html"))
+  expect not tab.overflows_horizontally("Bearing, leg 6")
+  expect not tab.overflows_horizontally("Tape error")
+  tab.click("Accept 114.5 as the bearing of A6 → A7")
+  expect not tab.overflows_horizontally(css("html"))
+}

@@ -24,8 +24,7 @@ pub fn summary(diagnosis: Diagnosis, rows: [Row]) -> Summary {
     }
     :ordinary(_) => Summary {
       headline: "The loop closes",
-      detail: "These instruments could leave this gap by themselves, so no reading is suspected. "
-        + "The gap is spread round the loop instead.",
+      detail: "These instruments could leave this gap, so no reading is suspected. It's spread round the loop.",
     }
     :blunder(inquiry) => accusation(inquiry, rows)
   }

@@ -2,7 +2,7 @@
 svg { display: block; width: 100%; height: auto }
 
 polyline { fill: none; stroke-linecap: round; stroke-linejoin: round }
-text { fill: var(--chalk); font: 13px var(--font-readings) }
+text { fill: var(--chalk); font: 15px var(--font-readings) }
 
 .grid line { stroke: #ffffff0b; stroke-width: var(--pen) }
 .passage { stroke: #3a2d22; stroke-width: calc(22 * var(--pen)) }
@@ -14,17 +14,18 @@ text { fill: var(--chalk); font: 13px var(--font-readings) }
 
 .gap {
   stroke: var(--open);
-  stroke-width: calc(2.5 * var(--pen));
-  stroke-dasharray: calc(2 * var(--pen)) calc(6 * var(--pen));
+  stroke-width: calc(4 * var(--pen));
+  stroke-dasharray: calc(0.5 * var(--pen)) calc(6.5 * var(--pen));
 }
 
+.remaining-gap { stroke-width: calc(2 * var(--pen)) }
 .gap.is-ordinary { stroke: var(--closed); stroke-dasharray: none }
 
 .station { fill: var(--rock); stroke: var(--lamp); stroke-width: calc(1.75 * var(--pen)) }
 .station.is-first { fill: #fff; stroke: var(--rock) }
 
 .name {
-  font-size: calc(13 * var(--pen));
+  font-size: calc(15 * var(--pen));
   text-anchor: middle;
   dominant-baseline: central;
   stroke: var(--rock);

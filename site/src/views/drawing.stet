@@ -117,7 +117,8 @@ view Stations(points: List<Point>, zoom: F64) {
   live names = station_names(survey.diagnosis)
   live enlarged = points.map(point => Point { x: point.x * zoom, y: point.y * zoom })
 
-  for i, point in points key i {
+  // The first station is drawn last, to be on top.
+  for i, point in reverse points key i {
     <circle
       class="station"
       class.is-first={i == 0}

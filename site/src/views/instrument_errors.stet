@@ -46,7 +46,9 @@ pub view InstrumentErrors() {
               value={words.plain_number(survey.notebook.errors.error_of(instrument))}
               on.change={enter(instrument, value)}
             />
-            if instrument.is_angle { "°" } else { "m" }
+            <span>
+              if instrument.is_angle { "°" } else { "m" }
+            </span>
           </span>
         </label>
       }

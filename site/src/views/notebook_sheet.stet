@@ -1,8 +1,11 @@
 import ../survey
+import ../words
 import ./instrument_errors { InstrumentErrors }
 import ./readings { Readings }
 
 pub view NotebookSheet() {
+  live summary = words.summary(survey.diagnosis, survey.notebook.rows)
+
   <section class="notebook" aria-label="Notebook">
     <input
       class="title"
@@ -16,6 +19,14 @@ pub view NotebookSheet() {
       "List the legs in order, with lengths in meters and angles in degrees. A leg may be measured in either direction."
     </p>
     <Readings/>
+    // On a narrow screen, the verdict is too far above the table to be read while typing.
+    <p class="hint echo" aria-hidden="true">
+      if survey.diagnosis.verdict is :unfinished(_) {
+        {@summary.detail}
+      } else {
+        {@summary.headline}
+      }
+    </p>
     <InstrumentErrors/>
   </section>
 }

@@ -41,7 +41,7 @@ label {
   white-space: nowrap;
 }
 
-input { width: 6rem; --primary: var(--lamp) }
+input { width: 6rem }
 
 figcaption {
   display: flex;

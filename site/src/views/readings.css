@@ -22,12 +22,13 @@ input[aria-invalid="true"] { border-color: var(--open); color: var(--open) }
   font-weight: 700;
 }
 
-/* As in a real notebook, the old reading is crossed out and stays legible. */
+/* As in a real notebook, the old reading is crossed out. A level stroke would hide a minus sign. */
 del {
   display: block;
-  margin-bottom: -0.375rem;
-  padding: 0.25rem 0.4375rem 0;
-  background: none;
+  width: fit-content;
+  margin: 0.25rem 0.4375rem -0.375rem auto;
+  background: linear-gradient(to top left, #0000 46%, currentColor 48% 52%, #0000 54%);
+  text-decoration: none;
   color: var(--open);
   font: 0.75rem / 1 var(--font-readings);
 }
@@ -35,6 +36,6 @@ del {
 del + input { color: var(--closed); font-weight: 700 }
 
 /* A phone zooms in on any field whose text is smaller than this. */
-@media (pointer: coarse) {
-  input { padding: 0 0.25rem; font-size: 16px }
+@media (pointer: coarse), (max-width: 30rem) {
+  input { padding: 0 0.1875rem; font: 16px var(--font-sans); font-variant-numeric: tabular-nums }
 }

@@ -45,7 +45,7 @@ li.is-previewed .rank { background: var(--trial); color: var(--sheet) }
 small { color: var(--muted-foreground); font-size: 0.85rem }
 
 .change { display: flex; gap: 0.5rem; align-items: center; font: 1rem var(--font-readings) }
-del { background: none; color: var(--muted-foreground) }
+del { background: none; color: var(--muted-foreground); text-decoration: none }
 ins { background: none; color: inherit; font-weight: 700; text-decoration: none }
 
 .remaining { justify-items: end; font-variant-numeric: tabular-nums }

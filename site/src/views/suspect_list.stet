@@ -2,6 +2,7 @@ import icons { Icon }
 import widgets/toasts
 import ../preview
 import ../rules/diagnosis { Inquiry }
+import ../rules/row { Correction }
 import ../rules/suspects { Suspect }
 import ../survey
 import ../words
@@ -49,7 +50,7 @@ view SuspectRow(suspect: Suspect, rank: Int) {
   is_previewed = preview.suspect?.correction == correction
 
   <li class.is-previewed={is_previewed} class.closes={suspect.closes_the_loop()}>
-    <button class="plain pick" aria-pressed={is_previewed} on.click={preview.pick(correction)}>
+    <button class="plain pick" aria-pressed={is_previewed} on.click={show(correction)}>
       <span class="rank">"{rank}"</span>
       <span class="what">
         <strong>{suspect.mistake.label}</strong><small>"in the {reading}"</small>
@@ -74,6 +75,12 @@ view SuspectRow(suspect: Suspect, rank: Int) {
       "Accept"
     </button>
   </li>
+}
+
+// The drawings may have been scrolled out of sight. A slope shows best from the side.
+fn show(correction: Correction) {
+  preview.pick(correction)
+  Window.scroll_into_view(if correction.field == :slope { "side" } else { "plan" })
 }
 
 fn accept(suspect: Suspect, reading: Str, click: PointerEvent) {
