@@ -56,8 +56,12 @@ main { display: grid; grid-template-columns: minmax(0, 1fr); gap: 1.5rem 2rem; a
   background: var(--sheet);
 }
 
+.notebook > header { display: flex; gap: 0.5rem; align-items: center }
+.notebook > header select { flex: none; width: auto }
+
 .notebook .title {
-  width: 100%;
+  flex: 1;
+  min-width: 0;
   margin-left: -0.375rem;
   padding: 0 0.375rem;
   border-color: transparent;

@@ -5,6 +5,7 @@ import ./rules/examples { Example }
 import ./rules/instruments { Errors }
 import ./rules/leg { positions }
 import ./rules/notebook { Column, Notebook }
+import ./rules/reading { Unit }
 import ./rules/row { Correction }
 
 type Spot = title | cell(Size, Column)
@@ -13,6 +14,7 @@ pub var notebook = Example.swapped_digits.notebook()
 var history = undo.History<Notebook>.new(max_steps: 200)
 var being_written: Spot? = none
 
+pub live unit = @notebook.unit
 pub live diagnosis = diagnose(@notebook.rows, @notebook.errors)
 pub live places = positions(@diagnosis.traverse.legs)
 
@@ -42,6 +44,7 @@ pub fn write_title(text: Str) { keep_writing(:title, it => it.title = text) }
 
 pub fn open(other: Notebook) { change(it => it = other) }
 pub fn set_errors(errors: Errors) { change(it => it.errors = errors) }
+pub fn set_unit(unit: Unit) { change(it => it.set_unit(unit)) }
 pub fn add_leg() { change(it => it.add_leg()) }
 pub fn insert_leg_after(index: Size) { change(it => it.insert_leg_after(index)) }
 

@@ -1,12 +1,15 @@
 // The page's figures and its longer sentences.
 import ./rules/closure { most_legs }
 import ./rules/diagnosis { Diagnosis, Inquiry }
+import ./rules/reading { Unit }
 import ./rules/row { Row }
 import ./rules/traverse { Hitch, fewest_legs }
 
 pub type Hundredths = Decimal(2)
 
-pub fn distance(hundredths: Int) -> Text { "{Hundredths.units(hundredths).text()} m" }
+pub fn distance(hundredths: Int, unit: Unit) -> Text {
+  "{Hundredths.units(hundredths).text()} {unit.symbol}"
+}
 
 // Leaves off any trailing zeros, as in 0.05 and 2.
 pub fn plain_number(thousandths: Int) -> Text { "{F64(thousandths) / 1000.0}" }
@@ -72,5 +75,5 @@ fn explain(hitch: Hitch, rows: [Row], stations: [Text]) -> Text {
   }
 }
 
-expect distance(5) == "0.05 m" and distance(-1230) == "-12.30 m"
+expect distance(5, :meters) == "0.05 m" and distance(1230, :feet) == "12.30 ft"
 expect [14, 15, -15, -4].map(n => to_hundredths(n)) == [1, 2, -2, 0]

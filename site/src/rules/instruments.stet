@@ -1,5 +1,6 @@
 // The instruments' usual errors, and how much doubt they leave about where a leg ends.
 import ./leg { Leg, radians }
+import ./reading { Unit }
 
 // One standard deviation, in thousandths of a degree or of the unit of length.
 pub type UsualError = Int where 0 <= it <= 10_000
@@ -33,10 +34,20 @@ pub fn Errors.with_error(self, instrument: Instrument, error: UsualError) -> Err
 }
 
 // Starting points for someone who hasn't measured their own errors.
-pub table Kit | label: Str | errors: Errors {
+pub table Kit | label: Str | metric_errors: Errors {
   laser       | "Laser"    | Errors { tape: 10, compass: 500, clino: 250, station: 30 }
   careful     | "Careful"  | Errors { tape: 50, compass: 750, clino: 500, station: 50 }
   rough       | "Rough"    | Errors { tape: 250, compass: 2000, clino: 1500, station: 250 }
+}
+
+pub fn Kit.errors(self, unit: Unit) -> Errors {
+  metric = @metric_errors
+  Errors { ..metric, tape: in_unit(metric.tape, unit), station: in_unit(metric.station, unit) }
+}
+
+// Rounds to a hundredth, since these are only rough figures.
+fn in_unit(millimeters: Int, unit: Unit) -> UsualError {
+  (millimeters * unit.per_hundred_meters + 500) / 1000 * 10
 }
 
 // The variance of a position, in square thousandths. `level` is for east and north together.

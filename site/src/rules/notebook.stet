@@ -1,10 +1,15 @@
 // Everything that a surveyor enters. All else on the page is worked out from this.
 import ./instruments { Errors, Kit }
-import ./reading { Field }
+import ./reading { Field, Unit }
 import ./row { Cell, Row }
 import ./traverse { ends_of, touches }
 
-pub data Notebook { title: Text = "", errors: Errors = Kit.careful.errors, rows: List<Row> = [] }
+pub data Notebook {
+  title: Text = "",
+  unit: Unit = :meters,
+  errors: Errors = Kit.careful.metric_errors,
+  rows: List<Row> = [],
+}
 
 pub type Column = from | to | reading(Field)
 
@@ -36,6 +41,17 @@ pub fn Notebook.write(edit self, index: Size, column: Column, text: Str) {
     :to => Row { ..row, to: text }
     :reading(field) => row.with_cell(field, Cell { text })
   }
+}
+
+// No typed number is converted. But errors that came from a kit are taken from it again.
+pub fn Notebook.set_unit(edit self, unit: Unit) {
+  claim identical(@rows, old @rows)
+
+  if Kit.all.first_where(kit => kit.errors(@unit) == @errors) is some(kit) {
+    @errors = kit.errors(unit)
+  }
+
+  @unit = unit
 }
 
 // Adds a leg with no readings, from the end of the last one to a new station.

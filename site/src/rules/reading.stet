@@ -12,6 +12,12 @@ pub type Length = Int where 1 <= it <= longest_leg
 pub type Bearing = Int where 0 <= it <= full_turn
 pub type Slope = Int where -quarter_turn <= it <= quarter_turn
 
+// The sums are the same in either unit, so this only says what the lengths mean.
+pub table Unit | symbol: Str | per_hundred_meters: Int {
+  meters       | "m"         | 100
+  feet         | "ft"        | 328
+}
+
 // The three readings of a leg. A notebook pads each to `whole_digits`, as in 047 and +05.
 pub table Field | label: Str | whole_digits: Int | limits: Str {
   length        | "Length"   | 1                 | "more than 0, and at most 2000"

@@ -13,10 +13,10 @@ pub view Adjustment() {
 
   live columns = [
     data_table.column("name", "Station", sortable: false),
-    data_table.column("east", "East (m)", sortable: false),
-    data_table.column("north", "North (m)", sortable: false),
-    data_table.column("up", "Up (m)", sortable: false),
-    data_table.column("moved", "Moved (m)", sortable: false),
+    data_table.column("east", "East ({survey.unit.symbol})", sortable: false),
+    data_table.column("north", "North ({survey.unit.symbol})", sortable: false),
+    data_table.column("up", "Up ({survey.unit.symbol})", sortable: false),
+    data_table.column("moved", "Moved ({survey.unit.symbol})", sortable: false),
   ]
   live table = data_table.table(@stations, station => station.name, @columns, is_paged: false)
 

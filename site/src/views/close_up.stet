@@ -1,6 +1,8 @@
 // An ordinary gap is too small to see in a drawing of the whole loop, so each has a close-up of its
 // first station, with the expected error marked round it.
 import ../rules/closure { Closure, Gauge }
+import ../rules/reading { Unit }
+import ../survey
 import ../words
 
 pub type Aspect = level | height
@@ -20,9 +22,9 @@ fn heading(closure: Closure, aspect: Aspect) -> F64 {
   }
 }
 
-fn describe(closure: Closure, aspect: Aspect) -> Text {
+fn describe(closure: Closure, aspect: Aspect, unit: Unit) -> Text {
   gap = gauge_of(closure, aspect).gap
-  size = words.distance(gap)
+  size = words.distance(gap, unit)
   if gap == 0 { return "No gap" }
   match aspect {
     :level =>
@@ -47,10 +49,10 @@ pub view CloseUp(closure: Closure, aspect: Aspect) {
     <circle class="start" r="2.5"/>
   </svg>
   <div>
-    <strong class.is-within={gauge.is_within()}>{describe(closure, aspect)}</strong>
+    <strong class.is-within={gauge.is_within()}>{describe(closure, aspect, survey.unit)}</strong>
     <span>
       if gauge.is_within() { "Within" } else { "Beyond" }
-      " the {words.distance(gauge.allowed)} expected"
+      " the {words.distance(gauge.allowed, survey.unit)} expected"
     </span>
   </div>
 }

@@ -137,7 +137,9 @@ view ScaleBar(picture: Frame) {
 
   <g class="scale-bar" transform="translate(20 {height - 18.0})">
     <polyline points="0,-5 0,0 {length.to_fixed(1)},0 {length.to_fixed(1)},-5"/>
-    <text x={length + 7.0} y="1">"{words.plain_number(picture.scale_bar())} m"</text>
+    <text x={length + 7.0} y="1">
+      "{words.plain_number(picture.scale_bar())} {survey.unit.symbol}"
+    </text>
   </g>
 }
 

@@ -17,7 +17,7 @@ pub view InstrumentErrors() {
 
   fn choose(kit: Kit) {
     @refused = none
-    survey.set_errors(kit.errors)
+    survey.set_errors(kit.errors(survey.unit))
   }
 
   <section class="instruments" aria-label="Usual errors">
@@ -27,7 +27,7 @@ pub view InstrumentErrors() {
         for kit in Kit.all {
           <button
             class="small"
-            aria-pressed={survey.notebook.errors == kit.errors}
+            aria-pressed={survey.notebook.errors == kit.errors(survey.unit)}
             on.click={choose(kit)}
           >
             {kit.label}
@@ -47,7 +47,7 @@ pub view InstrumentErrors() {
               on.change={enter(instrument, value)}
             />
             <span>
-              if instrument.is_angle { "°" } else { "m" }
+              if instrument.is_angle { "°" } else { {survey.unit.symbol} }
             </span>
           </span>
         </label>

@@ -1,5 +1,5 @@
 import test_tabs { BrowserTab, css, open_tab }
-import ../steps { headline }
+import ../steps { gap, headline }
 
 with test_tabs
 
@@ -43,4 +43,17 @@ test "an error that can't be right is turned down, with the reason" {
   tab.press("enter")
   expect errors(tab) == ["0.05", "0.75", "0.5", "0.05"]
   expect tab.has_text(css(".instruments"), "The clino error has to be a number from 0 to 10")
+}
+
+test "feet change what the lengths mean, and convert a kit's errors but nothing that was typed" {
+  tab = open_tab("/")
+  tab.type("Unit of length", "feet")
+  expect gap(tab) == "5.22 ft" and tab.value("Length, leg 1") == "11.27"
+  expect errors(tab) == ["0.16", "0.75", "0.5", "0.16"]
+  expect not tab.screen().contains(" m ") and tab.texts(css("#plan .scale-bar")) == ["5 ft"]
+
+  tab.type("Tape error", "0.1")
+  tab.press("enter")
+  tab.type("Unit of length", "meters")
+  expect errors(tab) == ["0.1", "0.75", "0.5", "0.16"]
 }

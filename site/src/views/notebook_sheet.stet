@@ -1,3 +1,4 @@
+import ../rules/reading { Unit }
 import ../survey
 import ../words
 import ./instrument_errors { InstrumentErrors }
@@ -7,16 +8,21 @@ pub view NotebookSheet() {
   live summary = words.summary(survey.diagnosis, survey.notebook.rows)
 
   <section class="notebook" aria-label="Notebook">
-    <input
-      class="title"
-      aria-label="Name of the loop"
-      placeholder="Name this loop"
-      value={survey.notebook.title}
-      on.input={survey.write_title(value)}
-      on.blur={survey.finish_writing()}
-    />
+    <header>
+      <input
+        class="title"
+        aria-label="Name of the loop"
+        placeholder="Name this loop"
+        value={survey.notebook.title}
+        on.input={survey.write_title(value)}
+        on.blur={survey.finish_writing()}
+      />
+      <select aria-label="Unit of length" value={survey.unit} on.change={survey.set_unit(value)}>
+        for unit in Unit.all { <option value={unit.name}>{unit.name}</option> }
+      </select>
+    </header>
     <p class="hint">
-      "List the legs in order, with lengths in meters and angles in degrees. A leg may be measured in either direction."
+      "List the legs in order round the loop, with angles in degrees. A leg may be measured in either direction."
     </p>
     <Readings/>
     // On a narrow screen, the verdict is too far above the table to be read while typing.

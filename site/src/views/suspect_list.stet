@@ -61,7 +61,7 @@ view SuspectRow(suspect: Suspect, rank: Int) {
         <ins>{correction.text}</ins>
       </span>
       <span class="remaining">
-        <strong>"{words.distance(suspect.remaining.distance)} left"</strong>
+        <strong>"{words.distance(suspect.remaining.distance, survey.unit)} left"</strong>
         <small>
           if suspect.closes_the_loop() { "closes the loop" } else { "still too wide" }
         </small>

@@ -5,9 +5,9 @@ import ../rules/notebook { Notebook }
 import ../survey
 import ./readings { entry_id }
 
-// The surveyor's instruments are likely to be the same, so their errors are kept.
+// The surveyor's instruments are likely to be the same, so their unit and errors are kept.
 fn start_new_loop() {
-  var blank = Notebook { errors: survey.notebook.errors }
+  var blank = Notebook { unit: survey.unit, errors: survey.notebook.errors }
   blank.add_leg()
   survey.open(blank)
   Window.focus(entry_id(0, :reading(:length)))

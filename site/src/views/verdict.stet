@@ -28,9 +28,9 @@ pub view VerdictBanner() {
     if survey.diagnosis.closure() is some(closure) {
       percent = F64(closure.distance) * 1000.0 / F64(@length)
       <p class="figure">
-        <strong>{words.distance(closure.distance)}</strong>
+        <strong>{words.distance(closure.distance, survey.unit)}</strong>
         <span>
-          "gap in {words.distance(words.to_hundredths(@length))}, or {percent.to_fixed(2)}%"
+          "gap in {words.distance(words.to_hundredths(@length), survey.unit)}, or {percent.to_fixed(2)}%"
         </span>
       </p>
     }
