@@ -1,3 +1,5 @@
+import widgets/dialog
+import widgets/shortcuts
 import widgets/toasts
 import widgets/tooltips
 import ./survey
@@ -8,8 +10,24 @@ import ./views/suspect_list { SuspectList }
 import ./views/toolbar { Toolbar }
 import ./views/verdict { VerdictBanner }
 
+type Step = back | forward
+
 view Page() {
-  <div class="page">
+  var listener = shortcuts.Listener()
+  live commands = [
+    shortcuts.Command { id: Step.back, label: "Undo", keys: "mod+z" },
+    shortcuts.Command { id: Step.forward, label: "Redo", keys: "mod+shift+z" },
+  ]
+
+  fn press(key: KeyEvent) {
+    step = @listener.press(key, @commands) else return
+    match step {
+      :back => survey.step_back()
+      :forward => survey.step_forward()
+    }
+  }
+
+  <div class="page" on.keydown={press(event)}>
     <header class="masthead">
       <img src="/icon.svg" alt="" width="36" height="36"/>
       <hgroup>
@@ -30,6 +48,7 @@ view Page() {
       </div>
       <NotebookSheet/>
     </main>
+    <dialog.ConfirmDialog/>
     <toasts.ToastList/>
     <tooltips.Tooltips/>
   </div>

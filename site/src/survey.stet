@@ -1,4 +1,5 @@
 // The notebook that's open. Other files can read it, and can change it only through this one.
+import storage
 import extra/undo
 import ./rules/diagnosis { diagnose }
 import ./rules/examples { Example }
@@ -10,10 +11,14 @@ import ./rules/row { Correction }
 
 type Spot = title | cell(Size, Column)
 
-pub var notebook = Example.swapped_digits.notebook()
 var history = undo.History<Notebook>.new(max_steps: 200)
 var being_written: Spot? = none
 
+// Once another tab has changed the notebook, an Undo here would erase that tab's work.
+live saved =
+  storage.slot("notebook", Example.swapped_digits.notebook(), on.outside_change: forget_history())
+
+pub live notebook = @saved.value
 pub live unit = @notebook.unit
 pub live diagnosis = diagnose(@notebook.rows, @notebook.errors)
 pub live places = positions(@diagnosis.traverse.legs)
@@ -21,17 +26,30 @@ pub live places = positions(@diagnosis.traverse.legs)
 pub live can_undo = @history.can_undo()
 pub live can_redo = @history.can_redo()
 
+fn save(make_change: fn(edit Notebook)) {
+  var changed = copy @notebook
+  make_change(edit changed)
+  @saved.set(changed)
+}
+
 // Makes a change that Undo takes back as one step.
 fn change(make_change: fn(edit Notebook)) {
+  before = copy @notebook
+  save(it => make_change(edit it))
   @being_written = none
-  @history.change(edit @notebook, it => make_change(edit it))
+  if @notebook != before { @history.record(before) }
 }
 
 // All that's typed into one field, until the focus leaves it, is a single step.
 fn keep_writing(spot: Spot, make_change: fn(edit Notebook)) {
-  if @being_written == spot { return make_change(edit @notebook) }
+  if @being_written == spot { return save(it => make_change(edit it)) }
   change(it => make_change(edit it))
   @being_written = spot
+}
+
+fn forget_history() {
+  @being_written = none
+  @history.clear()
 }
 
 pub fn finish_writing() { @being_written = none }
@@ -61,10 +79,10 @@ pub fn accept(correction: Correction) -> Bool {
 
 pub fn step_back() {
   @being_written = none
-  @history.undo(edit @notebook)
+  save(it => @history.undo(edit it))
 }
 
 pub fn step_forward() {
   @being_written = none
-  @history.redo(edit @notebook)
+  save(it => @history.redo(edit it))
 }

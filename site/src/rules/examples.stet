@@ -21,6 +21,13 @@ pub fn Example.notebook(self) -> Notebook {
   }
 }
 
+// Whether anyone has typed a reading here. Accepting a correction to an example doesn't count.
+pub fn has_own_readings(notebook: Notebook) -> Bool {
+  typed = notebook.rows.map(row => row.before_corrections())
+  typed.any(row => Field.all.any(field => not row.cell(field).text.is_blank()))
+    and not Example.all.any(example => example.notebook().rows == typed)
+}
+
 fn miscopied(take notebook: Notebook, index: Size, field: Field, text: Str) -> Notebook {
   notebook.rows[index] = notebook.rows[index].with_cell(field, Cell { text })
   notebook

@@ -1,4 +1,5 @@
 // Everything that a surveyor enters. All else on the page is worked out from this.
+import json { Json }
 import ./instruments { Errors, Kit }
 import ./reading { Field, Unit }
 import ./row { Cell, Row }
@@ -10,6 +11,8 @@ pub data Notebook {
   errors: Errors = Kit.careful.metric_errors,
   rows: List<Row> = [],
 }
+
+pub Notebook is Json
 
 pub type Column = from | to | reading(Field)
 

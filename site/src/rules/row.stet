@@ -54,6 +54,15 @@ pub fn Row.corrected(self, correction: Correction) -> Row {
   @with_cell(correction.field, Cell { text: correction.text, was })
 }
 
+pub fn Row.before_corrections(self) -> Row {
+  var row = self
+  for field in Field.all {
+    if @cell(field).was is some(text) { row = row.with_cell(field, Cell { text }) }
+  }
+
+  row
+}
+
 // Returns false, and changes nothing, if the correction doesn't fit.
 pub fn accept(edit rows: List<Row>, correction: Correction) -> Bool {
   claim result == correction.fits(old rows)

@@ -1,16 +1,37 @@
 import icons { Icon }
+import widgets/dialog
 import widgets/menus
-import ../rules/examples { Example }
+import ../rules/examples { Example, has_own_readings }
 import ../rules/notebook { Notebook }
 import ../survey
 import ./readings { entry_id }
 
 // The surveyor's instruments are likely to be the same, so their unit and errors are kept.
-fn start_new_loop() {
+action start_new_loop() {
+  skip if running
+
+  if not await may_replace_notebook() { return }
   var blank = Notebook { unit: survey.unit, errors: survey.notebook.errors }
   blank.add_leg()
   survey.open(blank)
   Window.focus(entry_id(0, :reading(:length)))
+}
+
+action open_example(example: Example) {
+  skip if running
+
+  if await may_replace_notebook() { survey.open(example.notebook()) }
+}
+
+// Undo can bring a loop back, but not after a reload.
+fn may_replace_notebook() -> Bool {
+  if not has_own_readings(survey.notebook) { return true }
+  await dialog.confirm(
+    "Replace your readings?",
+    detail: "The page keeps one loop at a time.",
+    accept: "Replace",
+    is_destructive: true,
+  )
 }
 
 pub view Toolbar() {
@@ -19,7 +40,7 @@ pub view Toolbar() {
     <menus.Menu class="ghost">
       view label() { <Icon name={icons.flashlight}/>"Examples" }
       for example in Example.all {
-        <menus.MenuItem on.click={survey.open(example.notebook())}>{example.label}</menus.MenuItem>
+        <menus.MenuItem on.click={open_example(example)}>{example.label}</menus.MenuItem>
       }
     </menus.Menu>
     <button

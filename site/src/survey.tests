@@ -1,0 +1,64 @@
+import test_tabs { css, open_tab }
+import ./steps { entries, gap, headline, open_example }
+
+with test_tabs
+
+test "a reload keeps the notebook just as it was typed, even half finished" {
+  tab = open_tab("/")
+  tab.click("Accept 114 as the bearing of A6 → A7")
+  tab.type("Name of the loop", "Sump Bypass")
+  tab.click("Rough")
+  tab.type("Slope, leg 2", "-")
+  typed = entries(tab, 10)
+  tab.reload()
+  expect entries(tab, 10) == typed and tab.texts(css(".entry del")) == ["141"]
+  expect tab.value("Name of the loop") == "Sump Bypass" and tab.value("Tape error") == "0.25"
+}
+
+test "picking a suspect saves nothing" {
+  tab = open_tab("/")
+  tab.click(css(".suspects li:nth-child(2) .pick"))
+  expect tab.stored_keys(:local) == []
+  tab.click("Accept 330 as the bearing of A10 → A1")
+  expect tab.stored_keys(:local).size == 1
+}
+
+test "two tabs share the notebook, and neither can undo over the other's work" {
+  (first, second) = (open_tab("/"), open_tab("/"))
+  first.click("Accept 114 as the bearing of A6 → A7")
+  expect headline(second) == "The loop closes"
+  second.type("Length, leg 1", "11.3")
+  expect first.value("Length, leg 1") == "11.3" and first.is_disabled("Undo")
+  expect first.value("Bearing, leg 6") == "114"
+}
+
+test "the page asks before it replaces typed readings, but not an example's" {
+  tab = open_tab("/")
+  tab.click("Accept 114 as the bearing of A6 → A7")
+  open_example(tab, "A wrong sign")
+  tab.type("Length, leg 1", "10.4")
+  tab.click("New loop")
+  tab.click("Cancel")
+  expect tab.value("Length, leg 1") == "10.4"
+  tab.click("New loop")
+  tab.click("Replace")
+  expect entries(tab, 1) == ["1", "2", "", "", ""] and tab.is_focused("Length, leg 1")
+  tab.click("Undo")
+  expect tab.value("Length, leg 1") == "10.4"
+}
+
+test "the usual keys undo and redo" {
+  tab = open_tab("/")
+  tab.click("Accept 114 as the bearing of A6 → A7")
+  tab.press("ctrl+z")
+  expect gap(tab) == "5.22 m"
+  tab.press("ctrl+shift+z")
+  expect gap(tab) == "0.17 m"
+}
+
+test "the page goes on working if nothing can be saved" {
+  tab = open_tab("/")
+  tab.set_storage_full(true)
+  tab.click("Accept 114 as the bearing of A6 → A7")
+  expect gap(tab) == "0.17 m"
+}
