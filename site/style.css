@@ -92,6 +92,8 @@ main { display: grid; grid-template-columns: minmax(0, 1fr); gap: 1.5rem 2rem; a
 .panels figure button { width: 1.5rem; min-width: 0; height: 1.5rem; min-height: 0; padding: 0.25rem }
 
 @media (max-width: 30rem) {
+  .toolbar > button { padding-inline: 0.375rem }
+  .toolbar > button:not(.icon) > svg { display: none }
   .notebook { padding-inline: 0.625rem }
   .readings tr > :first-child { width: 1.5rem }
   .readings thead th { padding-inline: 0.25rem }

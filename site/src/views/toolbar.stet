@@ -1,9 +1,13 @@
+import browser
 import icons { Icon }
 import widgets/dialog
 import widgets/menus
 import ../rules/examples { Example, has_own_readings }
+import ../rules/leg_text { write_rows }
 import ../rules/notebook { Notebook }
+import ../rules/row { Row }
 import ../survey
+import ./import_dialog { ImportDialog }
 import ./readings { entry_id }
 
 // The surveyor's instruments are likely to be the same, so their unit and errors are kept.
@@ -34,7 +38,25 @@ fn may_replace_notebook() -> Bool {
   )
 }
 
+fn download_readings() {
+  Files.download(File([write_rows(survey.notebook.rows)], "readings.csv"))
+}
+
 pub view Toolbar() {
+  var is_importing = false
+
+  fn finish_import(rows: List<Row>) {
+    survey.open(Notebook { ..survey.notebook, title: "", rows })
+    @is_importing = false
+  }
+
+  if @is_importing {
+    <ImportDialog
+      warns={has_own_readings(survey.notebook)}
+      on.import={finish_import(value)}
+      on.close={@is_importing = false}
+    />
+  }
   <div class="row toolbar">
     <button class="ghost" on.click={start_new_loop()}><Icon name={icons.plus}/>"New loop"</button>
     <menus.Menu class="ghost">
@@ -43,6 +65,12 @@ pub view Toolbar() {
         <menus.MenuItem on.click={open_example(example)}>{example.label}</menus.MenuItem>
       }
     </menus.Menu>
+    <button class="ghost" on.click={@is_importing = true}>
+      <Icon name={icons.clipboard_paste}/>"Import"
+    </button>
+    <button class="ghost" on.click={download_readings()}>
+      <Icon name={icons.download}/>"Download"
+    </button>
     <button
       class="ghost icon"
       aria-label="Undo"

@@ -1,0 +1,67 @@
+// Legs as lines of text, for pasting in and for downloading.
+import csv
+import unicode
+import ./closure { most_legs }
+import ./reading { parse_thousandths }
+import ./row { Row }
+
+// A Size is a line's number, from 1.
+pub type Unreadable = not_five_columns(Size) | strange_headings(Size) | no_legs | too_many_legs
+
+// Each line has from, to, length, bearing and slope. The readings are taken just as they're
+// written, and a bad one is left for the notebook to point out.
+pub fn read_rows(text: Str) -> List<Row> {
+  var rows = List<Row>()
+  for index, line in text.lines() {
+    trimmed = unicode.trim(line)
+    if trimmed.is_empty() or trimmed.starts_with(";") { continue }
+    cells = five_cells(line) else fail Unreadable.not_five_columns(index + 1)
+    if rows.is_empty() and cells[2..].all(cell => is_a_word(cell)) {
+      if not are_usual_headings(cells) { fail Unreadable.strange_headings(index + 1) }
+      continue
+    }
+
+    if rows.size == most_legs { fail Unreadable.too_many_legs }
+    rows.push(Row(cells[0], cells[1], cells[2], cells[3], cells[4]))
+  }
+
+  if rows.is_empty() { fail Unreadable.no_legs }
+  rows
+}
+
+// A comma may be a decimal mark, so it's tried after the separators that can't be.
+fn five_cells(line: Str) -> List<Text>? {
+  for separator in [csv.Separator('\t'), ';', ','] {
+    cells = (csv.rows(line, separator) catch _ { continue }).first() else continue
+    if cells.size == 5 {
+      return cells.map(cell => Text(unicode.trim(csv.unescape_formula(cell))))
+    }
+  }
+
+  // This is how Survex has them, where a semicolon begins a comment.
+  words = unicode.trim(line).cut(';').0.words().list()
+  if words.size == 5 { words.map(word => Text(word)) } else { none }
+}
+
+fn is_a_word(cell: Str) -> Bool { not cell.is_empty() and parse_thousandths(cell) is none }
+
+// Columns in another order would be taken for blunders, so headings have to show that they aren't.
+fn are_usual_headings(cells: [Text]) -> Bool {
+  is_called(cells[2], ["len", "tape", "dist"])
+    and is_called(cells[3], ["bear", "comp", "azi"])
+    and is_called(cells[4], ["slope", "clino", "inc", "grad"])
+}
+
+fn is_called(heading: Str, beginnings: [Str]) -> Bool {
+  beginnings.any(beginning => heading.lower_ascii().starts_with(beginning))
+}
+
+pub fn write_rows(rows: [Row]) -> Text {
+  var writer = csv.Writer.for_people(',')
+  writer.write_row(["from", "to", "length", "bearing", "slope"])
+  for row in rows {
+    writer.write_row([row.from, row.to, row.length.text, row.bearing.text, row.slope.text])
+  }
+
+  writer.take_text()
+}

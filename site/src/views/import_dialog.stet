@@ -1,0 +1,75 @@
+import uploads
+import widgets/dialog
+import ../rules/closure { most_legs }
+import ../rules/leg_text { Unreadable, read_rows }
+import ../rules/row { Row }
+
+const sample = "A1  A2  11.27  037  -08\nA2  A3   9.17  343  -16"
+
+// `warns` is whether there are readings that the imported ones would replace.
+pub view ImportDialog(warns: Bool, on.import: List<Row>, on.close) {
+  var text = ""
+  var problem = ""
+
+  fn submit() {
+    rows = read_rows(@text) catch e {
+      @problem = explain(e)
+      return
+    }
+
+    on.import(rows)
+  }
+
+  action open_file(file: File) {
+    restart if running
+
+    if await Files.read_text(file) is some(contents) {
+      (@text, @problem) = (contents, "")
+    } else {
+      @problem = "That file couldn't be read as text."
+    }
+  }
+
+  <dialog.Dialog aria-label="Import legs" on.close={on.close()}>
+    <h2>"Import legs"</h2>
+    <form on.submit={submit()}>
+      <label>
+        "From, to, length, bearing and slope, one leg to a line"
+        <textarea
+          aria-label="Legs"
+          autofocus
+          spellcheck="false"
+          placeholder={sample}
+          value={edit @text}
+          on.input={@problem = ""}
+        ></textarea>
+        <small>"Paste from a spreadsheet, a CSV file or the data lines of a Survex file."</small>
+      </label>
+      if @problem != "" { <p class="alert danger" role="alert">{@problem}</p> }
+      if warns {
+        <p class="muted">"These will replace the readings that you have now."</p>
+      }
+      <footer>
+        <uploads.FileButton
+          class="ghost"
+          multiple={false}
+          on.files={for file in value { open_file(file) }}
+        >
+          "Choose a file"
+        </uploads.FileButton>
+        <button type="button" on.click={on.close()}>"Cancel"</button>
+        <button class="primary">"Use these legs"</button>
+      </footer>
+    </form>
+  </dialog.Dialog>
+}
+
+fn explain(problem: Unreadable) -> Text {
+  match problem {
+    :not_five_columns(line) => "Line {line} isn't a leg. It should have just those five columns."
+    :strange_headings(line) =>
+      "Line {line} looks like headings, but not from, to, length, bearing and slope in that order."
+    :no_legs => "There are no legs here yet."
+    :too_many_legs => "A loop can have at most {most_legs} legs."
+  }
+}
