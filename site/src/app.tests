@@ -1,6 +1,6 @@
 // The figures here were worked out by a separate program.
-import test_tabs { css, open_tab }
-import ./steps { headline, open_example }
+import test_tabs { BrowserTab, becomes_true, css, open_tab }
+import ./steps { gap, headline, open_example }
 
 with test_tabs
 
@@ -36,4 +36,46 @@ test "the page fits a phone, with no reading cut short" {
   expect not tab.overflows_horizontally("Tape error")
   tab.click("Accept 114.5 as the bearing of A6 → A7")
   expect not tab.overflows_horizontally(css("html"))
+}
+
+// A level ring of 6 m legs, whose last bearing is reversed.
+fn import_ring(tab: BrowserTab, legs: Int) {
+  lines = List.filled_by(legs, i => {
+    bearing = 360.0 * F64(i) / F64(legs) - if i == legs - 1 { 180.0 } else { 0.0 }
+    "S{i} S{(i + 1) % legs} 6.00 {bearing.to_fixed(2)} 0"
+  })
+
+  tab.click("Import")
+  tab.paste("Legs", lines.join("\n"))
+  tab.click("Use these legs")
+}
+
+test "the longest loop is judged, and can't be made longer" {
+  set_time_limit(120s)
+  tab = open_tab("/")
+  import_ring(tab, 500)
+  expect gap(tab) == "12.00 m" and tab.is_disabled("Add a leg")
+
+  // The leg across the ring is parallel to the reversed one, so it's just as good a suspect.
+  expect tab.texts(css(".what small"))[..2]
+    == ["in the bearing of S249 → S250", "in the bearing of S499 → S0"]
+
+  // The gap is to the south, and the first leg runs north.
+  tab.type("Length, leg 1", "6.1")
+  expect gap(tab) == "11.90 m"
+}
+
+test "a leg that's added to a long loop is scrolled to" {
+  tab = open_tab("/")
+  import_ring(tab, 120)
+  tab.click("Add a leg")
+  expect becomes_true(
+    1s,
+    () => tab.count("Length, leg 121") == 1 and tab.is_focused("Length, leg 121"),
+  )
+}
+
+test "nothing that's done at random breaks the page" {
+  set_time_limit(120s)
+  open_tab("/").run_random_steps(150)
 }

@@ -63,8 +63,9 @@ pub fn follow(rows: [Row]) -> Traverse {
   if rows.size > most_legs { return Traverse { hitch: :too_many_legs } }
 
   var stations: List<Text> = [ends_of(rows, 0).0], legs = List<Leg>()
+  var reached = Set<Text>()
   for index, row in rows {
-    if naming_hitch(rows, index, stations) is some(hitch) {
+    if naming_hitch(rows, index, stations, reached) is some(hitch) {
       return Traverse { stations, legs, hitch }
     }
 
@@ -72,20 +73,22 @@ pub fn follow(rows: [Row]) -> Traverse {
       else return Traverse { stations, legs, hitch: :unreadable(index, unreadable_field(row)) }
     legs.push(leg)
     stations.push(ends_of(rows, index).1)
+    reached.add(unicode.name_key(stations[index + 1]))
   }
 
   hitch = closing_hitch(stations)
   Traverse { stations, legs, hitch }
 }
 
-// What's wrong with going on from `stations` by the row at `index`, if anything is.
-fn naming_hitch(rows: [Row], index: Size, stations: [Text]) -> Hitch? {
+// What's wrong with going on from `stations` by the row at `index`, if anything is. `reached` has
+// the key of each station that a leg has ended at.
+fn naming_hitch(rows: [Row], index: Size, stations: [Text], reached: Set<Text>) -> Hitch? {
   (start, end) = ends_of(rows, index)
   if index > 0 and is_same_station(stations[index], stations[0]) { return :past_the_end(index) }
   if start.is_empty() or end.is_empty() { return :unnamed(index) }
   if is_same_station(start, end) { return :going_nowhere(index) }
   if not is_same_station(start, stations[index]) { return :detached(index) }
-  if stations[1..].any(station => is_same_station(station, end)) { return :revisiting(index) }
+  if reached.has(unicode.name_key(end)) { return :revisiting(index) }
   none
 }
 

@@ -37,15 +37,10 @@ pub view Readings() {
     cards={false}
     class="readings"
   >
-    view cell(line, field) {
-      index = line.leg - 1
-      row = survey.notebook.rows.get(index) else return
-      if columns.first_where(column => column.label() == field) is some(column) {
-        <Entry index={index} row={row} column={column}/>
-      } else if field == "leg" {
-        "{line.leg}"
-      } else {
-        <LegMenu index={index}/>
+    // Every row is drawn, and not just those in view, so that the keys can move to any of them.
+    view body() {
+      for index, row in @table.page key index {
+        <data_table.TableRow table={@table} index={index} row={row} cell={LegCell}/>
       }
     }
   </data_table.Table>
@@ -53,6 +48,19 @@ pub view Readings() {
     <Icon name={icons.plus}/>
     "Add a leg"
   </button>
+}
+
+view LegCell(line: Line, field: Text) {
+  index = line.leg - 1
+  row = survey.notebook.rows.get(index) else return
+
+  if columns.first_where(column => column.label() == field) is some(column) {
+    <Entry index={index} row={row} column={column}/>
+  } else if field == "leg" {
+    "{line.leg}"
+  } else {
+    <LegMenu index={index}/>
+  }
 }
 
 pub fn entry_id(index: Size, column: Column) -> HtmlName {

@@ -7,13 +7,11 @@ import ../rules/suspects { Suspect }
 import ../survey
 import ../words
 
-const fewest_shown = 4
-
 pub view SuspectList(inquiry: Inquiry) {
   var shows_all = false
 
-  // Every suspect that closes the loop is shown, however many there are.
-  live short_list = max(fewest_shown, inquiry.suspects.count(it => it.closes_the_loop()))
+  // The list is lengthened, within reason, to take in those that close the loop.
+  live short_list = inquiry.suspects.count(it => it.closes_the_loop()).clamp(4, 10)
   live shown = if @shows_all {
     inquiry.suspects.size
   } else {
