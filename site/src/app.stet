@@ -2,6 +2,7 @@ import widgets/dialog
 import widgets/shortcuts
 import widgets/toasts
 import widgets/tooltips
+import ./rules/row
 import ./survey
 import ./views/adjustment { Adjustment }
 import ./views/notebook_sheet { NotebookSheet }
@@ -9,6 +10,11 @@ import ./views/panels { Panels }
 import ./views/suspect_list { SuspectList }
 import ./views/toolbar { Toolbar }
 import ./views/verdict { VerdictBanner }
+
+// Nothing on the page corrects a reading but an Accept button, and nothing saves the notebook but
+// the edits in survey.stet.
+claim never uses row.accept except [suspect_list.accept]
+claim never uses Storage.set except [survey.save]
 
 type Step = back | forward
 

@@ -28,6 +28,11 @@ pub fn diagnose(rows: [Row], errors: Errors) -> Diagnosis {
   }
 
   claim every suspect in result.suspects() { suspect.is_honest(rows, legs, errors) }
+  claim every later in 0..result.suspects().size {
+    every earlier in 0..later {
+      result.suspects()[earlier].is_no_worse_than(result.suspects()[later])
+    }
+  }
 
   traverse = follow(rows)
   if traverse.hitch is some(hitch) { return Diagnosis { traverse, verdict: :unfinished(hitch) } }
