@@ -78,7 +78,7 @@ main { display: grid; grid-template-columns: minmax(0, 1fr); gap: 1.5rem 2rem; a
 /* These restyle extra/data_table. */
 .readings { --row-background: var(--sheet); max-height: 70vh; margin-bottom: 0.75rem }
 .readings table { width: 100%; min-width: 0; table-layout: fixed }
-.readings :is(td, th) { height: auto; padding: 1px 2px }
+.readings :is(td, th) { height: auto; padding: 1px 2px; border-color: transparent }
 .readings thead th { padding: 0.375rem 0.5rem }
 .readings tr > :first-child { width: 2rem; padding: 0; color: var(--muted-foreground); font-size: 0.8rem; text-align: start }
 .readings tr > :last-child { width: 2rem; padding: 0 }

@@ -33,6 +33,21 @@ pub fn Viewpoint.project(self, place: Offset) -> Point {
   }
 }
 
+// Of north and east, the way to face in which the loop looks more open from the side.
+pub fn clearer_facing(places: [Offset]) -> Int {
+  if area_seen(:side(90), places) > area_seen(:side(0), places) { 90 } else { 0 }
+}
+
+fn area_seen(viewpoint: Viewpoint, places: [Offset]) -> F64 {
+  var doubled = 0.0
+  for i in 1..places.size {
+    (from, to) = (viewpoint.project(places[i - 1]), viewpoint.project(places[i]))
+    doubled += from.x * to.y - to.x * from.y
+  }
+
+  doubled.abs() / 2.0
+}
+
 // `scale` is in pixels to the thousandth, and is the same across the picture as up it.
 pub data Frame { viewpoint: Viewpoint, middle: Point, scale: F64 }
 

@@ -25,3 +25,8 @@ test "the scale bar is a round distance" {
   expect fit(:above, [Offset {}, corner]).scale_bar() == 2000
   expect fit(:above, []).scale_bar() == 200
 }
+
+test "the side view faces the loop, and not its edge" {
+  expect clearer_facing([Offset {}, Offset { east: 900 }, Offset { up: 500 }]) == 0
+  expect clearer_facing([Offset {}, Offset { north: 900 }, Offset { up: 500 }]) == 90
+}

@@ -12,15 +12,16 @@ pub data Label { name: Text, at: Point }
 
 // Puts each name outside its station's bend, or else somewhere round it that no line crosses. A
 // name is left out if it would cover another. The last point is taken to be joined to the first.
-pub fn place_labels(names: [Text], points: [Point]) -> List<Label> {
+pub fn place_labels(names: [Text], points: [Point], other_line: [Point] = []) -> List<Label> {
   var labels = List<Label>()
   for i, name in names {
     outside = outward(points[..names.size], i)
     choices = turns
       .map(turn => label_beside(points[i], name, outside + turn.to_radians()))
       .filter(label => not labels.any(other => label.overlaps(other)))
-    best = choices.first_where(label => not label.is_crossed(points))
-      else (choices.first() else continue)
+    best = choices.first_where(
+      label => not label.is_crossed(points) and not label.is_crossed(other_line)
+    ) else (choices.first() else continue)
     labels.push(best)
   }
 

@@ -13,6 +13,7 @@ pub view Drawing(viewpoint: Viewpoint, label: Str) {
   var zoom = Zoom()
   live picture = fit(viewpoint, survey.places + preview.places)
   live typed = @picture.points_of(survey.places)
+  live corrected = @picture.points_of(preview.places)
 
   <Zoomable label={label} zoom={edit @zoom}>
     <svg
@@ -35,9 +36,9 @@ pub view Drawing(viewpoint: Viewpoint, label: Str) {
         <Shifts picture={@picture}/>
       }
       if preview.suspect is some(suspect) {
-        <Trial suspect={suspect} typed={@typed} corrected={@picture.points_of(preview.places)}/>
+        <Trial suspect={suspect} typed={@typed} corrected={@corrected}/>
       }
-      <Stations points={@typed} zoom={@zoom.scale}/>
+      <Stations points={@typed} corrected={@corrected} zoom={@zoom.scale}/>
       <ScaleBar picture={@picture}/>
       if viewpoint == :above { <NorthArrow/> }
     </svg>
@@ -112,10 +113,14 @@ fn station_names(diagnosis: Diagnosis) -> List<Text> {
   names
 }
 
+fn enlarged(points: [Point], zoom: F64) -> List<Point> {
+  points.map(point => Point { x: point.x * zoom, y: point.y * zoom })
+}
+
 // Names keep their size as the picture is zoomed, so they're laid out on the enlarged points.
-view Stations(points: List<Point>, zoom: F64) {
+view Stations(points: List<Point>, corrected: List<Point>, zoom: F64) {
   live names = station_names(survey.diagnosis)
-  live enlarged = points.map(point => Point { x: point.x * zoom, y: point.y * zoom })
+  live labels = place_labels(@names, enlarged(points, zoom), other_line: enlarged(corrected, zoom))
 
   // The first station is drawn last, to be on top.
   for i, point in reverse points key i {
@@ -127,7 +132,7 @@ view Stations(points: List<Point>, zoom: F64) {
       r={(if i == 0 { 5.5 } else { 3.0 }) / zoom}
     />
   }
-  for i, label in place_labels(@names, @enlarged) key i {
+  for i, label in @labels key i {
     <text class="name" x={label.at.x / zoom} y={label.at.y / zoom}>{label.name}</text>
   }
 }

@@ -42,6 +42,9 @@ test "the loop and its gap are drawn to scale from above" {
 
 test "the view from the side can be turned" {
   tab = open_tab("/")
+  expect tab.is_visible("Facing 090°")
+  expect_line(tab, "#side", ".typed", cascade.map(place => (-place.1, place.2)))
+  tab.type("Facing", "0")
   expect_line(tab, "#side", ".typed", cascade.map(place => (place.0, place.2)))
   tab.type("Facing", "270")
   expect_line(tab, "#side", ".typed", cascade.map(place => (place.1, place.2)))

@@ -43,7 +43,7 @@ pub view ImportDialog(warns: Bool, on.import: List<Row>, on.close) {
           value={edit @text}
           on.input={@problem = ""}
         ></textarea>
-        <small>"Paste from a spreadsheet, a CSV file or the data lines of a Survex file."</small>
+        <small>"Paste from a spreadsheet, or paste Survex data lines."</small>
       </label>
       if @problem != "" { <p class="alert danger" role="alert">{@problem}</p> }
       if warns {

@@ -22,7 +22,7 @@ pub view NotebookSheet() {
       </select>
     </header>
     <p class="hint">
-      "List the legs in order round the loop, with angles in degrees. A leg may be measured in either direction."
+      "List the legs in order, ending back at the first station. A leg may be measured in either direction. Angles are in degrees."
     </p>
     <Readings/>
     // On a narrow screen, the verdict is too far above the table to be read while typing.

@@ -1,4 +1,5 @@
 // The two views of the loop, side by side.
+import ../drawing/frame { clearer_facing }
 import ../drawing/shifts { enlargement }
 import ../preview
 import ../survey
@@ -6,7 +7,8 @@ import ./close_up { Aspect, CloseUp }
 import ./drawing { Drawing }
 
 pub view Panels() {
-  var facing = 0
+  var chosen_facing: Int? = none
+  live facing = @chosen_facing else clearer_facing(survey.places)
 
   <div class="panels dark">
     <figure id="plan">
@@ -19,7 +21,14 @@ pub view Panels() {
         <h2>"From the side"</h2>
         <label>
           <span>"Facing {@facing.zero_pad(3)}°"</span>
-          <input type="range" aria-label="Facing" min="0" max="360" value={edit @facing}/>
+          <input
+            type="range"
+            aria-label="Facing"
+            min="0"
+            max="360"
+            value={@facing}
+            on.input={@chosen_facing = value}
+          />
         </label>
       </header>
       <Drawing viewpoint={:side(@facing)} label="The loop from the side"/>

@@ -7,13 +7,14 @@ input {
   min-height: 0;
   padding: 0 0.375rem;
   border-color: transparent;
-  background: none;
+  background: color-mix(in srgb, var(--paper) 55%, transparent);
   box-shadow: none;
   font: 0.95rem var(--font-readings);
   text-align: inherit;
 }
 
-input:hover, input:focus, input:placeholder-shown { border-color: var(--input) }
+input:hover, input:placeholder-shown { border-color: var(--input) }
+input:focus { outline: 2px solid var(--primary); outline-offset: -2px }
 input[aria-invalid="true"] { border-color: var(--open); color: var(--open) }
 
 .is-suspect input {
@@ -24,9 +25,10 @@ input[aria-invalid="true"] { border-color: var(--open); color: var(--open) }
 
 /* As in a real notebook, the old reading is crossed out. A level stroke would hide a minus sign. */
 del {
+  position: relative;
   display: block;
   width: fit-content;
-  margin: 0.25rem 0.4375rem -0.375rem auto;
+  margin: 0.125rem 0.4375rem -0.25rem auto;
   background: linear-gradient(to top left, #0000 46%, currentColor 48% 52%, #0000 54%);
   text-decoration: none;
   color: var(--open);
