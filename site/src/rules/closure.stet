@@ -71,6 +71,10 @@ pub fn Closure.is_ordinary(self) -> Bool { @level.is_within() and @height.is_wit
 pub fn Totals.closure(self) -> Closure {
   claim result.gap == @gap
   claim if @is_within_expected_error() { result.is_ordinary() }
+
+  // The figures are the true ones, rounded, and they alone decide the verdict.
+  claim result.is_ordinary()
+    == (result.level.gap <= result.level.allowed and result.height.gap <= result.height.allowed)
   claim is_nearest(result.distance, @level_squared() + @height_squared())
   claim is_nearest(result.level.gap, @level_squared())
   claim is_nearest(result.height.gap, @height_squared())
