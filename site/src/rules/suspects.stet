@@ -90,9 +90,10 @@ pub proof fn keeps_its_promise(
   require differs_only_by(new_rows, rows, suspect.correction) and are_read_from(new_legs, new_rows)
   claim if closure_of(new_legs, errors) returns measured { measured == suspect.remaining }
 
+  // No station's name has changed, so no leg has turned round, and only the one leg reads
+  // differently.
   index = suspect.correction.index
   prove every i in 0..rows.size { is_backward(new_rows, i) == is_backward(rows, i) }
-  prove new_legs[index] == suspect.leg
   prove every i in 0..rows.size { i == index or new_legs[i] == legs[i] }
   prove new_legs == legs.with_item_at(index, suspect.leg)
 }
