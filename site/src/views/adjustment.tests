@@ -35,3 +35,14 @@ test "the stations can be downloaded" {
   expect lines.size == 11 and lines[0] == "name,east,north,up,moved"
   expect lines[7] == "A7,37.97,10.05,-13.15,0.10"
 }
+
+test "a wide gap that's expected is spread in every direction" {
+  tab = open_tab("/")
+  tab.type("Compass error", "3")
+  tab.press("enter")
+
+  // A10 is 100.85 m round the 115.42 m, so it takes back 87% of 3.283 west, 4.063 south and 0.032
+  // down.
+  cells = tab.texts(css(".adjustment tbody :is(td, th)")).filter(text => text != "")
+  expect cells[45..] == ["A10", "11.69", "-8.37", "-2.03", "4.56"]
+}

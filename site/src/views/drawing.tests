@@ -65,6 +65,7 @@ test "picking a suspect draws its correction, and changes nothing" {
 
   tab.click(css(".suspects li:nth-child(2) .pick"))
   wait(1s)
+  expect tab.texts(css(".legend li")) == ["As typed", "The gap", "Suspect leg", "With 330 for 303"]
   expect_line(tab, "#plan", ".trial", [(8.82, -11.92), (1.60, 0.57)])
   expect_line(tab, "#plan", ".typed", cascade.map(place => (place.0, place.1)))
   expect gap(tab) == "5.22 m" and tab.is_disabled("Undo")
