@@ -66,15 +66,17 @@ fn hundredths(squared: Int) -> Int { (squared.isqrt() + 5) / 10 }
 // since a survey is usually much surer of its heights than of its plan.
 pub data Closure { gap: Offset, distance: Int, level: Gauge, height: Gauge }
 
-pub fn Closure.is_ordinary(self) -> Bool { @level.is_within() and @height.is_within() }
+pub fn Closure.is_ordinary(self) -> Bool {
+  claim result == (@level.gap <= @level.allowed and @height.gap <= @height.allowed)
+
+  @level.is_within() and @height.is_within()
+}
 
 pub fn Totals.closure(self) -> Closure {
   claim result.gap == @gap
   claim if @is_within_expected_error() { result.is_ordinary() }
 
-  // The figures are the true ones, rounded, and they alone decide the verdict.
-  claim result.is_ordinary()
-    == (result.level.gap <= result.level.allowed and result.height.gap <= result.height.allowed)
+  // The figures are the true ones, rounded.
   claim is_nearest(result.distance, @level_squared() + @height_squared())
   claim is_nearest(result.level.gap, @level_squared())
   claim is_nearest(result.height.gap, @height_squared())
