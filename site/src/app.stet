@@ -7,6 +7,7 @@ import ./survey
 import ./views/adjustment { Adjustment }
 import ./views/notebook_sheet { NotebookSheet }
 import ./views/panels { Panels }
+import ./views/readings
 import ./views/suspect_list { SuspectList }
 import ./views/toolbar { Toolbar }
 import ./views/verdict { VerdictBanner }
@@ -15,6 +16,20 @@ import ./views/verdict { VerdictBanner }
 // the edits in survey.stet.
 claim never uses row.accept except [suspect_list.accept]
 claim never uses Storage.set except [survey.save]
+
+// Every other edit goes through `Notebook.apply`, whose claims say which readings it leaves alone.
+claim never uses survey.save except [
+  survey.apply,
+  survey.accept,
+  survey.open,
+  survey.step_back,
+  survey.step_forward,
+]
+
+// A reading is typed over, removed or replaced only by the controls that say so.
+claim never uses survey.write except [readings.Entry]
+claim never uses survey.remove_leg except [readings.LegMenu]
+claim never uses survey.open except [toolbar.start_new_loop, toolbar.open_example, toolbar.Toolbar]
 
 type Step = back | forward
 

@@ -24,3 +24,8 @@ pub fn type_leg(tab: BrowserTab, leg: Int, length: Str, bearing: Str, slope: Str
     tab.press("enter")
   }
 }
+
+pub fn act_on_leg(tab: BrowserTab, leg: Int, action: Str) {
+  tab.click("Actions for leg {leg}")
+  tab.click(role(:menuitem, action))
+}

@@ -5,7 +5,7 @@ import ./rules/diagnosis { diagnose }
 import ./rules/examples { Example }
 import ./rules/instruments { Errors }
 import ./rules/leg { positions }
-import ./rules/notebook { Column, Notebook }
+import ./rules/notebook { Change, Column, Notebook }
 import ./rules/reading { Unit }
 import ./rules/row { Correction }
 
@@ -33,17 +33,17 @@ fn save(make_change: fn(edit Notebook)) {
 }
 
 // Makes a change that Undo takes back as one step.
-fn change(make_change: fn(edit Notebook)) {
+fn take_step(make_change: fn(edit Notebook)) {
   before = copy @notebook
   save(it => make_change(edit it))
   @being_written = none
   if @notebook != before { @history.record(before) }
 }
 
-// All that's typed into one field, until the focus leaves it, is a single step.
-fn keep_writing(spot: Spot, make_change: fn(edit Notebook)) {
-  if @being_written == spot { return save(it => make_change(edit it)) }
-  change(it => make_change(edit it))
+// All that's typed into one spot, until the focus leaves it, is a single step.
+fn apply(change: Change, spot: Spot? = none) {
+  if spot is not none and @being_written == spot { return save(it => it.apply(change)) }
+  take_step(it => it.apply(change))
   @being_written = spot
 }
 
@@ -55,25 +55,22 @@ fn forget_history() {
 pub fn finish_writing() { @being_written = none }
 
 pub fn write(index: Size, column: Column, text: Str) {
-  keep_writing(:cell(index, column), it => it.write(index, column, text))
+  apply(:write(index, column, text), spot: :cell(index, column))
 }
 
-pub fn write_title(text: Str) { keep_writing(:title, it => it.title = text) }
+pub fn write_title(text: Str) { apply(:write_title(text), spot: :title) }
+pub fn set_errors(errors: Errors) { apply(:set_errors(errors)) }
+pub fn set_unit(unit: Unit) { apply(:set_unit(unit)) }
+pub fn add_leg() { apply(:add_leg) }
+pub fn insert_leg_after(index: Size) { apply(:insert_leg_after(index)) }
+pub fn remove_leg(index: Size) { apply(:remove_leg(index)) }
 
-pub fn open(other: Notebook) { change(it => it = other) }
-pub fn set_errors(errors: Errors) { change(it => it.errors = errors) }
-pub fn set_unit(unit: Unit) { change(it => it.set_unit(unit)) }
-pub fn add_leg() { change(it => it.add_leg()) }
-pub fn insert_leg_after(index: Size) { change(it => it.insert_leg_after(index)) }
-
-pub fn remove_leg(index: Size) {
-  change(it => if index < it.rows.size { _ = it.rows.remove(index) })
-}
+pub fn open(other: Notebook) { take_step(it => it = other) }
 
 // Returns false if the reading has changed since the correction was suggested.
 pub fn accept(correction: Correction) -> Bool {
   var is_accepted = false
-  change(it => is_accepted = row.accept(edit it.rows, correction))
+  take_step(it => is_accepted = row.accept(edit it.rows, correction))
   is_accepted
 }
 

@@ -1,5 +1,5 @@
-import test_tabs { css, open_tab }
-import ./steps { entries, gap, headline, open_example }
+import test_tabs { BrowserTab, css, open_tab }
+import ./steps { act_on_leg, entries, gap, headline, open_example }
 
 with test_tabs
 
@@ -61,4 +61,44 @@ test "the page goes on working if nothing can be saved" {
   tab.set_storage_full(true)
   tab.click("Accept 114 as the bearing of A6 → A7")
   expect gap(tab) == "0.17 m"
+}
+
+// Expects just these fields, with the first example's slip crossed out beside its correction.
+fn expect_corrected_sheet(tab: BrowserTab, expected: [Text]) {
+  expect tab.count(css(".entry")) == expected.size and entries(tab, expected.size / 5) == expected
+  expect tab.texts(css(".entry del")) == ["141"]
+}
+
+test "no other edit touches a reading, whether it's oddly typed or has been corrected" {
+  tab = open_tab("/")
+  tab.type("Length, leg 2", " 9,170")
+  tab.click("Accept 114 as the bearing of A6 → A7")
+  var expected = entries(tab, 10)
+  expect expected[7] == " 9,170" and expected[28] == "114"
+
+  tab.type("Name of the loop", "Sump Bypass")
+  tab.click("Rough")
+  tab.type("Tape error", "0.1")
+  tab.press("enter")
+  tab.type("Unit of length", "feet")
+  tab.click("Download")
+  tab.click("Download CSV")
+  expect_corrected_sheet(tab, expected)
+
+  tab.type("Slope, leg 6", "+9")
+  tab.type("To, leg 6", "a7")
+  (expected[29], expected[26]) = ("+9", "a7")
+  expect_corrected_sheet(tab, expected)
+
+  tab.click("Add a leg")
+  expected += ["A1", "A11", "", "", ""]
+  expect_corrected_sheet(tab, expected)
+
+  act_on_leg(tab, 2, "Insert a leg below")
+  expected = expected[..10] + ["A3", "", "", "", ""] + expected[10..]
+  expect_corrected_sheet(tab, expected)
+
+  act_on_leg(tab, 4, "Remove this leg")
+  expected.remove_range(15, 20)
+  expect_corrected_sheet(tab, expected)
 }

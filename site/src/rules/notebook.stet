@@ -36,8 +36,71 @@ pub fn Column.text_in(self, row: Row) -> Text {
   }
 }
 
+// All that can be done to a notebook, short of accepting a correction or opening another.
+pub type Change =
+  | write(Size, Column, Text)
+  | write_title(Text)
+  | set_errors(Errors)
+  | set_unit(Unit)
+  | add_leg
+  | insert_leg_after(Size)
+  | remove_leg(Size)
+
+pub fn Notebook.apply(edit self, change: Change) {
+  // No reading or station changes, but for the one that's typed over or the leg that's removed.
+  // The last arm covers any change that's added later.
+  spec before = old @rows
+  claim match change {
+    :write(index, column, text) if index < before.size => @rows.size == before.size
+      and @rows.without(index) == before.without(index)
+      and is_typed_over(@rows[index], before[index], column, text)
+    :add_leg => has_gained_a_blank_leg(@rows, before, before.size)
+    :insert_leg_after(index) if index < before.size =>
+      has_gained_a_blank_leg(@rows, before, index + 1)
+    :remove_leg(index) if index < before.size => @rows == before.without(index)
+    else => @rows == before
+  }
+
+  // The rest is what was last entered.
+  claim @title == if change is :write_title(title) { title } else { old @title }
+  claim @unit == if change is :set_unit(unit) { unit } else { old @unit }
+  claim match change {
+    :set_errors(errors) => @errors == errors
+    :set_unit(_) => @errors == old @errors or any kit: Kit { kit.errors(old @unit) == old @errors }
+    else => @errors == old @errors
+  }
+
+  match change {
+    :write(index, column, text) => @write(index, column, text)
+    :write_title(title) => @title = title
+    :set_errors(errors) => @errors = errors
+    :set_unit(unit) => @set_unit(unit)
+    :add_leg => @add_leg()
+    :insert_leg_after(index) => @insert_leg_after(index)
+    :remove_leg(index) => if index < @rows.size { _ = @rows.remove(index) }
+  }
+}
+
+// These two name a row's fields themselves, so that they don't share a slip with `Row.with_cell`.
+spec fn is_typed_over(after: Row, before: Row, column: Column, text: Str) -> Bool {
+  typed = Cell { text, was: none }
+  after == match column {
+    :from => Row { ..before, from: text }
+    :to => Row { ..before, to: text }
+    :reading(:length) => Row { ..before, length: typed }
+    :reading(:bearing) => Row { ..before, bearing: typed }
+    :reading(:slope) => Row { ..before, slope: typed }
+  }
+}
+
+spec fn has_gained_a_blank_leg(after: [Row], before: [Row], index: Int) -> Bool {
+  0 <= index < after.size
+    and after.without(index) == before
+    and after[index] == Row { from: after[index].from, to: after[index].to }
+}
+
 // Typing over a corrected reading makes it the surveyor's own again.
-pub fn Notebook.write(edit self, index: Size, column: Column, text: Str) {
+fn Notebook.write(edit self, index: Size, column: Column, text: Str) {
   row = @rows.get(index) else return
   @rows[index] = match column {
     :from => Row { ..row, from: text }
@@ -47,7 +110,7 @@ pub fn Notebook.write(edit self, index: Size, column: Column, text: Str) {
 }
 
 // No typed number is converted. But errors that came from a kit are taken from it again.
-pub fn Notebook.set_unit(edit self, unit: Unit) {
+fn Notebook.set_unit(edit self, unit: Unit) {
   claim identical(@rows, old @rows)
 
   if Kit.all.first_where(kit => kit.errors(@unit) == @errors) is some(kit) {
@@ -58,7 +121,7 @@ pub fn Notebook.set_unit(edit self, unit: Unit) {
 }
 
 // Adds a leg with no readings, from the end of the last one to a new station.
-pub fn Notebook.add_leg(edit self) {
+fn Notebook.add_leg(edit self) {
   from: Text = if @rows.is_empty() { "1" } else { ends_of(@rows, @rows.size - 1).1 }
   var to = next_name(from)
   while @rows.any(row => touches(row, to)) { to = next_name(to) }
@@ -66,7 +129,7 @@ pub fn Notebook.add_leg(edit self) {
 }
 
 // Puts a leg with no readings after the one at `index`, for a leg that was missed in copying.
-pub fn Notebook.insert_leg_after(edit self, index: Size) {
+fn Notebook.insert_leg_after(edit self, index: Size) {
   if index >= @rows.size { return }
   @rows.insert(index + 1, Row { from: ends_of(@rows, index).1, to: "" })
 }

@@ -4,6 +4,8 @@ import ./reading { Field }
 // If a correction has been accepted, `was` has what the surveyor typed, to show crossed out.
 pub data Cell { text: Text = "", was: Text? = none }
 
+spec fn Cell.as_typed(self) -> Text { @was else @text }
+
 pub data Row {
   from: Text,
   to: Text,
@@ -67,6 +69,11 @@ pub fn Row.before_corrections(self) -> Row {
 pub fn accept(edit rows: List<Row>, correction: Correction) -> Bool {
   claim result == correction.fits(old rows)
   claim if result { differs_only_by(rows, old rows, correction) } else { identical(rows, old rows) }
+
+  // However often a reading is corrected, what was typed is never lost.
+  claim every i, row in old rows {
+    every field: Field { rows[i].cell(field).as_typed() == row.cell(field).as_typed() }
+  }
 
   if not correction.fits(rows) { return false }
   rows[correction.index] = rows[correction.index].corrected(correction)

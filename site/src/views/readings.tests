@@ -1,12 +1,7 @@
-import test_tabs { BrowserTab, css, open_tab, role }
-import ../steps { detail, entries, gap, headline, type_leg }
+import test_tabs { css, open_tab }
+import ../steps { act_on_leg, detail, entries, gap, headline, type_leg }
 
 with test_tabs
-
-fn act_on_leg(tab: BrowserTab, leg: Int, action: Str) {
-  tab.click("Actions for leg {leg}")
-  tab.click(role(:menuitem, action))
-}
 
 test "a loop is typed in with the Enter key, and judged once it's finished" {
   tab = open_tab("/")

@@ -16,7 +16,7 @@ action start_new_loop() {
 
   if not await may_replace_notebook() { return }
   var blank = Notebook { unit: survey.unit, errors: survey.notebook.errors }
-  blank.add_leg()
+  blank.apply(:add_leg)
   survey.open(blank)
   Window.focus(entry_id(0, :reading(:length)))
 }
