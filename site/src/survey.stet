@@ -32,19 +32,21 @@ fn save(make_change: fn(edit Notebook)) {
   @saved.set(changed)
 }
 
-// Makes a change that Undo takes back as one step.
-fn take_step(make_change: fn(edit Notebook)) {
+// Makes a change that Undo takes back as one step. If nothing changes, then there's no step, and
+// none for later typing at `spot` to join.
+fn take_step(make_change: fn(edit Notebook), spot: Spot? = none) {
   before = copy @notebook
   save(it => make_change(edit it))
   @being_written = none
-  if @notebook != before { @history.record(before) }
+  if @notebook == before { return }
+  @history.record(before)
+  @being_written = spot
 }
 
 // All that's typed into one spot, until the focus leaves it, is a single step.
 fn apply(change: Change, spot: Spot? = none) {
   if spot is not none and @being_written == spot { return save(it => it.apply(change)) }
-  take_step(it => it.apply(change))
-  @being_written = spot
+  take_step(it => it.apply(change), spot: spot)
 }
 
 fn forget_history() {

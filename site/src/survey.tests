@@ -102,3 +102,16 @@ test "no other edit touches a reading, whether it's oddly typed or has been corr
   expected.remove_range(15, 20)
   expect_corrected_sheet(tab, expected)
 }
+
+test "typing is a step of its own, even if its first key changes nothing" {
+  tab = open_tab("/")
+  tab.type("Length, leg 1", "5")
+  tab.type("Length, leg 2", "7")
+  tab.click("Undo")
+  for text in ["5", "55"] { tab.type("Length, leg 1", text) }
+
+  // A Redo here would put back a notebook that doesn't have the 55.
+  expect tab.is_disabled("Redo")
+  tab.click("Undo")
+  expect tab.value("Length, leg 1") == "5"
+}
