@@ -1,6 +1,7 @@
 // The notebook that's open. Other files can read it, and can change it only through this one.
 import storage
 import extra/undo
+import widgets/toasts
 import ./rules/diagnosis { diagnose }
 import ./rules/examples { Example }
 import ./rules/instruments { Errors }
@@ -26,27 +27,40 @@ pub live places = positions(@diagnosis.traverse.legs)
 pub live can_undo = @history.can_undo()
 pub live can_redo = @history.can_redo()
 
-fn save(make_change: fn(edit Notebook)) {
+// A tab that was asleep may not have heard of another tab's change. Then it catches up in place of
+// making its own, which was meant for the old readings, and returns false.
+fn save(make_change: fn(edit Notebook)) -> ignorable Bool {
   var changed = copy @notebook
+  @saved.read_again()
+  if @notebook != changed {
+    forget_history()
+    toasts.show("Another tab had changed this loop, and here's how it stands. Please try again.")
+    return false
+  }
+
   make_change(edit changed)
   @saved.set(changed)
+  true
 }
 
 // Makes a change that Undo takes back as one step. If nothing changes, then there's no step, and
 // none for later typing at `spot` to join.
 fn take_step(make_change: fn(edit Notebook), spot: Spot? = none) {
   before = copy @notebook
-  save(it => make_change(edit it))
+  is_saved = save(it => make_change(edit it))
   @being_written = none
-  if @notebook == before { return }
+  if not is_saved or @notebook == before { return }
   @history.record(before)
   @being_written = spot
 }
 
 // All that's typed into one spot, until the focus leaves it, is a single step.
 fn apply(change: Change, spot: Spot? = none) {
-  if spot is not none and @being_written == spot { return save(it => it.apply(change)) }
-  take_step(it => it.apply(change), spot: spot)
+  if spot is not none and @being_written == spot {
+    save(it => it.apply(change))
+  } else {
+    take_step(it => it.apply(change), spot: spot)
+  }
 }
 
 fn forget_history() {

@@ -32,6 +32,32 @@ test "two tabs share the notebook, and neither can undo over the other's work" {
   expect first.value("Bearing, leg 6") == "114"
 }
 
+type Attempt = keep_typing | choose_a_kit | remove_a_leg | accept | undo
+
+test "a tab that slept through another's typing catches up, and doesn't save over it" {
+  set_time_limit(120s)
+  tab = open_tab("/")
+  tab.type("Length, leg 1", "11.3")
+  stored = tab.stored(:local, "notebook") else panic("typing is saved")
+  tab.store(:local, "notebook", stored.replace("9.17", "9.19"), is_heard: false)
+  var expected = entries(tab, 10)
+  expected[7] = "9.19"
+
+  match Attempt.all[each(0..5)] {
+    :keep_typing => tab.press_in("Length, leg 1", "1")
+    :choose_a_kit => tab.click("Rough")
+    :remove_a_leg => act_on_leg(tab, 2, "Remove this leg")
+    :accept => tab.click("Accept 114 as the bearing of A6 → A7")
+    :undo => tab.click("Undo")
+  }
+
+  expect entries(tab, 10) == expected and tab.is_disabled("Undo")
+  expect tab.screen().contains("Another tab had changed this loop")
+  tab.click("Rough")
+  tab.reload()
+  expect entries(tab, 10) == expected and tab.value("Tape error") == "0.25"
+}
+
 test "the page asks before it replaces typed readings, but not an example's" {
   tab = open_tab("/")
   tab.click("Accept 114 as the bearing of A6 → A7")
@@ -63,6 +89,15 @@ test "the page goes on working if nothing can be saved" {
   expect gap(tab) == "0.17 m"
 }
 
+test "what couldn't be saved isn't lost at the next edit" {
+  tab = open_tab("/")
+  if each(false, true) { tab.type("Length, leg 1", "11.3") }
+  tab.set_storage_full(true)
+  tab.type("Length, leg 2", "9.1700")
+  tab.type("Length, leg 3", "11.1500")
+  expect tab.value("Length, leg 2") == "9.1700" and tab.value("Length, leg 3") == "11.1500"
+}
+
 // Expects just these fields, with the first example's slip crossed out beside its correction.
 fn expect_corrected_sheet(tab: BrowserTab, expected: [Text]) {
   expect tab.count(css(".entry")) == expected.size and entries(tab, expected.size / 5) == expected
@@ -70,6 +105,7 @@ fn expect_corrected_sheet(tab: BrowserTab, expected: [Text]) {
 }
 
 test "no other edit touches a reading, whether it's oddly typed or has been corrected" {
+  set_time_limit(120s)
   tab = open_tab("/")
   tab.type("Length, leg 2", " 9,170")
   tab.click("Accept 114 as the bearing of A6 → A7")
