@@ -3,7 +3,7 @@ import ./closure { Closure, closure_of, totals_of }
 import ./instruments { Errors }
 import ./row { Row }
 import ./suspects { Suspect, rank, try_everything }
-import ./traverse { Hitch, Traverse, are_read_from, follow }
+import ./traverse { Hitch, Traverse, follow, is_loop_through }
 
 // `tried` counts the corrections that were tried, and `suspects` has those that help, best first.
 pub data Inquiry { closure: Closure, suspects: List<Suspect>, tried: Size }
@@ -17,8 +17,11 @@ pub fn diagnose(rows: [Row], errors: Errors) -> Diagnosis {
 
   // A verdict is given on every finished loop and on nothing else, and is about the typed readings.
   claim (result.verdict is :unfinished(_)) == (result.traverse.hitch is not none)
+  claim every stations: List<Text> {
+    if is_loop_through(rows, stations) { result.verdict is not :unfinished(_) }
+  }
   claim if result.verdict is not :unfinished(_) {
-    are_read_from(legs, rows) and result.closure() == closure_of(legs, errors)
+    result.traverse.is_round(rows) and result.closure() == closure_of(legs, errors)
   }
 
   // A loop that's within the expected error is never accused, and one that's beyond it always is.

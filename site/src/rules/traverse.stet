@@ -5,6 +5,8 @@ import ./leg { Leg }
 import ./reading { Bearing, Field, Length, Slope, parse_thousandths }
 import ./row { Row }
 
+part proofs/traverse
+
 pub const fewest_legs = 3
 
 // Why the rows aren't a loop. A Size is the index of the row that's in the way.
@@ -32,6 +34,8 @@ pub fn touches(row: Row, station: Str) -> Bool {
 // Surveyors often leapfrog, and measure every other leg backward. A leg's neighbor tells which of
 // its ends comes first.
 pub fn is_backward(rows: [Row], index: Size) -> Bool {
+  claim result == seems_backward(rows, index)
+
   if index > 0 { return not touches(rows[index - 1], rows[index].from) }
   rows.size > 1 and touches(rows[1], rows[0].from) and not touches(rows[1], rows[0].to)
 }
@@ -52,12 +56,60 @@ pub spec fn are_read_from(legs: [Leg], rows: [Row]) -> Bool {
 
 // The names at the two ends of a row, in the order that the loop comes to them.
 pub fn ends_of(rows: [Row], index: Size) -> (Text, Text) {
+  claim key(result.0) == start_key(rows, index)
+  claim key(result.1) == end_key(rows, index)
+
   (from, to) = (unicode.trim(rows[index].from), unicode.trim(rows[index].to))
   if is_backward(rows, index) { (to, from) } else { (from, to) }
 }
 
+spec fn key(name: Str) -> [u8] { unicode.name_key(name) }
+
+// Whether the row was measured from `start` to `end`.
+spec fn runs(row: Row, start: Str, end: Str) -> Bool {
+  key(row.from) == key(start) and key(row.to) == key(end)
+}
+
+// What README.md means by a loop: 3 to 500 legs with good readings, each of which joins one of
+// `stations` to the next in either direction. It ends at its first station, and visits no other
+// twice.
+pub spec fn is_loop_through(rows: [Row], stations: [Text]) -> Bool {
+  3 <= rows.size <= 500
+    and stations.size == rows.size + 1
+    and key(stations[rows.size]) == key(stations[0])
+    and (every later in 0..rows.size {
+      every earlier in 0..later { key(stations[earlier]) != key(stations[later]) }
+    })
+    and every i, row in rows {
+      (runs(row, stations[i], stations[i + 1]) or runs(row, stations[i + 1], stations[i]))
+        and is_filled_in(row)
+    }
+}
+
+spec fn is_filled_in(row: Row) -> Bool {
+  unicode.trim(row.from) != "" and unicode.trim(row.to) != "" and read_leg(row, false) is not none
+}
+
+// Whether the rows are a loop through these stations, and these legs are their readings. A leg
+// counts as backward just if it was measured against the loop.
+pub spec fn Traverse.is_round(self, rows: [Row]) -> Bool {
+  is_loop_through(rows, @stations) and are_read_from(@legs, rows) and every i, leg in @legs {
+    leg.is_backward == runs(rows[i], @stations[i + 1], @stations[i])
+  }
+}
+
 pub fn follow(rows: [Row]) -> Traverse {
-  claim if result.hitch is none { are_read_from(result.legs, rows) }
+  // There's no hitch just if the rows are a loop.
+  claim if result.hitch is none { result.is_round(rows) }
+  claim every stations: List<Text> {
+    if is_loop_through(rows, stations) { result.hitch is none }
+  }
+
+  prove every stations: List<Text> {
+    if is_loop_through(rows, stations) { passes_every_check(rows) }
+  } by {
+    a_loop_passes(rows, stations)
+  }
 
   if rows.is_empty() { return Traverse { hitch: :no_legs } }
   if rows.size > most_legs { return Traverse { hitch: :too_many_legs } }
@@ -65,6 +117,15 @@ pub fn follow(rows: [Row]) -> Traverse {
   var stations: List<Text> = [ends_of(rows, 0).0], legs = List<Leg>()
   var reached = Set<Text>()
   for index, row in rows {
+    invariant are_passed(stations, rows, index) and legs.size == index
+    invariant every i in 0..index { leads_on(rows, i) }
+    invariant every i in 0..index { read_leg(rows[i], is_backward(rows, i)) == legs[i] }
+    invariant every i in 0..index { legs[i].is_backward == seems_backward(rows, i) }
+    invariant every i in 0..index { read_leg(rows[i], false) is not none }
+    invariant every end: Text {
+      reached.has(end) == any i in 0..index { end_key(rows, i) == end }
+    }
+
     if naming_hitch(rows, index, stations, reached) is some(hitch) {
       return Traverse { stations, legs, hitch }
     }
@@ -77,12 +138,28 @@ pub fn follow(rows: [Row]) -> Traverse {
   }
 
   hitch = closing_hitch(stations)
+  prove (hitch is none) == passes_every_check(rows)
+  prove if hitch is none {
+    is_loop_through(rows, stations) and every i, row in rows {
+      seems_backward(rows, i) == runs(row, stations[i + 1], stations[i])
+    }
+  } by {
+    what_passes_is_a_loop(rows, stations)
+  }
+
   Traverse { stations, legs, hitch }
 }
 
 // What's wrong with going on from `stations` by the row at `index`, if anything is. `reached` has
 // the key of each station that a leg has ended at.
 fn naming_hitch(rows: [Row], index: Size, stations: [Text], reached: Set<Text>) -> Hitch? {
+  proved require index < rows.size and are_passed(stations, rows, index)
+  proved require every end: Text {
+    reached.has(end) == any i in 0..index { end_key(rows, i) == end }
+  }
+
+  claim (result is none) == leads_on(rows, index)
+
   (start, end) = ends_of(rows, index)
   if index > 0 and is_same_station(stations[index], stations[0]) { return :past_the_end(index) }
   if start.is_empty() or end.is_empty() { return :unnamed(index) }

@@ -1,3 +1,5 @@
+import ./row { Cell }
+
 // Makes a row of each pair of names, as in "A-B B-C".
 fn rows_named(pairs: Str) -> List<Row> {
   pairs.words().list().map(pair => Row(pair.cut('-').0, pair.cut('-').1 else "", "10", "090", "0"))
@@ -47,4 +49,14 @@ test "the legs before a bad reading are kept, so that they can be drawn" {
   traverse = follow(rows)
   expect traverse.hitch == :unreadable(1, :slope)
   expect traverse.stations == ["A", "B"] and traverse.legs.size == 1
+}
+
+// The claims are about calls that return, and this is where `follow` could panic.
+test "whatever is typed as a reading, it's followed or else complained of" (text: Text, n: Int) {
+  field = Field.all[each(0..3)]
+  typed = each(text, "{n}", "{n % 400}.{n.floor_mod(10_000)}")
+  var rows = rows_named("A-B B-C C-A")
+  rows[1] = rows[1].with_cell(field, Cell { text: typed })
+  expect follow(rows).hitch
+    == if field.complaint(typed) is none { none } else { some(Hitch.unreadable(1, field)) }
 }
