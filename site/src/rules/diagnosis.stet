@@ -20,6 +20,7 @@ pub fn diagnose(rows: [Row], errors: Errors) -> Diagnosis {
   claim every stations: List<Text> {
     if is_loop_through(rows, stations) { result.verdict is not :unfinished(_) }
   }
+
   claim if result.verdict is not :unfinished(_) {
     result.traverse.is_round(rows) and result.closure() == closure_of(legs, errors)
   }
@@ -30,7 +31,17 @@ pub fn diagnose(rows: [Row], errors: Errors) -> Diagnosis {
     (result.verdict is :ordinary(_)) == closure.is_ordinary()
   }
 
-  claim every suspect in result.suspects() { suspect.is_honest(rows, legs, errors) }
+  // The suspects are all the copying mistakes that would close the loop or narrow its gap.
+  claim every suspect in result.suspects() { suspect.is_possible(rows, legs, errors) }
+  claim if result.verdict is :blunder(inquiry) {
+    every suspect: Suspect {
+      inquiry.suspects.has(suspect)
+        == (suspect.is_possible(rows, legs, errors)
+          and (suspect.remaining.is_ordinary()
+            or suspect.remaining.distance < inquiry.closure.distance))
+    }
+  }
+
   claim every later in 0..result.suspects().size {
     every earlier in 0..later {
       result.suspects()[earlier].is_no_worse_than(result.suspects()[later])

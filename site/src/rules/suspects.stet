@@ -2,7 +2,7 @@
 import ./closure { Closure, Totals, closure_of, totals_of }
 import ./instruments { Errors }
 import ./leg { Leg }
-import ./mistakes { Mistake, guesses }
+import ./mistakes { Guess, Mistake, guesses }
 import ./reading { Field }
 import ./row { Correction, Row, differs_only_by }
 import ./traverse { are_read_from, is_backward, read_leg }
@@ -20,15 +20,43 @@ pub spec fn Suspect.is_honest(self, rows: [Row], legs: [Leg], errors: Errors) ->
     }
 }
 
+// Whether the correction undoes that mistake, and isn't just any change to its reading.
+pub spec fn undoes(correction: Correction, mistake: Mistake) -> Bool {
+  guesses(correction.field, correction.was).has(Guess { mistake, text: correction.text })
+}
+
+// Whether this is one of the copying mistakes, in one of the readings, and is worked out truly.
+pub spec fn Suspect.is_possible(self, rows: [Row], legs: [Leg], errors: Errors) -> Bool {
+  @is_honest(rows, legs, errors) and undoes(@correction, @mistake)
+}
+
 // Every guess about every reading, whether or not it helps.
 pub fn try_everything(rows: [Row], legs: [Leg], errors: Errors) -> List<Suspect> {
   require rows.size == legs.size
-  claim every suspect in result { suspect.is_honest(rows, legs, errors) }
+  claim every suspect in result { suspect.is_possible(rows, legs, errors) }
+  claim every suspect: Suspect {
+    if suspect.is_possible(rows, legs, errors) { result.has(suspect) }
+  }
 
   totals = totals_of(legs, errors)
   var tried = List<Suspect>()
   for index, row in rows {
-    for (mistake, correction) in corrections_of(row, index) {
+    invariant every suspect in tried { suspect.is_possible(rows, legs, errors) }
+    invariant every suspect: Suspect {
+      if suspect.correction.index < index and suspect.is_possible(rows, legs, errors) {
+        tried.has(suspect)
+      }
+    }
+
+    corrections = corrections_of(row, index)
+    for at, (mistake, correction) in corrections {
+      invariant every suspect in tried { suspect.is_possible(rows, legs, errors) }
+      invariant every suspect: Suspect {
+        is_passed = suspect.correction.index < index
+          or corrections[..at].has((suspect.mistake, suspect.correction))
+        if is_passed and suspect.is_possible(rows, legs, errors) { tried.has(suspect) }
+      }
+
       if not correction.fits(rows) { continue }
       leg = read_leg(row.corrected(correction), legs[index].is_backward) else continue
       new_totals = totals.exchanging(legs, index, leg, errors)
@@ -41,17 +69,22 @@ pub fn try_everything(rows: [Row], legs: [Leg], errors: Errors) -> List<Suspect>
 }
 
 fn corrections_of(row: Row, index: Size) -> List<(Mistake, Correction)> {
-  claim every (_, correction) in result { correction.index == index }
+  claim every (mistake, correction) in result {
+    correction.index == index and undoes(correction, mistake)
+  }
 
-  var found = List<(Mistake, Correction)>()
-  for field in Field.all {
+  claim every field: Field {
     was = row.cell(field).text
-    for guess in guesses(field, was) {
-      found.push((guess.mistake, Correction { index, field, was, text: guess.text }))
+    every guess in guesses(field, was) {
+      result.has((guess.mistake, Correction { index, field, was, text: guess.text }))
     }
   }
 
-  found
+  Field.all.flat_map(field => {
+    was = row.cell(field).text
+    guesses(field, was)
+      .map(guess => (guess.mistake, Correction { index, field, was, text: guess.text }))
+  })
 }
 
 pub fn Suspect.closes_the_loop(self) -> Bool { @remaining.is_ordinary() }
