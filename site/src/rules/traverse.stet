@@ -40,7 +40,20 @@ pub fn is_backward(rows: [Row], index: Size) -> Bool {
   rows.size > 1 and touches(rows[1], rows[0].from) and not touches(rows[1], rows[0].to)
 }
 
+// The limits are README.md's, in thousandths.
+pub spec fn has_good_readings(row: Row) -> Bool {
+  reads_between(row.length.text, 1, 2_000_000)
+    and reads_between(row.bearing.text, 0, 360_000)
+    and reads_between(row.slope.text, -90_000, 90_000)
+}
+
+spec fn reads_between(text: Str, low: Int, high: Int) -> Bool {
+  parse_thousandths(text) is some(value) and low <= value <= high
+}
+
 pub fn read_leg(row: Row, is_backward: Bool) -> Leg? {
+  claim (result is not none) == has_good_readings(row)
+
   Leg {
     length: try Length.of(try parse_thousandths(row.length.text)),
     bearing: try Bearing.of(try parse_thousandths(row.bearing.text)),
@@ -87,7 +100,7 @@ pub spec fn is_loop_through(rows: [Row], stations: [Text]) -> Bool {
 }
 
 spec fn is_filled_in(row: Row) -> Bool {
-  unicode.trim(row.from) != "" and unicode.trim(row.to) != "" and read_leg(row, false) is not none
+  unicode.trim(row.from) != "" and unicode.trim(row.to) != "" and has_good_readings(row)
 }
 
 // Whether the rows are a loop through these stations, and these legs are their readings. A leg
@@ -121,7 +134,7 @@ pub fn follow(rows: [Row]) -> Traverse {
     invariant every i in 0..index { leads_on(rows, i) }
     invariant every i in 0..index { read_leg(rows[i], is_backward(rows, i)) == legs[i] }
     invariant every i in 0..index { legs[i].is_backward == seems_backward(rows, i) }
-    invariant every i in 0..index { read_leg(rows[i], false) is not none }
+    invariant every i in 0..index { has_good_readings(rows[i]) }
     invariant every end: Text {
       reached.has(end) == any i in 0..index { end_key(rows, i) == end }
     }

@@ -42,7 +42,7 @@ spec fn are_passed(stations: [Text], rows: [Row], count: Size) -> Bool {
 spec fn passes_every_check(rows: [Row]) -> Bool {
   3 <= rows.size <= 500
     and end_key(rows, rows.size - 1) == start_key(rows, 0)
-    and every i in 0..rows.size { leads_on(rows, i) and read_leg(rows[i], false) is not none }
+    and every i in 0..rows.size { leads_on(rows, i) and has_good_readings(rows[i]) }
 }
 
 proof fn what_passes_is_a_loop(rows: [Row], stations: [Text]) {
