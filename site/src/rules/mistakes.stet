@@ -14,18 +14,34 @@ pub data Guess { mistake: Mistake, text: Text }
 // Every guess is a valid reading, and has a value unlike the typed one and unlike each other's. For
 // instance, 020 is 200 whether it was reversed or swapped, and that's only offered once.
 pub fn guesses(field: Field, typed: Str) -> List<Guess> {
+  claim every guess in result {
+    parse_thousandths(guess.text) is some(guessed)
+      and field.allows(guessed)
+      and parse_thousandths(typed) != guessed
+  }
+
+  claim every later in 0..result.size {
+    every earlier in 0..later {
+      parse_thousandths(result[earlier].text) != parse_thousandths(result[later].text)
+    }
+  }
+
   value = parse_thousandths(typed) else return []
 
   var found = List<Guess>(), values_seen: List<Int> = [value]
   for guess in unchecked_guesses(field, as_in_a_notebook(field, typed), value) {
-    guessed = parse_thousandths(guess.text) else continue
+    invariant every kept in found {
+      parse_thousandths(kept.text) is some(seen) and values_seen.has(seen)
+    }
+
+    text = if typed.has(',') { guess.text.replace(".", ",") } else { guess.text }
+    guessed = parse_thousandths(text) else continue
     if not field.allows(guessed) or values_seen.has(guessed) { continue }
     values_seen.push(guessed)
-    found.push(guess)
+    found.push(Guess { ..guess, text })
   }
 
-  if not typed.has(',') { return found }
-  found.map(guess => Guess { ..guess, text: guess.text.replace(".", ",") })
+  found
 }
 
 fn unchecked_guesses(field: Field, written: Str, value: Int) -> List<Guess> {

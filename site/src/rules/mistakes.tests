@@ -1,4 +1,5 @@
 import ./reading { Bearing, Length, Slope }
+import ./slips { Slip, Written, slips_of }
 
 fn texts(field: Field, typed: Str) -> List<Text> { guesses(field, typed).map(guess => guess.text) }
 
@@ -53,4 +54,46 @@ test "a swap can be swapped back" (length: Length) {
 
 test "whatever is typed, each guess is a valid reading" (field: Field, typed: Text) {
   for text in texts(field, typed) { expect field.complaint(text) is none }
+}
+
+fn expect_every_slip(reading: Written, typed: Str) {
+  found = guesses(reading.field, typed).map(guess => {
+    Slip {
+      mistake: guess.mistake,
+      value: Written(reading.field, guess.text.replace(",", ".")).value,
+    }
+  })
+
+  expect (typed, found) == (typed, slips_of(reading))
+}
+
+test "the guesses are just the slips that arithmetic gives, for every reading of a usual size" {
+  set_time_limit(120s)
+  (field, low, high) =
+    each((Field.length, 1, 200_000), (Field.bearing, 0, 360_000), (Field.slope, -90_000, 90_000))
+  (decimals, step) = each((0, 1000), (1, 100), (2, 10))
+  for count in low.ceil_div(step)..=high / step {
+    reading = Written { field, value: count * step, decimals }
+    expect_every_slip(reading, reading.spell(reading.value))
+  }
+}
+
+test "they're the same for any reading, however it's spelled" (
+  length: Length,
+  bearing: Bearing,
+  slope: Slope,
+) {
+  for (field, value, width) in [
+    (Field.length, Int(length), 1),
+    (Field.bearing, Int(bearing), 3),
+    (Field.slope, Int(slope), 2),
+  ] {
+    reading = Written { field, value, decimals: 3 }
+    plain = reading.spell(value)
+    padded =
+      "{if value < 0 { "−" } else { "+" }}{reading.spell(value.abs()).pad_start(width + 4, '0')}"
+    for typed in [plain, padded, " {plain.replace(".", ",")}° "] {
+      expect_every_slip(reading, typed)
+    }
+  }
 }
