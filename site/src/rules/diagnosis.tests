@@ -1,25 +1,41 @@
 import random
 import ./helpers { honest_survey, triangle, usual_errors }
-import ./mistakes { guesses }
-import ./reading { Field, parse_thousandths }
-import ./row { Correction, accept }
+import ./mistakes { Mistake }
+import ./reading { Field }
+import ./row { Cell, Correction, accept }
+import ./slips { Slip, Written, slips_of }
 
-// Makes one of the mistakes in one of the readings, and gives back the correction that undoes it.
-fn miscopy(edit rows: List<Row>, seed: Int) -> Correction {
+// A change to one reading, told by its new value and not by how that's spelled.
+data Cure { index: Int, field: Field, slip: Slip }
+
+fn cure_of(suspect: Suspect) -> Cure {
+  (index, field) = (suspect.correction.index, suspect.correction.field)
+  value = Written(field, suspect.correction.text).value
+  Cure { index, field, slip: Slip { mistake: suspect.mistake, value } }
+}
+
+fn reading_at(rows: [Row], index: Int, field: Field) -> Written {
+  Written(field, rows[index].cell(field).text)
+}
+
+// Makes the slip in one reading, and gives back what undoes it.
+fn plant(edit rows: List<Row>, index: Int, field: Field, slip: Slip) -> Cure {
+  right = reading_at(rows, index, field)
+  rows[index] = rows[index].with_cell(field, Cell { text: right.spell(slip.value) })
+
+  // Turning 180 round gives north as 000, and not as 360.
+  value = if slip.mistake == :reversed_bearing { right.value % 360_000 } else { right.value }
+  Cure { index, field, slip: Slip { ..slip, value } }
+}
+
+// Makes one of the mistakes in one of the readings.
+fn miscopy(edit rows: List<Row>, seed: Int) -> Cure {
   var rng = random.stream(seed, 1)
   loop {
     (index, field) = (rng.below(rows.size), Field.all[rng.below(3)])
-    right = copy rows[index].cell(field).text
-    wrong = rng.choice(guesses(field, right)) else continue
-    expect accept(edit rows, Correction { index, field, was: right, text: wrong.text })
-    return Correction { index, field, was: wrong.text, text: right }
+    slip = rng.choice(slips_of(reading_at(rows, index, field))) else continue
+    return plant(edit rows, index, field, slip)
   }
-}
-
-fn is_same_change(a: Correction, b: Correction) -> Bool {
-  a.index == b.index
-    and a.field == b.field
-    and parse_thousandths(a.text) == parse_thousandths(b.text)
 }
 
 test "a reversed bearing is found, with the gap that would remain" {
@@ -65,17 +81,96 @@ test "honest surveys seldom stray beyond the expected error" {
 }
 
 test "a planted mistake that shows is always a suspect, and usually the first" {
-  var noticed = 0, ranked_first = 0
+  var noticed = List<Mistake>(), ranked_first = 0
   for seed in 0..400 {
     var rows = honest_survey(seed)
     if diagnose(rows, usual_errors).verdict is not :ordinary(_) { continue }
     cure = miscopy(edit rows, seed)
     :blunder(inquiry) = diagnose(rows, usual_errors).verdict else continue
-    place = inquiry.suspects.find_where(suspect => is_same_change(suspect.correction, cure))
+    place = inquiry.suspects.find_where(suspect => cure_of(suspect) == cure)
     expect place is some(at) and inquiry.suspects[at].closes_the_loop()
-    noticed += 1
+    noticed.push(cure.slip.mistake)
     if place == 0 { ranked_first += 1 }
   }
 
-  expect noticed >= 200 and ranked_first * 100 >= noticed * 85
+  expect noticed.size >= 200 and ranked_first * 100 >= noticed.size * 85
+  expect Mistake.all.all(mistake => noticed.count(it => it == mistake) >= 25)
+}
+
+test "each kind of mistake is found in each reading, far along the longest loop" {
+  set_time_limit(120s)
+  honest = honest_survey(1, legs: 500)
+  expect diagnose(honest, usual_errors).verdict is :ordinary(_)
+
+  var noticed = Set<(Field, Mistake)>()
+  for index in 19..500 by 10 {
+    for field in Field.all {
+      for slip in slips_of(reading_at(honest, index, field)) {
+        var rows = copy honest
+        cure = plant(edit rows, index, field, slip)
+        :blunder(inquiry) = diagnose(rows, usual_errors).verdict else continue
+        expect inquiry.suspects.any(it => cure_of(it) == cure and it.closes_the_loop())
+        noticed.add((field, slip.mistake))
+      }
+    }
+  }
+
+  // These are swaps in all three readings, a reversal and a wrong sign.
+  expect noticed.size == 5
+}
+
+// Where a leg of `honest_survey` leads, in hundredths east, north and up, with any cure made.
+fn plain_offset(rows: [Row], index: Int, cure: Cure?) -> [F64; 3] {
+  [length, bearing, slope] = Field.all.map(field => {
+    if cure is some(it) and it.field == field {
+      it.slip.value
+    } else {
+      reading_at(rows, index, field).value
+    }
+  }) else panic("a leg has three readings")
+
+  along = F64(if rows[index].from == "S{index}" { length } else { -length }) / 10.0
+  (heading, tilt) = ((F64(bearing) / 1000.0).to_radians(), (F64(slope) / 1000.0).to_radians())
+  [along * tilt.cos() * heading.sin(), along * tilt.cos() * heading.cos(), along * tilt.sin()]
+}
+
+fn plain_gap(offsets: [[F64; 3]]) -> F64 {
+  offsets.sum(it => it[0]).hypot(offsets.sum(it => it[1])).hypot(offsets.sum(it => it[2]))
+}
+
+test "the suspects are those that a plain search finds, on loops of any size" {
+  set_time_limit(120s)
+  var rows = honest_survey(each(2, 3), legs: each(3, 12, 21, 130, 500))
+
+  // No slip explains this, so the gap is wide and many corrections narrow it.
+  rows[0].length.text = "99.99"
+  :blunder(inquiry) = diagnose(rows, usual_errors).verdict else panic("the gap is wide")
+  listed = Map.of(inquiry.suspects, suspect => (cure_of(suspect), suspect.remaining.distance))
+  offsets = List.filled_by(rows.size, index => plain_offset(rows, index, none))
+  gap = plain_gap(offsets)
+
+  // The page rounds each leg to a thousandth, and then the gap to a hundredth.
+  rounding = 0.5 + 0.05 * F64(3 * rows.size).sqrt() * 3.0
+  expect F64(inquiry.closure.distance).is_near(gap, rounding)
+
+  var tried = 0, found = 0
+  for index in 0..rows.size {
+    for field in Field.all {
+      for slip in slips_of(reading_at(rows, index, field)) {
+        cure = Cure { index, field, slip }
+        var cured = copy offsets
+        cured[index] = plain_offset(rows, index, cure)
+        tried += 1
+        if listed.get(cure) is some(shown) {
+          found += 1
+          expect F64(shown).is_near(plain_gap(cured), rounding)
+        } else {
+          // A gap that's narrowed by less than a hundredth may be shown as the same.
+          expect plain_gap(cured) > gap - 1.5
+        }
+      }
+    }
+  }
+
+  expect inquiry.tried == tried and inquiry.suspects.size == found and found > 0
 }

@@ -14,15 +14,15 @@ pub fn triangle() -> List<Row> {
   ]
 }
 
-// A loop of 4 to 20 legs, read by instruments that have `usual_errors` and copied without a slip.
-// About a third of the legs are measured backward.
-pub fn honest_survey(seed: Int) -> List<Row> {
+// A loop of that many legs, or else of 4 to 20, read by instruments that have `usual_errors` and
+// copied without a slip. About a third of the legs are measured backward.
+pub fn honest_survey(seed: Int, legs: Int? = none) -> List<Row> {
   var rng = random.new(seed)
-  count = rng.between(4, 20)
+  count = legs else rng.between(4, 20)
   var places = List<(F64, F64, F64)>()
   for i in 0..count {
     angle = (360.0 * F64(i) / F64(count)).to_radians()
-    radius = F64(count) * (1.0 + rng.float())
+    radius = F64(min(count, 20)) * (1.0 + rng.float())
     places.push((radius * angle.sin(), radius * angle.cos(), 6.0 * rng.float()))
   }
 
