@@ -1,6 +1,6 @@
 // The figures here were worked out by a separate program.
 import test_tabs { BrowserTab, becomes_true, css, open_tab }
-import ./steps { gap, headline, open_example }
+import ./steps { gap, headline, import_legs, open_example }
 
 with test_tabs
 
@@ -45,9 +45,7 @@ fn import_ring(tab: BrowserTab, legs: Int) {
     "S{i} S{(i + 1) % legs} 6.00 {bearing.to_fixed(2)} 0"
   })
 
-  tab.click("Import")
-  tab.paste("Legs", lines.join("\n"))
-  tab.click("Use these legs")
+  import_legs(tab, lines)
 }
 
 test "the longest loop is judged, and can't be made longer" {

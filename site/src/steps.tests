@@ -29,3 +29,9 @@ pub fn act_on_leg(tab: BrowserTab, leg: Int, action: Str) {
   tab.click("Actions for leg {leg}")
   tab.click(role(:menuitem, action))
 }
+
+pub fn import_legs(tab: BrowserTab, lines: [Text]) {
+  tab.click("Import")
+  tab.paste("Legs", lines.join("\n"))
+  tab.click("Use these legs")
+}

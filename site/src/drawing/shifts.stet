@@ -11,6 +11,16 @@ pub fn enlargement(legs: [Leg]) -> Int {
 
 // For each station, where the readings put it and where its enlarged move ends.
 pub fn enlarged_shifts(legs: [Leg]) -> List<(Offset, Offset)> {
+  // In each direction, a move is enlarged just as many times as the key says.
+  claim result.size == legs.size
+  claim every i, (from, to) in result {
+    (shift, factor) = (spread(legs)[i].shift, enlargement(legs))
+    from == positions(legs)[i]
+      and to.east - from.east == shift.east * factor
+      and to.north - from.north == shift.north * factor
+      and to.up - from.up == shift.up * factor
+  }
+
   if legs.is_empty() { return [] }
   (places, adjusted, factor) = (positions(legs), spread(legs), enlargement(legs))
   List.filled_by(legs.size, i => (places[i], places[i].plus(adjusted[i].shift.times(factor))))

@@ -1,6 +1,6 @@
 // These read the drawings back as a surveyor would, by measuring them against their scale bars.
 import test_tabs { BrowserTab, css, open_tab, wait }
-import ../steps { gap, open_example }
+import ../steps { gap, import_legs, open_example }
 
 with test_tabs
 
@@ -78,4 +78,41 @@ test "a station's move is drawn as many times enlarged as the key says" {
 
   // A10 is at 11.93 east, and moves 0.149 further.
   expect_line(tab, "#plan", ".shifts > :last-child", [(11.93, -7.86), (14.31, -7.78)])
+}
+
+test "the stations' moves are drawn northward and upward too" {
+  // These end 0.06 west of the start, 0.08 south and 0.04 below, after 60.18 of passage.
+  tab = open_tab("/")
+  import_legs(tab, [
+    "A B 20.06 270 0", "B C 10.08 180 0", "C D 20 090 0", "D E 10 000 0", "E A 0.04 000 -90",
+  ])
+  expect tab.texts(css(".legend li")) == ["As typed", "How each station moves, × 14"]
+  tab.type("Facing", "0")
+
+  // C is half way round, and E is all but the whole way.
+  expect_line(tab, "#plan", ".shifts > :nth-child(3)", [(-20.06, -10.08), (-19.64, -9.52)])
+  expect_line(tab, "#side", ".shifts > :nth-child(3)", [(-20.06, 0.0), (-19.64, 0.28)])
+  expect_line(tab, "#plan", ".shifts > :nth-child(5)", [(-0.06, -0.08), (0.78, 1.04)])
+  expect_line(tab, "#side", ".shifts > :nth-child(5)", [(-0.06, 0.0), (0.78, 0.56)])
+}
+
+// Each kind of line that's drawn from above, with what the key says beside a sample of it.
+fn key_to_lines(tab: BrowserTab) -> List<Text> {
+  kinds = [
+    (".typed", "typed"), (".typed-gap:not(.is-ordinary)", "gap"), (".suspect", "suspect"),
+    (".trial", "trial"), (".shifts", "shift"),
+  ]
+  drawn = kinds.filter(((line, _)) => tab.count(css("#plan {line}")) > 0)
+  expect tab.count(css(".legend li")) == drawn.size
+  drawn.map(((_, kind)) => "{kind}: {tab.texts(css(".legend .key-{kind}")).join(", ")}")
+}
+
+test "the key has a sample of each line that's drawn, and of no other" {
+  tab = open_tab("/")
+  expect key_to_lines(tab)
+    == ["typed: As typed", "gap: The gap", "suspect: Suspect leg", "trial: With 114 for 141"]
+  tab.click("Accept 114 as the bearing of A6 → A7")
+  expect key_to_lines(tab) == ["typed: As typed", "shift: How each station moves, × 16"]
+  tab.type("Slope, leg 4", "")
+  expect key_to_lines(tab) == ["typed: As typed"]
 }
