@@ -1,6 +1,6 @@
 // These read the drawings back as a surveyor would, by measuring them against their scale bars.
 import test_tabs { BrowserTab, css, open_tab, wait }
-import ../steps { gap, import_legs, open_example }
+import ../steps { gap, headline, import_legs, open_example }
 
 with test_tabs
 
@@ -13,16 +13,21 @@ fn points_in(tab: BrowserTab, selector: Str) -> List<Point> {
 
 fn number(text: Str) -> F64 { text.to_float() else panic("{text} isn't a number") }
 
-// Expects a line to pass through these places, in meters right of the first station and above it.
-fn expect_line(tab: BrowserTab, panel: Str, line: Str, places: [(F64, F64)]) {
+// The places that a line passes through, in meters right of the first station and above it.
+fn measure(tab: BrowserTab, panel: Str, line: Str) -> List<(F64, F64)> {
   bar = number(tab.texts(css("{panel} .scale-bar text"))[0].cut(' ').0)
   scale = points_in(tab, "{panel} .scale-bar polyline")[2].x / bar
   origin = points_in(tab, "{panel} .typed")[0]
-  points = points_in(tab, "{panel} {line}")
-  expect points.size == places.size
+  points_in(tab, "{panel} {line}")
+    .map(point => ((point.x - origin.x) / scale, (origin.y - point.y) / scale))
+}
+
+fn expect_line(tab: BrowserTab, panel: Str, line: Str, places: [(F64, F64)]) {
+  measured = measure(tab, panel, line)
+  expect measured.size == places.size
   for i, (right, up) in places {
-    expect ((points[i].x - origin.x) / scale).is_near(right, 0.1)
-    expect ((origin.y - points[i].y) / scale).is_near(up, 0.1)
+    expect measured[i].0.is_near(right, 0.1)
+    expect measured[i].1.is_near(up, 0.1)
   }
 }
 
@@ -115,4 +120,31 @@ test "the key has a sample of each line that's drawn, and of no other" {
   expect key_to_lines(tab) == ["typed: As typed", "shift: How each station moves, × 16"]
   tab.type("Slope, leg 4", "")
   expect key_to_lines(tab) == ["typed: As typed"]
+}
+
+test "a correction is drawn just as the loop is once it's accepted, from above and from the side" {
+  set_time_limit(120s)
+  tab = open_tab("/")
+  open_example(tab, "A reversed bearing")
+  tab.click("Accept 168 as the bearing of B6 → B7")
+
+  // The fourth and seventh legs were measured backward.
+  (field, leg, text) = each(("Slope", 7, "-15"), ("Bearing", 4, "138"), ("Length", 3, "41.98"))
+  tab.type("{field}, leg {leg}", text)
+  tab.type("Facing", "30")
+  expect tab.count(css(".typed-gap.is-ordinary")) == 0 and tab.count(css(".is-blunder")) == 1
+  for rank in [4, 1] {
+    tab.click(css(".suspects li:nth-child({rank}) .pick"))
+    wait(1s)
+    drawn = ["#plan", "#side"].map(panel => (panel, measure(tab, panel, ".remaining-gap")))
+    closed_gaps = tab.count(css(".remaining-gap.is-ordinary"))
+    expect closed_gaps == if rank == 1 { 2 } else { 0 }
+
+    tab.click(css(".suspects li:nth-child({rank}) > button:last-child"))
+    for (panel, remaining) in drawn { expect_line(tab, panel, ".typed-gap", remaining) }
+    expect tab.count(css(".typed-gap.is-ordinary")) == closed_gaps
+    expect (headline(tab) == "The loop closes") == (rank == 1)
+    expect tab.count(css(".verdict.is-ordinary")) == if rank == 1 { 1 } else { 0 }
+    tab.click("Undo")
+  }
 }

@@ -1,5 +1,5 @@
-import test_tabs { css, open_tab }
-import ../steps { gap, headline, open_example }
+import test_tabs { css, open_tab, wait }
+import ../steps { entries, gap, headline, import_legs, open_example }
 
 with test_tabs
 
@@ -56,4 +56,44 @@ test "two slips are mended one after the other, and a double click accepts only 
 
   // With each leg worked to the millimeter, the gap is 263 east, 168 north and 242 down.
   expect headline(tab) == "The loop closes" and gap(tab) == "0.39 m"
+}
+
+test "every suspect in the whole list changes just the field that it names, and leaves its gap" {
+  set_time_limit(120s)
+  tab = open_tab("/")
+  typed = entries(tab, 10)
+  for rank in 1..=12 {
+    tab.click("Show all 12 that would help")
+    [place, was, text, left, outcome] = [
+      ".what small", "del", "ins", ".remaining strong", ".remaining small",
+    ].map(part => tab.texts(css(".suspects li:nth-child({rank}) {part}")).join(""))
+      else panic("a suspect has five parts")
+
+    // The list says "in the bearing of A6 → A7", and A6 begins the sixth leg.
+    words = place.words().list()
+    leg = words[4][1..].to_int() else panic("the stations are numbered")
+    column = ["length", "bearing", "slope"].find(words[2]) else panic("that's a reading")
+    var expected = copy typed
+    expect replace(edit expected[(leg - 1) * 5 + 2 + column], text) == was
+
+    tab.click(css(".suspects li:nth-child({rank}) > button:last-child"))
+    expect entries(tab, 10) == expected and "{gap(tab)} left" == left
+    expect (headline(tab) == "The loop closes") == (outcome == "closes the loop")
+    tab.click("Undo")
+    if tab.is_visible("Show fewer") { tab.click("Show fewer") }
+
+    // Until it fades, the toast covers the foot of the list.
+    wait(10s)
+  }
+}
+
+test "if many slips would each close the loop, all of them are counted and shown" {
+  // One of the legs that run north should run south, and nothing says which.
+  tab = open_tab("/")
+  bearings = ["000", "000", "000", "000", "000", "000", "090", "180", "180", "180", "180", "270"]
+  import_legs(tab, List.filled_by(12, i => "S{i} S{(i + 1) % 12} 11.1 {bearings[i]} 0"))
+  expect headline(tab) == "6 slips could each explain it"
+  expect tab.texts(css(".what small"))
+    == List.filled_by(6, i => "in the bearing of S{i} → S{i + 1}")
+  expect tab.texts(css(".remaining strong")) == List.filled(6, Text("0.00 m left"))
 }
