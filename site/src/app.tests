@@ -1,6 +1,6 @@
 // The figures here were worked out by a separate program.
 import test_tabs { BrowserTab, becomes_true, css, open_tab }
-import ./steps { gap, headline, import_legs, open_example }
+import ./steps { act_on_leg, gap, headline, import_legs, open_example }
 
 with test_tabs
 
@@ -61,6 +61,23 @@ test "the longest loop is judged, and can't be made longer" {
   // The gap is to the south, and the first leg runs north.
   tab.type("Length, leg 1", "6.1")
   expect gap(tab) == "11.90 m"
+}
+
+test "far down a long loop, an edit changes just the leg that it's made in" {
+  set_time_limit(120s)
+  tab = open_tab("/")
+  import_ring(tab, 120)
+  tab.click("Download")
+  var expected = tab.downloads()[0].text().lines().map(line => Text(line))
+
+  tab.type("Length, leg 118", "7")
+  expected[118] = "S117,S118,7,351.00,0"
+  act_on_leg(tab, 115, "Remove this leg")
+  expected.remove(115)
+  act_on_leg(tab, 110, "Insert a leg below")
+  expected.insert(111, "S110,,,,")
+  tab.click("Download")
+  expect tab.downloads()[1].text().lines().map(line => Text(line)) == expected
 }
 
 test "a leg that's added to a long loop is scrolled to" {

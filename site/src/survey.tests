@@ -1,5 +1,5 @@
 import test_tabs { BrowserTab, css, open_tab }
-import ./steps { act_on_leg, entries, gap, headline, open_example }
+import ./steps { act_on_leg, entries, gap, headline, import_legs, open_example }
 
 with test_tabs
 
@@ -71,6 +71,26 @@ test "the page asks before it replaces typed readings, but not an example's" {
   expect entries(tab, 1) == ["1", "2", "", "", ""] and tab.is_focused("Length, leg 1")
   tab.click("Undo")
   expect tab.value("Length, leg 1") == "10.4"
+}
+
+test "even a single typed reading isn't replaced by an example without asking" {
+  tab = open_tab("/")
+  tab.click("New loop")
+  field = "{each("Length", "Bearing", "Slope")}, leg 1"
+  tab.type(field, "12")
+  open_example(tab, "A wrong sign")
+  tab.click("Cancel")
+  expect tab.value(field) == "12" and tab.count(css(".entry")) == 5
+}
+
+// With other errors than the surveyor's, a loop that's within theirs could be accused.
+test "a new or imported loop keeps the unit and the errors" {
+  tab = open_tab("/")
+  tab.type("Unit of length", "feet")
+  tab.click("Rough")
+  if each(false, true) { tab.click("New loop") } else { import_legs(tab, ["1 2 30 000 0"]) }
+  expect tab.count(css(".entry")) == 5
+  expect tab.value("Unit of length") == "feet" and tab.value("Tape error") == "0.82"
 }
 
 test "the usual keys undo and redo" {

@@ -14,6 +14,11 @@ pub fn triangle() -> List<Row> {
   ]
 }
 
+// Makes a row of each pair of names, as in "A-B B-C".
+pub fn rows_named(pairs: Str) -> List<Row> {
+  pairs.words().list().map(pair => Row(pair.cut('-').0, pair.cut('-').1 else "", "10", "090", "0"))
+}
+
 // A loop of that many legs, or else of 4 to 20, read by instruments that have `usual_errors` and
 // copied without a slip. About a third of the legs are measured backward.
 pub fn honest_survey(seed: Int, legs: Int? = none) -> List<Row> {

@@ -1,9 +1,5 @@
+import ./helpers { rows_named }
 import ./row { Cell }
-
-// Makes a row of each pair of names, as in "A-B B-C".
-fn rows_named(pairs: Str) -> List<Row> {
-  pairs.words().list().map(pair => Row(pair.cut('-').0, pair.cut('-').1 else "", "10", "090", "0"))
-}
 
 test "a loop is followed back to its first station" {
   traverse = follow(rows_named("A-B B-C C-A"))

@@ -35,6 +35,8 @@ test "a kind of survey sets all four" {
   expect tab.attribute("Careful", "aria-pressed") == "true"
   tab.click("Rough")
   expect errors(tab) == ["0.25", "2", "1.5", "0.25"]
+  tab.click("Laser")
+  expect errors(tab) == ["0.01", "0.5", "0.25", "0.03"]
 }
 
 test "an error that can't be right is turned down, with the reason" {
