@@ -4,7 +4,7 @@ import ./instruments { Errors }
 import ./mistakes { Mistake }
 import ./row { Correction, Row, accept, differs_only_by }
 import ./suspects { Suspect, keeps_its_promise, undoes }
-import ./traverse { has_good_readings, is_backward, is_loop_through, read_leg }
+import ./traverse { is_backward, is_loop_through, read_leg }
 
 // Any suspect can be accepted, and then the loop is still judged, and has the gap that was shown.
 // Nothing runs this. It's code only since a claim can't call `accept`, which edits its argument.
@@ -17,8 +17,7 @@ pub fn accepting_leaves_what_was_shown(rows: [Row], errors: Errors, rank: Size) 
   if not accept(edit new_rows, suspect.correction) { return false }
   after = diagnose(new_rows, errors)
 
-  prove has_good_readings(rows[suspect.correction.index].corrected(suspect.correction))
-  prove every row in new_rows { has_good_readings(row) }
+  // The stations are the same and the new reading is a good one, so it's still a loop.
   prove is_loop_through(new_rows, before.traverse.stations)
   prove after.verdict is not :unfinished(_)
   proof keeps_its_promise(
@@ -44,6 +43,7 @@ pub proof fn finds_the_slip(
   require cure.fits(rows) and undoes(cure, mistake) and differs_only_by(true_rows, rows, cure)
   claim any suspect in seen.suspects() { suspect.correction == cure and suspect.closes_the_loop() }
 
+  // The true loop differs in one leg, so the cure makes an honest suspect, and none is missed.
   (legs, true_legs) = (seen.traverse.legs, truth.traverse.legs)
   :ordinary(remaining) = truth.verdict else return
   prove every i in 0..rows.size { is_backward(true_rows, i) == is_backward(rows, i) }

@@ -41,7 +41,7 @@ pub fn is_backward(rows: [Row], index: Size) -> Bool {
 }
 
 // The limits are README.md's, in thousandths.
-pub spec fn has_good_readings(row: Row) -> Bool {
+spec fn has_good_readings(row: Row) -> Bool {
   reads_between(row.length.text, 1, 2_000_000)
     and reads_between(row.bearing.text, 0, 360_000)
     and reads_between(row.slope.text, -90_000, 90_000)
@@ -118,6 +118,7 @@ pub fn follow(rows: [Row]) -> Traverse {
     if is_loop_through(rows, stations) { result.hitch is none }
   }
 
+  // A loop passes every check below.
   prove every stations: List<Text> {
     if is_loop_through(rows, stations) { passes_every_check(rows) }
   } by {
@@ -145,13 +146,15 @@ pub fn follow(rows: [Row]) -> Traverse {
 
     leg = read_leg(row, is_backward(rows, index))
       else return Traverse { stations, legs, hitch: :unreadable(index, unreadable_field(row)) }
+    prove leg.is_backward == seems_backward(rows, index)
     legs.push(leg)
     stations.push(ends_of(rows, index).1)
     reached.add(unicode.name_key(stations[index + 1]))
   }
 
   hitch = closing_hitch(stations)
-  prove (hitch is none) == passes_every_check(rows)
+
+  // Rows that have passed every check are a loop.
   prove if hitch is none {
     is_loop_through(rows, stations) and every i, row in rows {
       seems_backward(rows, i) == runs(row, stations[i + 1], stations[i])

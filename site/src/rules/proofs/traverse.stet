@@ -22,6 +22,8 @@ spec fn end_key(rows: [Row], index: Size) -> [u8] {
 
 // Whether the row at `index` goes on from those before it to a station that no leg has ended at.
 spec fn leads_on(rows: [Row], index: Size) -> Bool {
+  opaque
+
   unicode.trim(rows[index].from) != ""
     and unicode.trim(rows[index].to) != ""
     and start_key(rows, index) != end_key(rows, index)
@@ -51,16 +53,32 @@ proof fn what_passes_is_a_loop(rows: [Row], stations: [Text]) {
   claim every i, row in rows {
     seems_backward(rows, i) == runs(row, stations[i + 1], stations[i])
   }
+}
 
-  prove every i in 0..rows.size { key(stations[i]) == start_key(rows, i) }
+// With three stations or more, a leg's neighbor shares just one of its ends.
+proof fn is_taken_the_right_way(rows: [Row], stations: [Text], index: Size) {
+  require is_loop_through(rows, stations) and index < rows.size
+  claim start_key(rows, index) == key(stations[index])
+  claim end_key(rows, index) == key(stations[index + 1])
+}
+
+proof fn each_leg_leads_on(rows: [Row], stations: [Text], index: Size) {
+  require is_loop_through(rows, stations) and index < rows.size
+  claim leads_on(rows, index)
+
+  is_taken_the_right_way(rows, stations, 0)
+  is_taken_the_right_way(rows, stations, index)
+  if index > 0 { is_taken_the_right_way(rows, stations, index - 1) }
+  prove every earlier in 0..index { end_key(rows, earlier) != end_key(rows, index) } by {
+    is_taken_the_right_way(rows, stations, earlier)
+  }
 }
 
 proof fn a_loop_passes(rows: [Row], stations: [Text]) {
   require is_loop_through(rows, stations)
   claim passes_every_check(rows)
 
-  // With three stations or more, a leg's neighbor shares just one of its ends.
-  prove every i in 0..rows.size {
-    start_key(rows, i) == key(stations[i]) and end_key(rows, i) == key(stations[i + 1])
-  }
+  is_taken_the_right_way(rows, stations, 0)
+  is_taken_the_right_way(rows, stations, rows.size - 1)
+  prove every i in 0..rows.size { leads_on(rows, i) } by { each_leg_leads_on(rows, stations, i) }
 }
