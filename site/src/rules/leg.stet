@@ -48,6 +48,11 @@ pub fn positions(legs: [Leg]) -> List<Offset> {
   claim result.size == legs.size + 1 and result[0] == Offset {}
   claim every i, leg in legs { result[i + 1] == result[i].plus(leg.offset()) }
 
+  // So the gap that's drawn and spread is the one that `totals_of` judges.
+  claim result[legs.size].east == legs.sum(leg => leg.offset().east)
+  claim result[legs.size].north == legs.sum(leg => leg.offset().north)
+  claim result[legs.size].up == legs.sum(leg => leg.offset().up)
+
   var places: List<Offset> = [Offset {}]
   for i, leg in legs { places.push(places[i].plus(leg.offset())) }
   places
