@@ -62,12 +62,18 @@ test "every suspect in the whole list changes just the field that it names, and 
   set_time_limit(120s)
   tab = open_tab("/")
   typed = entries(tab, 10)
+  var seen = Set<(Text, Text)>(), last_gap = 0.0
   for rank in 1..=12 {
     tab.click("Show all 12 that would help")
     [place, was, text, left, outcome] = [
       ".what small", "del", "ins", ".remaining strong", ".remaining small",
     ].map(part => tab.texts(css(".suspects li:nth-child({rank}) {part}")).join(""))
       else panic("a suspect has five parts")
+
+    gap_left = left.cut(' ').0.to_float() else panic("a gap is a number")
+    expect not seen.has((place, text)) and gap_left >= last_gap
+    seen.add((place, text))
+    last_gap = gap_left
 
     // The list says "in the bearing of A6 → A7", and A6 begins the sixth leg.
     words = place.words().list()
