@@ -27,17 +27,23 @@ To run it you need Stet, and Node 22.15 or later.
 
 | Rule | Proved | Only tested |
 |-|-|-|
-| **Each correction changes exactly one reading.** | Accepting a suspect changes the text of its one reading, and of no other reading or station. If that reading has changed since, nothing changes. | That the new text is what a reversed bearing, a wrong sign or a swap would have come from. |
-| **Each shows the gap that would remain.** | The gap worked out for a suspect is the gap that's measured from the rows once it's accepted. | That the list and the drawings show that gap. |
-| **Typed readings stay untouched until a correction is accepted.** | The compiler checks that only the Accept button's handler can apply a correction. | That picking a suspect, spreading a gap and reloading leave every field as it was typed. |
+| **Every loop is judged, and nothing else is.** | Rows get a verdict exactly when they're a loop, as that's defined below: joined up, with good readings, and ending at the first station. A leg counts as backward exactly when it runs against the loop. | What's said about rows that aren't a loop, and how much of them is drawn. |
+| **Every mistake is tried on every leg.** | If a loop is accused, then of the guesses about every reading, its suspects are exactly those that close the loop or narrow its gap. If one of them is all that keeps a loop from closing, it's listed as closing it. Each guess is a valid reading with a new value. | That the guesses are just the reversed bearings, wrong signs and swaps. They're compared with plain arithmetic for every bearing, every slope and every length to 200, at up to two decimals, and for samples of the rest. Also the count of those tried. |
+| **Each correction changes exactly one reading.** | Accepting a suspect changes the text of its one reading, and of no other reading or station, and what was typed is kept beside it. If that reading has changed since, nothing changes. | That each Accept button applies the suspect that it's beside. |
+| **Each shows the gap that would remain.** | Any suspect can be accepted. The loop is then still judged, has just the gap that was worked out for the suspect, and closes exactly if the suspect said that it would. | That the list and the drawings show that gap. |
+| **Typed readings stay untouched until a correction is accepted.** | Typing changes only its own field. Adding or inserting a leg puts in one with no readings, removing one takes out just that, and the title, unit and errors change no row. The compiler checks that the notebook is saved only by those edits, Accept, Undo, Redo and opening another loop. It also checks that only the Accept button's function can apply a correction, only a field can type, only a leg's menu can remove a leg, and only the toolbar can open a loop. | That each control passes on the right leg and text, and that survey.stet makes and saves the edit that it's asked for. Undo, Redo, reloading, a second tab, and asking before a loop is replaced. |
 | **A loop within the expected error is never accused.** | A gap within three standard deviations, both from above and from the side, has no suspects. A loop is accused exactly when one of its two gaps is more than its allowance, to the hundredth. | Working out the standard deviations, which is compared with simulated instruments. |
-| **The best suspect is first.** | Those that close the loop come first, and then those that leave less. | That none is missed. In simulated surveys, every planted mistake that shows is listed, and at least 85% come first. |
-| **A spread loop closes.** | It ends exactly at its first station, which stays put. Each other station moves by its share of the gap, to within a thousandth. | The table and the file that list them. |
+| **The best suspect is first.** | Those that close the loop come first, and then those that leave less. | That the best is usually the real mistake. In simulated surveys of up to 20 legs, at least 85% of the planted mistakes that show come first. |
+| **A spread loop closes.** | It ends exactly at its first station, which stays put. Each other station moves by its share of the gap that was judged, to within a thousandth. The moves that are worked out for the drawings are all enlarged by one factor. | The table, the file, the drawings and their key. |
 
-The proofs are about calls that return, and they start from each leg's offset and variance. So
-reading the numbers, telling which legs were measured backward, and the trigonometry are only tested.
-Page tests read back the figures, lists and drawings, and compare them with answers that were worked
-out separately.
+The proofs are about calls that return, so they don't rule out a panic. They take four things as they
+find them: how a number is read from its text, which names are the same station, each leg's offset,
+which is trigonometry, and its variance. Those are only tested.
+
+No claim says what a view draws. Page tests read back the figures, lists and drawings, and compare
+them with answers that were worked out separately. They don't look at colors. On loops of up to 500
+legs, the whole list of suspects is also compared with a plain search that does its own
+arithmetic, and each kind of mistake is planted and found.
 
 ## What was decided
 
@@ -61,13 +67,17 @@ The brief leaves these open.
 - **Import** takes five columns: from, to, length, bearing and slope. It refuses Survex's `*` commands
   and headings in another order, since ignoring those could change what the numbers mean.
 - **One loop is kept** in the browser, and shared by its tabs. Undo's history is lost at a reload, or
-  when another tab makes a change. A download has the readings, but not the unit or the errors.
+  when another tab makes a change. A tab that slept through another's change catches up at its next
+  edit, says so, and leaves that edit unmade. A browser has no lock on this storage, so if two tabs
+  save within a few milliseconds, one's edit can be lost. A download has the readings, but not the
+  unit or the errors.
 
 ## The code
 
 Everything is in site/src. rules/ has the survey's rules and their claims, and diagnosis.stet there is
-the place to start. drawing/ lays out the pictures, survey.stet and preview.stet hold the state, and
-views/ draws it.
+the place to start. Beside it, promises.stet has the claims that compare two verdicts. drawing/ lays
+out the pictures, survey.stet and preview.stet hold the state, and views/ draws it. The claims about
+which controls may change the notebook are in app.stet.
 
 The page uses Stet's look, data table, zoomable frame, undo history, dialogs, menus, toasts, tooltips,
 shortcuts, icons and file button. It leaves out the data table's `grid`, which keeps an edit only when
