@@ -90,6 +90,37 @@ test "a leg that's added to a long loop is scrolled to" {
   )
 }
 
+// The ways in which the page itself changes what a field holds.
+type Rewrite = remove_a_leg | accept | undo
+
+test "wherever the undo and redo keys are pressed, the notebook is one that it has been before" {
+  set_time_limit(120s)
+  tab = open_tab("/")
+  tab.click("Careful")
+  var versions: List<Text?> = [tab.stored(:local, "notebook")]
+
+  // The bearing is cleared, and then typed again.
+  tab.press_in("Bearing, leg 6", "ctrl+a")
+  for key in ["backspace", "1", "4", "1"][..each(1, 4)] {
+    tab.press(key)
+    versions.push(tab.stored(:local, "notebook"))
+  }
+
+  match Rewrite.all[each(0..3)] {
+    :remove_a_leg => act_on_leg(tab, 1, "Remove this leg")
+    :accept => if gap(tab) != "" { tab.click("Accept 114 as the bearing of A6 → A7") }
+    :undo => tab.click("Undo")
+  }
+
+  versions.push(tab.stored(:local, "notebook"))
+  field = each("Length, leg 2", "Name of the loop", "Tape error", "Legs")
+  if field == "Legs" { tab.click("Import") }
+  for key in ["ctrl+z", "ctrl+z", "ctrl+shift+z", "ctrl+y"] {
+    tab.press_in(field, key)
+    expect versions.has(tab.stored(:local, "notebook"))
+  }
+}
+
 test "nothing that's done at random breaks the page" {
   set_time_limit(120s)
   open_tab("/").run_random_steps(150)
