@@ -38,10 +38,12 @@ view Page() {
   live commands = [
     shortcuts.Command { id: Step.back, label: "Undo", keys: "mod+z" },
     shortcuts.Command { id: Step.forward, label: "Redo", keys: "mod+shift+z" },
+    shortcuts.Command { id: Step.forward, label: "Redo", keys: "mod+y" },
   ]
 
   fn press(key: KeyEvent) {
-    step = @listener.press(key, @commands) else return
+    // The notebook's fields have no undo of their own, so the keys work in them too.
+    step = @listener.press(KeyEvent { ..key, in_text_field: false }, @commands) else return
     match step {
       :back => survey.step_back()
       :forward => survey.step_forward()

@@ -37,13 +37,17 @@ pub view InstrumentErrors() {
     </header>
     <div class="errors">
       for instrument in Instrument.all {
+        shown = words.plain_number(survey.notebook.errors.error_of(instrument))
         <label>
           <span>{instrument.label}</span>
           <span class="input">
+            // Until it's entered, what's typed here isn't a step, so Undo's keys would take back
+            // something else.
             <input
               aria-label="{instrument.label} error"
               inputmode="decimal"
-              value={words.plain_number(survey.notebook.errors.error_of(instrument))}
+              value={shown}
+              on.keydown={if value != shown { event.stop_propagation() }}
               on.change={enter(instrument, value)}
             />
             <span>

@@ -4,10 +4,17 @@ import ../words
 import ./instrument_errors { InstrumentErrors }
 import ./readings { Readings }
 
+// The browser's own undo doesn't know that the page has rewritten a field, and would put old typing
+// into whichever reading is there now. It can be run from a menu, or from a field outside the
+// sheet.
+fn refuse_browser_history(change: TextEvent) {
+  if change.input_type is "historyUndo" | "historyRedo" { change.prevent_default() }
+}
+
 pub view NotebookSheet() {
   live summary = words.summary(survey.diagnosis, survey.notebook.rows)
 
-  <section class="notebook" aria-label="Notebook">
+  <section class="notebook" aria-label="Notebook" on.beforeinput={refuse_browser_history(event)}>
     <header>
       <input
         class="title"
