@@ -174,3 +174,11 @@ test "the suspects are those that a plain search finds, on loops of any size" {
 
   expect inquiry.tried == tried and inquiry.suspects.size == found and found > 0
 }
+
+test "a loop that closes exactly isn't accused, however many of its legs are alike" {
+  // These go 200 along one straight line, and one leg comes back.
+  rows = List.filled_by(40, i => Row("S{i}", "S{i + 1}", "5.00", "045", "0"))
+    + [Row("S40", "S0", "200.00", "225", "0")]
+  diagnosis = diagnose(rows, Errors { tape: 0, compass: 0, clino: 0, station: 0 })
+  expect diagnosis.verdict is :ordinary(_) and diagnosis.closure()?.distance == 0
+}
