@@ -34,7 +34,7 @@ To run it you need Stet, and Node 22.15 or later.
 | **Typed readings stay untouched until a correction is accepted.** | Typing changes only its own field. Adding or inserting a leg puts in one with no readings, removing one takes out just that, and the title, unit and errors change no row. The compiler checks that the notebook is saved only by those edits, Accept, Undo, Redo and opening another loop. It also checks that only the Accept button's function can apply a correction, only a field can type, only a leg's menu can remove a leg, and only the toolbar can open a loop. | That each control passes on the right leg and text, and that survey.stet makes and saves the edit that it's asked for. Undo, Redo, reloading, a second tab, and asking before a loop is replaced. |
 | **A loop within the expected error is never accused.** | A gap within three standard deviations, both from above and from the side, has no suspects. A loop is accused exactly when one of its two gaps is more than its allowance, to the hundredth. | Working out the standard deviations, which is compared with simulated instruments. |
 | **The best suspect is first.** | Those that close the loop come first, and then those that leave less. | That the best is usually the real mistake. In simulated surveys of up to 20 legs, at least 85% of the planted mistakes that show come first. |
-| **A spread loop closes.** | It ends exactly at its first station, which stays put. Each other station moves by its share of the gap that was judged, to within a thousandth. The moves that are worked out for the drawings are all enlarged by one factor. | The table, the file, the drawings and their key. |
+| **A spread loop closes.** | It ends exactly at its first station, which stays put. Each other station moves by its share of the gap that was judged, to within a millionth. The moves that are worked out for the drawings are all enlarged by one factor. | The table, the file, the drawings and their key. |
 
 The proofs are about calls that return, so they don't rule out a panic. They take four things as they
 find them: how a number is read from its text, which names are the same station, each leg's offset,
@@ -62,7 +62,7 @@ The brief leaves these open.
   direction. Station names ignore capitals. An unfinished loop is drawn, but not judged.
 - **Readings** have up to three decimals, after a point or a comma. A length is more than 0 and at
   most 2,000. A plumbed leg is written with a slope of ±90 and any bearing. Each leg is worked to a
-  thousandth, so a figure's last digit may differ by one from an unrounded sum.
+  millionth, so even 500 of them put a gap out by less than a thousandth.
 - **Choosing feet** changes what the lengths mean, and converts nothing that was typed.
 - **Import** takes five columns: from, to, length, bearing and slope. It refuses Survex's `*` commands
   and headings in another order, since ignoring those could change what the numbers mean.

@@ -22,9 +22,9 @@ pub fn stations_of(traverse: Traverse) -> List<Station> {
     (place, shift) = (adjusted[i].place, adjusted[i].shift)
     Station {
       name: traverse.stations[i],
-      east: shown(place.east),
-      north: shown(place.north),
-      up: shown(place.up),
+      east: shown(place.east / 1000),
+      north: shown(place.north / 1000),
+      up: shown(place.up / 1000),
       moved: shown(shift.length()),
     }
   })

@@ -23,12 +23,14 @@ pub fn polyline(points: [Point]) -> Text {
 // From the side, the viewer is facing a bearing in whole degrees.
 pub type Viewpoint = above | side(facing: Int)
 
+// The point is in thousandths of the unit of length.
 pub fn Viewpoint.project(self, place: Offset) -> Point {
+  (east, north, up) = (F64(place.east) / 1000.0, F64(place.north) / 1000.0, F64(place.up) / 1000.0)
   match self {
-    :above => Point { x: F64(place.east), y: F64(-place.north) }
+    :above => Point { x: east, y: -north }
     :side(facing) => {
       angle = F64(facing).to_radians()
-      Point { x: F64(place.east) * angle.cos() - F64(place.north) * angle.sin(), y: F64(-place.up) }
+      Point { x: east * angle.cos() - north * angle.sin(), y: -up }
     }
   }
 }

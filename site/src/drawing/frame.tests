@@ -1,4 +1,4 @@
-const corner = Offset { east: 20_000, north: 10_000, up: 4000 }
+const corner = Offset { east: 20_000_000, north: 10_000_000, up: 4_000_000 }
 
 fn drawn(viewpoint: Viewpoint) -> Text {
   places = [Offset {}, corner]
@@ -15,7 +15,7 @@ test "from the side, what's to the right depends on the way that the viewer face
 }
 
 test "every place is inside the picture" (places: List<(i32, i32, i32)>, facing: u8) {
-  offsets = places.map(place => Offset { east: place.0, north: place.1, up: place.2 })
+  offsets = places.map(place => Offset { east: place.0, north: place.1, up: place.2 }.times(1000))
   for point in fit(each(Viewpoint.above, Viewpoint.side(facing)), offsets).points_of(offsets) {
     expect 45.0 < point.x < width - 45.0 and 45.0 < point.y < height - 45.0
   }

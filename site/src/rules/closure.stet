@@ -5,7 +5,7 @@ import ./leg { Leg, Offset }
 // A gap is ordinary if it's within this many standard deviations.
 pub const deviations_allowed = 3
 
-// With this many of the longest legs, the square of a gap still fits in an Int.
+// With this many of the longest legs, a gap in square thousandths still fits in an Int.
 pub const most_legs = 500
 
 // What a loop's legs add up to. The gap runs from the first station to where the readings end.
@@ -83,30 +83,31 @@ pub fn Totals.closure(self) -> Closure {
   claim is_next_above(result.level.allowed, 9 * @level_variance)
   claim is_next_above(result.height.allowed, 9 * @height_variance)
 
-  level = @gap.east * @gap.east + @gap.north * @gap.north
-  height = @gap.up * @gap.up
   Closure {
     gap: @gap,
-    distance: hundredths(level + height),
-    level: gauge(level, @level_variance),
-    height: gauge(height, @height_variance),
+    distance: hundredths(@gap.squared_length()),
+    level: gauge(Offset { ..@gap, up: 0 }.squared_length(), @level_variance),
+    height: gauge(Offset { up: @gap.up }.squared_length(), @height_variance),
   }
 }
 
+// These two are in square millionths, and a variance is in square thousandths.
 spec fn Totals.level_squared(self) -> Int { @gap.east * @gap.east + @gap.north * @gap.north }
 spec fn Totals.height_squared(self) -> Int { @gap.up * @gap.up }
 
 // What the brief means by "within the expected error": three standard deviations, unrounded.
 pub spec fn Totals.is_within_expected_error(self) -> Bool {
-  @level_squared() <= 9 * @level_variance and @height_squared() <= 9 * @height_variance
+  @level_squared() <= 9 * @level_variance * 1_000_000
+    and @height_squared() <= 9 * @height_variance * 1_000_000
 }
 
-// These two compare a figure in hundredths with the root of `squared`, which is in thousandths.
+// Compares a figure in hundredths with the root of `squared`, which is in millionths.
 spec fn is_nearest(figure: Int, squared: Int) -> Bool {
-  (low, high) = (max(0, 10 * figure - 5), 10 * figure + 5)
+  (low, high) = (max(0, 10_000 * figure - 5000), 10_000 * figure + 5000)
   figure >= 0 and low * low <= squared < high * high
 }
 
+// Here the root is in thousandths.
 spec fn is_next_above(figure: Int, squared: Int) -> Bool {
   (low, high) = (10 * figure - 10, 10 * figure)
   figure >= 1 and low * low <= squared < high * high

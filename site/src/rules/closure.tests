@@ -4,16 +4,16 @@ fn closure_with(gap: Offset) -> Closure {
 }
 
 test "a gap is measured from above, from the side and as a whole" {
-  closure = closure_with(Offset { east: 3000, north: -4000, up: -12_000 })
+  closure = closure_with(Offset { east: 3_000_000, north: -4_000_000, up: -12_000_000 })
   expect closure.distance == 1300
   expect closure.level == Gauge { gap: 500, allowed: 61 }
   expect closure.height == Gauge { gap: 1200, allowed: 31 }
 }
 
 test "a gap is ordinary up to the figure that's shown, and no further" {
-  expect closure_with(Offset { east: 614, up: -314 }).is_ordinary()
-  expect not closure_with(Offset { east: 615 }).is_ordinary()
-  expect not closure_with(Offset { up: -315 }).is_ordinary()
+  expect closure_with(Offset { east: 614_999, up: -314_999 }).is_ordinary()
+  expect not closure_with(Offset { east: 615_000 }).is_ordinary()
+  expect not closure_with(Offset { up: -315_000 }).is_ordinary()
 }
 
 test "a 3-4-5 triangle closes, even for perfect instruments" {
@@ -23,7 +23,7 @@ test "a 3-4-5 triangle closes, even for perfect instruments" {
     Leg { length: 50_000, bearing: 53_130, slope: 0, is_backward: true },
   ]
   closure = closure_of(legs, Errors { tape: 0, compass: 0, clino: 0, station: 0 })
-  expect closure.gap == Offset {} and closure.is_ordinary()
+  expect closure.gap.length() == 0 and closure.is_ordinary()
 }
 
 test "the largest loop with the worst instruments doesn't overflow" {
@@ -59,7 +59,7 @@ test "the figures are those of the unrounded readings, even for long runs of one
   closure = closure_of(legs, errors)
 
   // The allowance is rounded up, so with figures this near, no loop that's within it is accused.
-  expect F64(closure.level.gap).is_near(level, 0.8)
-  expect F64(closure.height.gap).is_near(height, 0.8)
-  expect F64(closure.distance).is_near(level.hypot(height), 0.8)
+  expect F64(closure.level.gap).is_near(level, 0.55)
+  expect F64(closure.height.gap).is_near(height, 0.55)
+  expect F64(closure.distance).is_near(level.hypot(height), 0.55)
 }

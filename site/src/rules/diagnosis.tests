@@ -149,8 +149,8 @@ test "the suspects are those that a plain search finds, on loops of any size" {
   offsets = List.filled_by(rows.size, index => plain_offset(rows, index, none))
   gap = plain_gap(offsets)
 
-  // The page rounds each leg to a thousandth, and then the gap to a hundredth.
-  rounding = 0.5 + 0.05 * F64(3 * rows.size).sqrt() * 3.0
+  // The page rounds each leg to a millionth, and then the gap to a hundredth.
+  rounding = 0.55
   expect F64(inquiry.closure.distance).is_near(gap, rounding)
 
   var tried = 0, found = 0

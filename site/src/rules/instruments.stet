@@ -69,7 +69,6 @@ pub fn Errors.variance_of(self, leg: Leg) -> Variance {
 
 fn squared(x: F64) -> F64 { x * x }
 
-// The 1 that's added allows for each offset having been rounded to a whole thousandth.
 fn rounded_up(variance: F64) -> Size {
-  1 + (variance.ceil().to_int(0, 1 << 40) else panic("lengths and errors are both limited"))
+  variance.ceil().to_int(0, 1 << 40) else panic("lengths and errors are both limited")
 }

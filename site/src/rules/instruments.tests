@@ -5,7 +5,7 @@ const errors = Errors { tape: 50, compass: 1000, clino: 500, station: 30 }
 test "a level leg's height depends on the clino, and its place on the tape and compass" {
   // 50² + (10,000 × 1°)² + ⅔ × 30² is 33,561.7, and (10,000 × 0.5°)² + ⅓ × 30² is 7,915.4.
   expect errors.variance_of(Leg { length: 10_000, bearing: 77_000, slope: 0 })
-    == Variance { level: 33_563, height: 7917 }
+    == Variance { level: 33_562, height: 7916 }
 }
 
 test "the compass makes no difference to a plumbed leg" {
@@ -24,8 +24,8 @@ test "the variance matches what noisy instruments really do" {
     }
 
     miss = noisy.offset().minus(leg.offset())
-    level += miss.east * miss.east + miss.north * miss.north
-    height += miss.up * miss.up
+    level += (miss.east * miss.east + miss.north * miss.north) / 1_000_000
+    height += miss.up * miss.up / 1_000_000
   }
 
   expected = Errors { ..errors, station: 0 }.variance_of(leg)

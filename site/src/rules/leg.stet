@@ -1,7 +1,8 @@
 // The geometry of one leg.
 import ./reading { Bearing, Length, Slope, longest_leg }
 
-// A place or a move, in thousandths of the unit of length.
+// A place or a move, in millionths of the unit of length. That's far finer than a reading, since
+// like legs all round the same way, and hundreds of them would make a gap where there's none.
 pub data Offset { east: Int = 0, north: Int = 0, up: Int = 0 }
 
 pub fn Offset.plus(self, other: Offset) -> Offset {
@@ -16,7 +17,14 @@ pub fn Offset.times(self, factor: Int) -> Offset {
   Offset { east: @east * factor, north: @north * factor, up: @up * factor }
 }
 
-pub fn Offset.length(self) -> Int { (@east * @east + @north * @north + @up * @up).isqrt() }
+// In square thousandths, since square millionths wouldn't fit in an Int.
+pub fn Offset.squared_length(self) -> Int {
+  (east, north, up) = (i128(@east), i128(@north), i128(@up))
+  Int((east * east + north * north + up * up) / 1_000_000)
+}
+
+// In thousandths, as a leg's length is.
+pub fn Offset.length(self) -> Int { @squared_length().isqrt() }
 
 // A leg `is_backward` if it was measured against the direction in which the loop is followed.
 pub data Leg { length: Length, bearing: Bearing, slope: Slope, is_backward: Bool = false }
@@ -27,7 +35,7 @@ pub fn radians(thousandths_of_a_degree: Int) -> F64 {
 
 // How far the leg carries someone who is following the loop.
 pub fn Leg.offset(self) -> Offset {
-  along = F64(if @is_backward { -@length } else { @length })
+  along = 1000.0 * F64(if @is_backward { -@length } else { @length })
   level = along * radians(@slope).cos()
 
   Offset {
@@ -38,7 +46,7 @@ pub fn Leg.offset(self) -> Offset {
 }
 
 fn rounded(part_of_a_leg: F64) -> Int {
-  part_of_a_leg.round().to_int(-longest_leg, longest_leg)
+  part_of_a_leg.round().to_int(-1000 * longest_leg, 1000 * longest_leg)
     else panic("no part of a leg is longer than the leg")
 }
 

@@ -37,13 +37,13 @@ fn share_of(gap: Offset, part: Int, whole: Int) -> Offset {
   claim if part == whole { result.plus(gap) == Offset {} }
 
   Offset {
-    east: -gap.east * part / whole,
-    north: -gap.north * part / whole,
-    up: -gap.up * part / whole,
+    east: Int(-i128(gap.east) * part / whole),
+    north: Int(-i128(gap.north) * part / whole),
+    up: Int(-i128(gap.up) * part / whole),
   }
 }
 
-// Whether `shift` takes back that part of the gap, to within a thousandth.
+// Whether `shift` takes back that part of the gap, to within a millionth.
 spec fn is_share(shift: Offset, gap: Offset, part: Int, whole: Int) -> Bool {
   -whole < shift.east * whole + gap.east * part < whole
     and -whole < shift.north * whole + gap.north * part < whole

@@ -54,8 +54,8 @@ test "two slips are mended one after the other, and a double click accepts only 
   expect gap(tab) == "9.27 m"
   tab.click("Accept 12.92 as the length of B1 → B2")
 
-  // With each leg worked to the millimeter, the gap is 263 east, 168 north and 242 down.
-  expect headline(tab) == "The loop closes" and gap(tab) == "0.39 m"
+  // In millimeters, the gap is 263.7 east, 169.8 north and 242.1 down, which makes 396.3.
+  expect headline(tab) == "The loop closes" and gap(tab) == "0.40 m"
 }
 
 test "every suspect in the whole list changes just the field that it names, and leaves its gap" {
