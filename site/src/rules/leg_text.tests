@@ -31,3 +31,13 @@ test "what's downloaded can be read again" (example: Example) {
 test "no text makes the reader panic" (text: Text) {
   _ = read_rows(text) catch _ { return }
 }
+
+test "a Survex comment isn't taken for readings" {
+  line = each("A\tB\t12.3\t047\t-05 ; wet", "A B 12.3 047 -05 ; LRUD, 1, 2, 3, 4")
+  expect read_rows(line) == [Row("A", "B", "12.3", "047", "-05")]
+}
+
+test "no leg is passed over as a comment" {
+  expect read_rows("A;B;1;2;3\n;C;4;5;6").size == 2
+  expect read_rows("A B 1 2 3 ; wet\rB C 4 5 6\r").size == 2
+}
