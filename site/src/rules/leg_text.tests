@@ -41,3 +41,49 @@ test "no leg is passed over as a comment" {
   expect read_rows("A;B;1;2;3\n;C;4;5;6").size == 2
   expect read_rows("A B 1 2 3 ; wet\rB C 4 5 6\r").size == 2
 }
+
+type Layout = tabs | semicolons | commas | survex_spaces | survex_tabs | survex_columns
+type Piece = word | number | space | tab | comma | semicolon | quote
+
+fn comment_of(pieces: [Piece]) -> Text {
+  ";" + pieces.map(piece => ["wet", "12", " ", "\t", ",", ";", "\""][Int(piece)]).join("")
+}
+
+fn line_of(row: Row, layout: Layout, comment: Str) -> Text {
+  cells = [row.from, row.to, row.length.text, row.bearing.text, row.slope.text]
+  match layout {
+    :tabs => cells.join("\t")
+    :semicolons => cells.join(";")
+    :commas => cells.map(cell => if cell.has(',') { "\"{cell}\"" } else { cell }).join(",")
+    :survex_spaces => "{cells.join(" ")} {comment}"
+    :survex_tabs => "{cells.join("\t")} {comment}"
+    :survex_columns => "\t{cells.join("\t\t")}\t{comment}"
+  }
+}
+
+test "every leg is read as it was written, in any layout and with any comment" (
+  layout: Layout,
+  comment: List<Piece>,
+) {
+  var rows: List<Row> = [
+    Row("1.1", "2", "12.3", "047", "-05"),
+    Row("2", "C", "12,3", "047,5", "-5,5"),
+    Row("C", "D", "8", "-", "down"),
+  ]
+
+  // Only a spreadsheet's cells can be blank, or have spaces in them.
+  if layout is :tabs | :semicolons | :commas {
+    rows += [Row("", "Big Room", "9", "", "-90"), Row("Top of the first pitch", "E", "1", "2", "3")]
+  }
+
+  lines = rows.map(row => line_of(row, layout, comment_of(comment)))
+  text = ([Text("; Entrance series"), ";A;B;1;2;3"] + lines).join(each("\n", "\r\n", "\r"))
+  expect read_rows(text) == rows
+}
+
+test "whatever is typed in a row is read back from a download" (cells: [List<Piece>; 5]) {
+  [from, to, length, bearing, slope] =
+    cells.map(pieces => Text(comment_of(pieces)[1..].trim())) else panic("there are five")
+  rows = [Row("A", "B", "1", "2", "3"), Row(from, to, length, bearing, slope)]
+  expect read_rows(write_rows(rows)) == rows
+}
