@@ -12,9 +12,9 @@ pub type Unreadable = not_five_columns(Size) | strange_headings(Size) | no_legs 
 // written, and a bad one is left for the notebook to point out.
 pub fn read_rows(text: Str) -> List<Row> {
   var rows = List<Row>()
-  for index, line in text.lines() {
+  for index, line in text.replace("\r\n", "\n").replace("\r", "\n").lines() {
     trimmed = unicode.trim(line)
-    if trimmed.is_empty() or trimmed.starts_with(";") { continue }
+    if trimmed.is_empty() or is_a_comment(trimmed) { continue }
     cells = five_cells(line) else fail Unreadable.not_five_columns(index + 1)
     if rows.is_empty() and cells[2..].all(cell => is_a_word(cell)) {
       if not are_usual_headings(cells) { fail Unreadable.strange_headings(index + 1) }
@@ -29,18 +29,46 @@ pub fn read_rows(text: Str) -> List<Row> {
   rows
 }
 
-// A comma may be a decimal mark, so it's tried after the separators that can't be.
+// Where semicolons separate the columns, a leg with no first station begins with one too.
+fn is_a_comment(line: Str) -> Bool {
+  line.starts_with(";") and not (cells_between(line, ';') is some(cells) and has_a_length(cells))
+}
+
+fn has_a_length(cells: [Text]) -> Bool { parse_thousandths(cells[2]) is not none }
+
 fn five_cells(line: Str) -> List<Text>? {
-  for separator in [csv.Separator('\t'), ';', ','] {
-    cells = (csv.rows(line, separator) catch _ { continue }).first() else continue
-    if cells.size == 5 {
-      return cells.map(cell => Text(unicode.trim(csv.unescape_formula(cell))))
-    }
+  if before_comment(line) is some(leg)
+      and split_in_five(leg) is some(cells)
+      and has_a_length(cells) {
+    return cells
   }
 
-  // This is how Survex has them, where a semicolon begins a comment.
+  split_in_five(line)
+}
+
+// A semicolon may begin a comment, but not if it's quoted, or is a slip for a decimal mark.
+fn before_comment(line: Str) -> Str? {
+  (before, some(after)) = line.cut(';') else return none
+  is_in_a_number =
+    before.bytes.last()?.is_digit() == true and after.bytes.first()?.is_digit() == true
+  if is_in_a_number or before.has('"') { none } else { before }
+}
+
+// A comma may be a decimal mark, so it's tried after the separators that can't be.
+fn split_in_five(line: Str) -> List<Text>? {
+  for separator in [csv.Separator('\t'), ';', ','] {
+    if cells_between(line, separator) is some(cells) { return cells }
+  }
+
+  // This is how Survex has them.
   words = unicode.trim(line).cut(';').0.words().list()
   if words.size == 5 { words.map(word => Text(word)) } else { none }
+}
+
+fn cells_between(line: Str, separator: csv.Separator) -> List<Text>? {
+  cells = try (csv.rows(line, separator) catch _ { return none }).first()
+  if cells.size != 5 { return none }
+  cells.map(cell => Text(unicode.trim(csv.unescape_formula(cell))))
 }
 
 fn is_a_word(cell: Str) -> Bool { not cell.is_empty() and parse_thousandths(cell) is none }

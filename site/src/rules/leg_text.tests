@@ -12,6 +12,7 @@ test "legs are read from a spreadsheet, a CSV file or Survex's data lines" {
 
 test "a bad or missing reading is kept for the notebook to point out" {
   expect read_rows("A,B,12.3,,up") == [Row("A", "B", "12.3", "", "up")]
+  expect read_rows("A\tB\t12.3\t047\t5;5") == [Row("A", "B", "12.3", "047", "5;5")]
 }
 
 test "text that can't be trusted is refused, with its line" {
@@ -24,7 +25,8 @@ test "text that can't be trusted is refused, with its line" {
 }
 
 test "what's downloaded can be read again" (example: Example) {
-  rows = example.notebook().rows + [Row("=Main, \"wet\"", "a;b", "1,5", "", "+05")]
+  rows = example.notebook().rows
+    + [Row("=Main, \"wet\"", "a;b", "1,5", "", "+05"), Row("", "12 , 12 wet ,;", "", "", "")]
   expect read_rows(write_rows(rows)) == rows
 }
 
@@ -33,7 +35,11 @@ test "no text makes the reader panic" (text: Text) {
 }
 
 test "a Survex comment isn't taken for readings" {
-  line = each("A\tB\t12.3\t047\t-05 ; wet", "A B 12.3 047 -05 ; LRUD, 1, 2, 3, 4")
+  line = each(
+    "A\tB\t12.3\t047\t-05 ; wet",
+    "A\tB\t12.3\t047\t-05;wet",
+    "A B 12.3 047 -05 ; LRUD, 1, 2, 3, 4",
+  )
   expect read_rows(line) == [Row("A", "B", "12.3", "047", "-05")]
 }
 
