@@ -93,3 +93,11 @@ test "whatever is typed in a row is read back from a download" (cells: [List<Pie
   rows = [Row("A", "B", "1", "2", "3"), Row(from, to, length, bearing, slope)]
   expect read_rows(write_rows(rows)) == rows
 }
+
+test "a Survex command isn't a leg, even if it has five words" {
+  expect read_rows("A B 1 2 3\n*fix A 100 200 30") fails _
+}
+
+test "headings that have To before From are refused" {
+  expect read_rows("to from tape compass clino\nA B 1 2 3") fails :strange_headings(1)
+}
