@@ -101,3 +101,23 @@ test "a Survex command isn't a leg, even if it has five words" {
 test "headings that have To before From are refused" {
   expect read_rows("to from tape compass clino\nA B 1 2 3") fails :strange_headings(1)
 }
+
+test "a Survex command is refused, however many words it has and wherever it stands" {
+  words = ["*calibrate", "tape", "0.3", "1", "2", "3", "4"][..each(1..=7)]
+  command = each("", "  ") + words.join(each(" ", "\t")) + each("", " ; 1, 2, 3, 4, 5")
+  expect read_rows(each("{command}\nA B 1 2 3", "A B 1 2 3\n{command}")) fails _
+}
+
+test "of all the orders of the headings, only the usual one is taken" {
+  var left: List<Text> = ["From", "To", "Length", "Bearing", "Slope"], headings = List<Text>()
+  for place in [each(0..5), each(0..4), each(0..3), each(0..2), 0] {
+    headings.push(left.remove(place))
+  }
+
+  text = "{headings.join(",")}\nA,B,1,2,3"
+  if headings == ["From", "To", "Length", "Bearing", "Slope"] {
+    expect read_rows(text).size == 1
+  } else {
+    expect read_rows(text) fails :strange_headings(1)
+  }
+}
