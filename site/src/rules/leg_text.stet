@@ -6,7 +6,12 @@ import ./reading { parse_thousandths }
 import ./row { Row }
 
 // A Size is a line's number, from 1.
-pub type Unreadable = not_five_columns(Size) | strange_headings(Size) | no_legs | too_many_legs
+pub type Unreadable =
+  | not_five_columns(Size)
+  | survex_command(Size)
+  | strange_headings(Size)
+  | no_legs
+  | too_many_legs
 
 // Each line has from, to, length, bearing and slope. The readings are taken just as they're
 // written, and a bad one is left for the notebook to point out.
@@ -15,6 +20,7 @@ pub fn read_rows(text: Str) -> List<Row> {
   for index, line in text.replace("\r\n", "\n").replace("\r", "\n").lines() {
     trimmed = unicode.trim(line)
     if trimmed.is_empty() or is_a_comment(trimmed) { continue }
+    if is_a_command(trimmed) { fail Unreadable.survex_command(index + 1) }
     cells = five_cells(line) else fail Unreadable.not_five_columns(index + 1)
     if rows.is_empty() and cells[2..].all(cell => is_a_word(cell)) {
       if not are_usual_headings(cells) { fail Unreadable.strange_headings(index + 1) }
@@ -32,6 +38,11 @@ pub fn read_rows(text: Str) -> List<Row> {
 // Where semicolons separate the columns, a leg with no first station begins with one too.
 fn is_a_comment(line: Str) -> Bool {
   line.starts_with(";") and not (cells_between(line, ';') is some(cells) and has_a_length(cells))
+}
+
+// A download has commas, and there a station's name may begin with a star.
+fn is_a_command(line: Str) -> Bool {
+  line.starts_with("*") and cells_between(line.cut(';').0, ',') is none
 }
 
 fn has_a_length(cells: [Text]) -> Bool { parse_thousandths(cells[2]) is not none }
@@ -75,7 +86,9 @@ fn is_a_word(cell: Str) -> Bool { not cell.is_empty() and parse_thousandths(cell
 
 // Columns in another order would be taken for blunders, so headings have to show that they aren't.
 fn are_usual_headings(cells: [Text]) -> Bool {
-  is_called(cells[2], ["len", "tape", "dist"])
+  is_called(cells[0], ["from", "start"])
+    and is_called(cells[1], ["to", "end"])
+    and is_called(cells[2], ["len", "tape", "dist"])
     and is_called(cells[3], ["bear", "comp", "azi"])
     and is_called(cells[4], ["slope", "clino", "inc", "grad"])
 }

@@ -17,7 +17,7 @@ test "a bad or missing reading is kept for the notebook to point out" {
 
 test "text that can't be trusted is refused, with its line" {
   expect read_rows("A B 1 2 3\n\nB C 1 2") fails :not_five_columns(3)
-  expect read_rows("*units tape feet\nA B 1 2 3") fails :not_five_columns(1)
+  expect read_rows("*units tape feet\nA B 1 2 3") fails :survex_command(1)
   expect read_rows("from to compass clino tape\nA B 1 2 3") fails :strange_headings(1)
   expect read_rows(" \n; nothing") fails :no_legs
   expect read_rows("A B 1 2 3\n".repeat(501)) fails :too_many_legs
@@ -49,10 +49,10 @@ test "no leg is passed over as a comment" {
 }
 
 type Layout = tabs | semicolons | commas | survex_spaces | survex_tabs | survex_columns
-type Piece = word | number | space | tab | comma | semicolon | quote
+type Piece = word | number | space | tab | comma | semicolon | quote | star
 
 fn comment_of(pieces: [Piece]) -> Text {
-  ";" + pieces.map(piece => ["wet", "12", " ", "\t", ",", ";", "\""][Int(piece)]).join("")
+  ";" + pieces.map(piece => ["wet", "12", " ", "\t", ",", ";", "\"", "*"][Int(piece)]).join("")
 }
 
 fn line_of(row: Row, layout: Layout, comment: Str) -> Text {
@@ -95,7 +95,7 @@ test "whatever is typed in a row is read back from a download" (cells: [List<Pie
 }
 
 test "a Survex command isn't a leg, even if it has five words" {
-  expect read_rows("A B 1 2 3\n*fix A 100 200 30") fails _
+  expect read_rows("A B 1 2 3\n*fix A 100 200 30") fails :survex_command(2)
 }
 
 test "headings that have To before From are refused" {
@@ -105,7 +105,7 @@ test "headings that have To before From are refused" {
 test "a Survex command is refused, however many words it has and wherever it stands" {
   words = ["*calibrate", "tape", "0.3", "1", "2", "3", "4"][..each(1..=7)]
   command = each("", "  ") + words.join(each(" ", "\t")) + each("", " ; 1, 2, 3, 4, 5")
-  expect read_rows(each("{command}\nA B 1 2 3", "A B 1 2 3\n{command}")) fails _
+  expect read_rows(each("{command}\nA B 1 2 3", "A B 1 2 3\n{command}")) fails :survex_command(_)
 }
 
 test "of all the orders of the headings, only the usual one is taken" {

@@ -67,6 +67,7 @@ pub view ImportDialog(warns: Bool, on.import: List<Row>, on.close) {
 fn explain(problem: Unreadable) -> Text {
   match problem {
     :not_five_columns(line) => "Line {line} isn't a leg. It should have just those five columns."
+    :survex_command(line) => "Line {line} is a Survex command, which could change what the numbers mean. Paste just the legs."
     :strange_headings(line) =>
       "Line {line} looks like headings, but not from, to, length, bearing and slope in that order."
     :no_legs => "There are no legs here yet."
