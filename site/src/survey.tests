@@ -58,6 +58,33 @@ test "a tab that slept through another's typing catches up, and doesn't save ove
   expect entries(tab, 10) == expected and tab.value("Tape error") == "0.25"
 }
 
+test "a tab that slept while the last leg was removed catches up at Add a leg" {
+  tab = open_tab("/")
+  tab.store(:local, "notebook", `{"rows":[]}`, is_heard: false)
+  tab.click("Add a leg")
+  expect tab.count(css(".entry")) == 0
+  tab.click("Add a leg")
+  expect entries(tab, 1) == ["1", "2", "", "", ""]
+}
+
+test "an import that a tab slept through can be tried again" {
+  tab = open_tab("/")
+  tab.store(:local, "notebook", `{"rows":[]}`, is_heard: false)
+  import_legs(tab, ["A B 30 000 0"])
+  expect tab.count(css("dialog")) == 1 and tab.value("Legs") == "A B 30 000 0"
+  tab.click("Use these legs")
+  expect entries(tab, 1) == ["A", "B", "30", "000", "0"]
+}
+
+test "a leg that wasn't inserted doesn't take the focus into another's field" {
+  tab = open_tab("/")
+  tab.click("Careful")
+  stored = tab.stored(:local, "notebook") else panic("a choice is saved")
+  tab.store(:local, "notebook", stored.replace("9.17", "9.19"), is_heard: false)
+  act_on_leg(tab, 2, "Insert a leg below")
+  expect tab.value("To, leg 3") == "A4" and not tab.is_focused("To, leg 3")
+}
+
 test "the page asks before it replaces typed readings, but not an example's" {
   tab = open_tab("/")
   tab.click("Accept 114 as the bearing of A6 → A7")
