@@ -45,17 +45,20 @@ fn save(make_change: fn(edit Notebook)) -> ignorable Bool {
 
 // Makes a change that Undo takes back as one step. If nothing changes, then there's no step, and
 // none for later typing at `spot` to join.
-fn take_step(make_change: fn(edit Notebook), spot: Spot? = none) {
+fn take_step(make_change: fn(edit Notebook), spot: Spot? = none) -> ignorable Bool {
   before = copy @notebook
   is_saved = save(it => make_change(edit it))
   @being_written = none
-  if not is_saved or @notebook == before { return }
-  @history.record(before)
-  @being_written = spot
+  if is_saved and @notebook != before {
+    @history.record(before)
+    @being_written = spot
+  }
+
+  is_saved
 }
 
 // All that's typed into one spot, until the focus leaves it, is a single step.
-fn apply(change: Change, spot: Spot? = none) {
+fn apply(change: Change, spot: Spot? = none) -> ignorable Bool {
   if spot is not none and @being_written == spot {
     save(it => it.apply(change))
   } else {
@@ -77,11 +80,12 @@ pub fn write(index: Size, column: Column, text: Str) {
 pub fn write_title(text: Str) { apply(:write_title(text), spot: :title) }
 pub fn set_errors(errors: Errors) { apply(:set_errors(errors)) }
 pub fn set_unit(unit: Unit) { apply(:set_unit(unit)) }
-pub fn add_leg() { apply(:add_leg) }
-pub fn insert_leg_after(index: Size) { apply(:insert_leg_after(index)) }
 pub fn remove_leg(index: Size) { apply(:remove_leg(index)) }
 
-pub fn open(other: Notebook) { take_step(it => it = other) }
+// These make something for the page to go on to, so a caller has to ask whether they did.
+pub fn add_leg() -> Bool { apply(:add_leg) }
+pub fn insert_leg_after(index: Size) -> Bool { apply(:insert_leg_after(index)) }
+pub fn open(other: Notebook) -> Bool { take_step(it => it = other) }
 
 // Returns false if the reading has changed since the correction was suggested.
 pub fn accept(correction: Correction) -> Bool {
