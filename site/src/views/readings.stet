@@ -113,14 +113,13 @@ fn go_on(index: Size, column: Column) {
 }
 
 fn add_leg() {
-  survey.add_leg()
+  if not survey.add_leg() { return }
   Window.focus(entry_id(survey.notebook.rows.size - 1, :reading(:length)))
 }
 
 view LegMenu(index: Size) {
   fn insert_leg() {
-    survey.insert_leg_after(index)
-    Window.focus(entry_id(index + 1, :to))
+    if survey.insert_leg_after(index) { Window.focus(entry_id(index + 1, :to)) }
   }
 
   <menus.Menu class="ghost icon small" aria-label="Actions for leg {index + 1}">

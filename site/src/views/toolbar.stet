@@ -17,14 +17,13 @@ action start_new_loop() {
   if not await may_replace_notebook() { return }
   var blank = Notebook { unit: survey.unit, errors: survey.notebook.errors }
   blank.apply(:add_leg)
-  survey.open(blank)
-  Window.focus(entry_id(0, :reading(:length)))
+  if survey.open(blank) { Window.focus(entry_id(0, :reading(:length))) }
 }
 
 action open_example(example: Example) {
   skip if running
 
-  if await may_replace_notebook() { survey.open(example.notebook()) }
+  if await may_replace_notebook() { _ = survey.open(example.notebook()) }
 }
 
 // Undo can bring a loop back, but not after a reload.
@@ -46,8 +45,7 @@ pub view Toolbar() {
   var is_importing = false
 
   fn finish_import(rows: List<Row>) {
-    survey.open(Notebook { ..survey.notebook, title: "", rows })
-    @is_importing = false
+    if survey.open(Notebook { ..survey.notebook, title: "", rows }) { @is_importing = false }
   }
 
   if @is_importing {
