@@ -38,3 +38,12 @@ test "corrected readings can be downloaded, and opened again" {
   tab.click("Use these legs")
   expect entries(tab, 10) == corrected and gap(tab) == "0.17 m"
 }
+
+test "legs that are typed into the dialog outlast a stray Escape" {
+  tab = open_tab("/")
+  tab.click("Import")
+  tab.type("Legs", triangle)
+  tab.press("escape")
+  tab.click("Import")
+  expect tab.value("Legs") == triangle
+}
