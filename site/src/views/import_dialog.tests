@@ -47,3 +47,27 @@ test "legs that are typed into the dialog outlast a stray Escape" {
   tab.click("Import")
   expect tab.value("Legs") == triangle
 }
+
+type Exit = escape | click_outside | cancel | use_the_legs
+
+test "however the dialog is left, its legs are either in the notebook or still in the dialog" {
+  tab = open_tab("/")
+  tab.click("Import")
+  tab.paste("Legs", triangle)
+  exit = Exit.all[each(0..4)]
+  match exit {
+    :escape => tab.press("escape")
+    :click_outside => {
+      tab.point_at(css("dialog"), -20.0, -20.0)
+      tab.pointer_down()
+      tab.pointer_up()
+    }
+    :cancel => tab.click("Cancel")
+    :use_the_legs => tab.click("Use these legs")
+  }
+
+  expect tab.count(role(:dialog)) == 0
+  expect tab.value("From, leg 1") == if exit == :use_the_legs { "A" } else { "A1" }
+  tab.click("Import")
+  expect tab.value("Legs") == if exit == :use_the_legs { "" } else { triangle }
+}
