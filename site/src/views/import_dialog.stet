@@ -7,8 +7,7 @@ import ../rules/row { Row }
 const sample = "A1  A2  11.27  037  -08\nA2  A3   9.17  343  -16"
 
 // `warns` is whether there are readings that the imported ones would replace.
-pub view ImportDialog(warns: Bool, on.import: List<Row>, on.close) {
-  var text = ""
+pub view ImportDialog(edit text: Text, warns: Bool, on.import: List<Row>, on.close) {
   var problem = ""
 
   fn submit() {

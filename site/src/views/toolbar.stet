@@ -44,12 +44,17 @@ fn download_readings() {
 pub view Toolbar() {
   var is_importing = false
 
+  // This is kept here, since a stray click or key closes the dialog.
+  var text_to_import = ""
+
   fn finish_import(rows: List<Row>) {
-    if survey.open(Notebook { ..survey.notebook, title: "", rows }) { @is_importing = false }
+    if not survey.open(Notebook { ..survey.notebook, title: "", rows }) { return }
+    (@is_importing, @text_to_import) = (false, "")
   }
 
   if @is_importing {
     <ImportDialog
+      text={edit @text_to_import}
       warns={has_own_readings(survey.notebook)}
       on.import={finish_import(value)}
       on.close={@is_importing = false}
