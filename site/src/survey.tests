@@ -110,6 +110,16 @@ test "even a single typed reading isn't replaced by an example without asking" {
   expect tab.value(field) == "12" and tab.count(css(".entry")) == 5
 }
 
+test "an example doesn't replace the surveyor's errors without asking" {
+  tab = open_tab("/")
+  tab.type("Compass error", "3")
+  tab.press("enter")
+  open_example(tab, "A wrong sign")
+  expect tab.count(css("dialog")) == 1
+  tab.click("Cancel")
+  expect tab.value("Compass error") == "3"
+}
+
 // With other errors than the surveyor's, a loop that's within theirs could be accused.
 test "a new or imported loop keeps the unit and the errors" {
   tab = open_tab("/")
