@@ -120,6 +120,24 @@ test "an example doesn't replace the surveyor's errors without asking" {
   expect tab.value("Compass error") == "3"
 }
 
+test "whatever has been entered, another loop either keeps it or asks first" {
+  set_time_limit(120s)
+  tab = open_tab("/")
+  tab.click("New loop")
+  (field, text) = each(
+    ("Name of the loop", "Sump"),
+    ("Unit of length", "feet"),
+    ("From, leg 1", "Gate"),
+    ("Slope, leg 1", "5"),
+    ("Station error", "0.2"),
+  )
+  tab.type(field, text)
+  tab.focus("Length, leg 1")
+  if each(false, true) { tab.click("New loop") } else { open_example(tab, "A wrong sign") }
+  if tab.count(css("dialog")) == 1 { tab.click("Cancel") }
+  expect tab.value(field) == text
+}
+
 // With other errors than the surveyor's, a loop that's within theirs could be accused.
 test "a new or imported loop keeps the unit and the errors" {
   tab = open_tab("/")
