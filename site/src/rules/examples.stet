@@ -21,11 +21,12 @@ pub fn Example.notebook(self) -> Notebook {
   }
 }
 
-// Whether anyone has typed a reading here. Accepting a correction to an example doesn't count.
-pub fn has_own_readings(notebook: Notebook) -> Bool {
+// Whether anyone has typed a name or a reading here. Accepting a correction to an example doesn't
+// count.
+pub fn has_own_loop(notebook: Notebook) -> Bool {
+  given = Example.all.map(example => example.notebook()) + [Notebook {}, notebook.next_loop()]
   typed = notebook.rows.map(row => row.before_corrections())
-  typed.any(row => Field.all.any(field => not row.cell(field).text.is_blank()))
-    and not Example.all.any(example => example.notebook().rows == typed)
+  not given.any(it => it.rows == typed) or not given.any(it => it.title == notebook.title)
 }
 
 fn miscopied(take notebook: Notebook, index: Size, field: Field, text: Str) -> Notebook {

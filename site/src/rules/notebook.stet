@@ -14,6 +14,13 @@ pub data Notebook {
 
 pub Notebook is Json
 
+// The surveyor's instruments are likely to be the same, so their unit and errors are kept.
+pub fn Notebook.next_loop(self) -> Notebook {
+  var blank = Notebook { unit: @unit, errors: @errors }
+  blank.add_leg()
+  blank
+}
+
 pub type Column = from | to | reading(Field)
 
 pub const columns: List<Column> = [

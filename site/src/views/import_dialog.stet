@@ -6,7 +6,7 @@ import ../rules/row { Row }
 
 const sample = "A1  A2  11.27  037  -08\nA2  A3   9.17  343  -16"
 
-// `warns` is whether there are readings that the imported ones would replace.
+// `warns` is whether there's a loop of the surveyor's that the imported one would replace.
 pub view ImportDialog(edit text: Text, warns: Bool, on.import: List<Row>, on.close) {
   var problem = ""
 
@@ -46,7 +46,7 @@ pub view ImportDialog(edit text: Text, warns: Bool, on.import: List<Row>, on.clo
       </label>
       if @problem != "" { <p class="alert danger" role="alert">{@problem}</p> }
       if warns {
-        <p class="muted">"These will replace the readings that you have now."</p>
+        <p class="muted">"These will replace the loop that you have now."</p>
       }
       <footer>
         <uploads.FileButton

@@ -18,7 +18,7 @@ test "text that can't be read stays in the dialog, and replaces nothing" {
   tab = open_tab("/")
   tab.type("Length, leg 1", "11.3")
   tab.click("Import")
-  expect tab.is_visible("These will replace the readings that you have now.")
+  expect tab.is_visible("These will replace the loop that you have now.")
   tab.type("Legs", "{triangle}\nC D 4")
   tab.click("Use these legs")
   expect tab.has_text(css("dialog"), "Line 4 isn't a leg.") and tab.value("Legs").ends_with("C D 4")

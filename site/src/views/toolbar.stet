@@ -2,7 +2,7 @@ import browser
 import icons { Icon }
 import widgets/dialog
 import widgets/menus
-import ../rules/examples { Example, has_own_readings }
+import ../rules/examples { Example, has_own_loop }
 import ../rules/leg_text { write_rows }
 import ../rules/notebook { Notebook }
 import ../rules/row { Row }
@@ -10,28 +10,30 @@ import ../survey
 import ./import_dialog { ImportDialog }
 import ./readings { entry_id }
 
-// The surveyor's instruments are likely to be the same, so their unit and errors are kept.
 action start_new_loop() {
   skip if running
 
-  if not await may_replace_notebook() { return }
-  var blank = Notebook { unit: survey.unit, errors: survey.notebook.errors }
-  blank.apply(:add_leg)
-  if survey.open(blank) { Window.focus(entry_id(0, :reading(:length))) }
+  if not await may_replace_with(survey.notebook.next_loop()) { return }
+  if survey.open(survey.notebook.next_loop()) { Window.focus(entry_id(0, :reading(:length))) }
 }
 
 action open_example(example: Example) {
   skip if running
 
-  if await may_replace_notebook() { _ = survey.open(example.notebook()) }
+  if await may_replace_with(example.notebook()) { _ = survey.open(example.notebook()) }
 }
 
 // Undo can bring a loop back, but not after a reload.
-fn may_replace_notebook() -> Bool {
-  if not has_own_readings(survey.notebook) { return true }
+fn may_replace_with(other: Notebook) -> Bool {
+  keeps_errors = other.unit == survey.unit and other.errors == survey.notebook.errors
+  if keeps_errors and not has_own_loop(survey.notebook) { return true }
   await dialog.confirm(
-    "Replace your readings?",
-    detail: "The page keeps one loop at a time.",
+    "Replace what you've entered?",
+    detail: if keeps_errors {
+      "The page keeps one loop at a time."
+    } else {
+      "The page keeps one loop at a time, and this one has its own unit and usual errors."
+    },
     accept: "Replace",
     is_destructive: true,
   )
@@ -55,7 +57,7 @@ pub view Toolbar() {
   if @is_importing {
     <ImportDialog
       text={edit @text_to_import}
-      warns={has_own_readings(survey.notebook)}
+      warns={has_own_loop(survey.notebook)}
       on.import={finish_import(value)}
       on.close={@is_importing = false}
     />
