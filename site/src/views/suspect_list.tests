@@ -1,4 +1,4 @@
-import test_tabs { css, open_tab, wait }
+import test_tabs { BrowserTab, css, open_tab, wait }
 import ../steps { entries, gap, headline, import_legs, open_example }
 
 with test_tabs
@@ -102,4 +102,20 @@ test "if many slips would each close the loop, all of them are counted and shown
   expect tab.texts(css(".what small"))
     == List.filled_by(6, i => "in the bearing of S{i} → S{i + 1}")
   expect tab.texts(css(".remaining strong")) == List.filled(6, Text("0.00 m left"))
+}
+
+// Two swaps each mend this from above, and two signs each mend it from the side. The swaps leave
+// less, but with a rough enough compass it's the signs that close the loop.
+fn import_two_gaps(tab: BrowserTab) {
+  import_legs(tab, ["A B 35.0 000 0", "B C 30 090 +03", "C D 30.5 180 0", "D A 30 270 +03"])
+}
+
+test "an Accept that's pressed as a new error reorders the list doesn't accept another suspect" {
+  tab = open_tab("/")
+  import_two_gaps(tab)
+  tab.type("Compass error", "3")
+  tab.hover("Accept 30.5 as the length of A → B")
+  tab.pointer_down()
+  tab.pointer_up()
+  expect tab.value("Slope, leg 2") == "+03" and tab.value("Slope, leg 4") == "+03"
 }
