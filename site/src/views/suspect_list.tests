@@ -119,3 +119,28 @@ test "an Accept that's pressed as a new error reorders the list doesn't accept a
   tab.pointer_up()
   expect tab.value("Slope, leg 2") == "+03" and tab.value("Slope, leg 4") == "+03"
 }
+
+test "however the list changes under a press, only the correction that was pressed can be made" {
+  set_time_limit(120s)
+  tab = open_tab("/")
+  import_two_gaps(tab)
+  stored = tab.stored(:local, "notebook") else panic("an import is saved")
+  is_from_another_tab = each(false, true)
+  if not is_from_another_tab { tab.type("Compass error", "3") }
+
+  var with_correction = entries(tab, 4)
+  typed = copy with_correction
+  (reading, at, text) = each(
+    ("length of A → B", 2, "30.5"),
+    ("length of C → D", 12, "35.0"),
+    ("slope of B → C", 9, "-03"),
+    ("slope of D → A", 19, "-03"),
+  )
+  with_correction[at] = text
+
+  tab.hover("Accept {text} as the {reading}")
+  tab.pointer_down()
+  if is_from_another_tab { tab.store(:local, "notebook", stored.replace("750", "3000")) }
+  tab.pointer_up()
+  expect tab.value("Compass error") == "3" and [typed, with_correction].has(entries(tab, 4))
+}
