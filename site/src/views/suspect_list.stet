@@ -29,7 +29,8 @@ pub view SuspectList(inquiry: Inquiry) {
       </p>
     }
     <ol>
-      for i, suspect in inquiry.suspects[..@shown] key i {
+      // A button stays with its suspect, since the list can be ranked again while it is held down.
+      for i, suspect in inquiry.suspects[..@shown] key suspect.correction {
         <SuspectRow suspect={suspect} rank={i + 1}/>
       }
     </ol>
