@@ -1,4 +1,4 @@
-import test_tabs { BrowserTab, css, open_tab, wait }
+import test_tabs { BrowserTab, css, open_tab }
 import ../steps { entries, gap, headline, import_legs, open_example }
 
 with test_tabs
@@ -87,9 +87,6 @@ test "every suspect in the whole list changes just the field that it names, and 
     expect (headline(tab) == "The loop closes") == (outcome == "closes the loop")
     tab.click("Undo")
     if tab.is_visible("Show fewer") { tab.click("Show fewer") }
-
-    // Until it fades, the toast covers the foot of the list.
-    wait(10s)
   }
 }
 
