@@ -38,6 +38,20 @@ test "the page fits a phone, with no reading cut short" {
   expect not tab.overflows_horizontally(css("html"))
 }
 
+test "all of the page can be scrolled clear of the toasts" {
+  set_time_limit(120s)
+  tab = open_tab("/")
+  tab.resize(each(360, 800, 1280), 800)
+  for _ in 0..3 {
+    tab.click("Accept 114 as the bearing of A6 → A7")
+    tab.click("Undo")
+  }
+
+  tab.scroll_by(css(".masthead"), 0.0, 5000.0)
+  (main, toasts) = (tab.bounding_box(css("main")), tab.bounding_boxes(css(".toast")))
+  expect toasts.size == 3 and not toasts.any(toast => toast.overlaps(main))
+}
+
 // A level ring of 6 m legs, whose last bearing is reversed.
 fn import_ring(tab: BrowserTab, legs: Int) {
   lines = List.filled_by(legs, i => {
