@@ -18,7 +18,8 @@
 html, body { background: var(--paper) }
 h2 { font-family: var(--font-heading); letter-spacing: 0 }
 
-.page { max-width: 100rem; margin: 0 auto; padding: 0 clamp(0.75rem, 2vw, 2rem) 3rem }
+/* There's room at the foot to scroll clear of three toasts. */
+.page { max-width: 100rem; margin: 0 auto; padding: 0 clamp(0.75rem, 2vw, 2rem) 12rem }
 
 .masthead {
   display: flex;
