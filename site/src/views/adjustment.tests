@@ -46,3 +46,10 @@ test "a wide gap that's expected is spread in every direction" {
   cells = tab.texts(css(".adjustment tbody :is(td, th)")).filter(text => text != "")
   expect cells[45..] == ["A10", "11.69", "-8.37", "-2.03", "4.56"]
 }
+
+test "each download says that it's UTF-8, so that a spreadsheet keeps its accents and degree signs" {
+  tab = open_tab("/")
+  open_example(tab, "A clean survey")
+  tab.click(each("Download", "Download CSV"))
+  expect tab.downloads()[0].body.starts_with("\u{feff}")
+}
