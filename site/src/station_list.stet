@@ -1,6 +1,7 @@
 // The stations of a loop whose gap has been spread, as they're listed and downloaded.
 import csv
 import fields
+import ./rules/leg_text { for_a_spreadsheet }
 import ./rules/spread { spread }
 import ./rules/traverse { Traverse }
 import ./words { Hundredths, to_hundredths }
@@ -39,5 +40,5 @@ pub fn as_csv(stations: [Station]) -> Text {
     writer.write_record(station) catch e { panic("a station is only a name and some numbers: {e}") }
   }
 
-  writer.take_text()
+  for_a_spreadsheet(writer.take_text())
 }

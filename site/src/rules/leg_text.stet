@@ -104,5 +104,8 @@ pub fn write_rows(rows: [Row]) -> Text {
     writer.write_row([row.from, row.to, row.length.text, row.bearing.text, row.slope.text])
   }
 
-  writer.take_text()
+  for_a_spreadsheet(writer.take_text())
 }
+
+// Without a byte-order mark, Excel garbles accents and degree signs.
+pub fn for_a_spreadsheet(text: Str) -> Text { "\u{feff}{text}" }
