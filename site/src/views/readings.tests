@@ -98,3 +98,11 @@ test "the undo key in the import dialog doesn't erase what was typed before a co
   tab.click("Cancel")
   expect tab.value("Bearing, leg 6") == "114.0" and tab.texts(css(".entry del")) == ["141.0"]
 }
+
+test "what a crossed-out reading means can be found out without a mouse" {
+  tab = open_tab("/")
+  hint = "A crossed-out reading is what was typed, before it was corrected."
+  expect not tab.is_visible(hint)
+  tab.click("Accept 114 as the bearing of A6 → A7")
+  expect tab.is_visible(hint)
+}
