@@ -44,6 +44,9 @@ pub view Readings() {
       }
     }
   </data_table.Table>
+  if survey.notebook.rows.any(row => row != row.before_corrections()) {
+    <p class="hint">"A crossed-out reading is what was typed, before it was corrected."</p>
+  }
   <button disabled={survey.notebook.rows.size >= most_legs} on.click={add_leg()}>
     <Icon name={icons.plus}/>
     "Add a leg"
@@ -77,7 +80,7 @@ view Entry(index: Size, row: Row, column: Column) {
 
   <div class="entry" class.is-suspect={is_suspect}>
     if column is :reading(field) and row.cell(field).was is some(was) {
-      <del data-tip="What was typed, before it was corrected">{was}</del>
+      <del>{was}</del>
     }
     <input
       id={entry_id(index, column)}
