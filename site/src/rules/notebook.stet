@@ -73,7 +73,13 @@ pub fn Notebook.apply(edit self, change: Change) {
   claim @unit == if change is :set_unit(unit) { unit } else { old @unit }
   claim match change {
     :set_errors(errors) => @errors == errors
-    :set_unit(_) => @errors == old @errors or any kit: Kit { kit.errors(old @unit) == old @errors }
+    :set_unit(unit) => if any kit: Kit { kit.errors(old @unit) == old @errors } {
+      any kit: Kit {
+        kit.errors(old @unit) == old @errors and kit.errors(unit) == @errors
+      }
+    } else {
+      @errors == old @errors
+    }
     else => @errors == old @errors
   }
 

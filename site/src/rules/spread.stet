@@ -18,8 +18,9 @@ pub fn spread(legs: [Leg]) -> List<Adjusted> {
   // Each station is where the readings put it, but for its share of the gap.
   spec places = positions(legs)
   claim every i, station in result {
+    (so_far, in_all) = (legs[..i].sum(leg => leg.length), legs.sum(leg => leg.length))
     station.place == places[i].plus(station.shift)
-      and is_share(station.shift, places[legs.size], total_length(legs[..i]), total_length(legs))
+      and is_share(station.shift, places[legs.size], so_far, in_all)
   }
 
   as_measured = positions(legs)

@@ -54,6 +54,13 @@ spec fn reads_between(text: Str, low: Int, high: Int) -> Bool {
 pub fn read_leg(row: Row, is_backward: Bool) -> Leg? {
   claim (result is not none) == has_good_readings(row)
 
+  // What's judged is what was typed.
+  claim if result is some(leg) {
+    parse_thousandths(row.length.text) == Int(leg.length)
+      and parse_thousandths(row.bearing.text) == Int(leg.bearing)
+      and parse_thousandths(row.slope.text) == Int(leg.slope)
+  }
+
   Leg {
     length: try Length.of(try parse_thousandths(row.length.text)),
     bearing: try Bearing.of(try parse_thousandths(row.bearing.text)),
