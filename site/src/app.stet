@@ -29,9 +29,25 @@ claim never uses survey.save except [
 // A reading is typed over, removed or replaced only by the controls that say so.
 claim never uses survey.write except [readings.Entry]
 claim never uses survey.remove_leg except [readings.LegMenu]
-claim never uses survey.open except [toolbar.start_new_loop, toolbar.open_example, toolbar.Toolbar]
+
+claim never uses survey.open except [
+  toolbar.start_new_loop,
+  toolbar.open_example,
+  toolbar.open_import,
+]
+
+// Undo and Redo change readings too, so only their buttons and keys may ask for them.
+claim never uses survey.step_back except [toolbar.HistoryButtons, take_history_step]
+claim never uses survey.step_forward except [toolbar.HistoryButtons, take_history_step]
 
 type Step = back | forward
+
+fn take_history_step(step: Step) {
+  match step {
+    :back => survey.step_back()
+    :forward => survey.step_forward()
+  }
+}
 
 view Page() {
   var listener = shortcuts.Listener()
@@ -44,10 +60,7 @@ view Page() {
   fn press(key: KeyEvent) {
     // The notebook's fields have no undo of their own, so the keys work in them too.
     step = @listener.press(KeyEvent { ..key, in_text_field: false }, @commands) else return
-    match step {
-      :back => survey.step_back()
-      :forward => survey.step_forward()
-    }
+    take_history_step(step)
   }
 
   <div class="page" on.keydown={press(event)}>

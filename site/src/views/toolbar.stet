@@ -23,6 +23,10 @@ action open_example(example: Example) {
   if await may_replace_with(example.notebook()) { _ = survey.open(example.notebook()) }
 }
 
+fn open_import(rows: List<Row>) -> Bool {
+  survey.open(Notebook { ..survey.notebook, title: "", rows })
+}
+
 // Undo can bring a loop back, but not after a reload.
 fn may_replace_with(other: Notebook) -> Bool {
   keeps_errors = other.unit == survey.unit and other.errors == survey.notebook.errors
@@ -50,7 +54,7 @@ pub view Toolbar() {
   var text_to_import = ""
 
   fn finish_import(rows: List<Row>) {
-    if not survey.open(Notebook { ..survey.notebook, title: "", rows }) { return }
+    if not open_import(rows) { return }
     (@is_importing, @text_to_import) = (false, "")
   }
 
@@ -76,23 +80,27 @@ pub view Toolbar() {
     <button class="ghost" on.click={download_readings()}>
       <Icon name={icons.download}/>"Download"
     </button>
-    <button
-      class="ghost icon"
-      aria-label="Undo"
-      data-tip="Undo"
-      disabled={not survey.can_undo}
-      on.click={survey.step_back()}
-    >
-      <Icon name={icons.undo_2}/>
-    </button>
-    <button
-      class="ghost icon"
-      aria-label="Redo"
-      data-tip="Redo"
-      disabled={not survey.can_redo}
-      on.click={survey.step_forward()}
-    >
-      <Icon name={icons.redo_2}/>
-    </button>
+    <HistoryButtons/>
   </div>
+}
+
+view HistoryButtons() {
+  <button
+    class="ghost icon"
+    aria-label="Undo"
+    data-tip="Undo"
+    disabled={not survey.can_undo}
+    on.click={survey.step_back()}
+  >
+    <Icon name={icons.undo_2}/>
+  </button>
+  <button
+    class="ghost icon"
+    aria-label="Redo"
+    data-tip="Redo"
+    disabled={not survey.can_redo}
+    on.click={survey.step_forward()}
+  >
+    <Icon name={icons.redo_2}/>
+  </button>
 }
