@@ -7,6 +7,23 @@ explain it. If the gap is only ordinary error, it spreads that round the loop in
 It runs in the browser, with no server. It's written in Stet, whose pages are experimental, and it
 has been tried only in Chromium.
 
+## Questions for the owner
+
+The brief doesn't settle these, so each says what the page does today.
+
+1. **Is it too much to accuse three to five honest loops in a thousand?** That's how many fall outside
+   three standard deviations by chance. Allowing more would let more small mistakes through.
+2. **Should a dropped last zero be tried?** A spreadsheet shows 12.90 as 12.9, and then 12.09 isn't
+   tried, so another leg may be blamed. Padding to the loop's other readings would find it.
+3. **Should a unit travel with the readings?** A download has no unit or errors, and Import ignores a
+   heading's "(ft)" or "(%)". It could write them, and refuse those that don't match.
+4. **Should choosing feet convert errors that were partly typed?** A starting point's errors are
+   converted. But once any of the four has been changed, none is, so 0.05 m becomes 0.05 ft.
+5. **Should the loop outlast a crash?** A browser that's killed can lose its last minute of saves, and
+   a saved loop that can't be read is silently replaced by an example. Stet has a safer store, but
+   the saved loops would have to be moved to it.
+6. **Should each tab have its own loop?** They share one, with the limits that are given below.
+
 ## Using it
 
 1. Type a loop's legs in order, ending back at the first station. Enter moves to the next reading.
@@ -27,14 +44,14 @@ To run it you need Stet, and Node 22.15 or later.
 
 | Rule | Proved | Only tested |
 |-|-|-|
-| **Every loop is judged, and nothing else is.** | Rows get a verdict exactly when they're a loop, as that's defined below: joined up, with good readings, and ending at the first station. A leg counts as backward exactly when it runs against the loop. | What's said about rows that aren't a loop, and how much of them is drawn. |
+| **Every loop is judged, and nothing else is.** | Rows get a verdict exactly when they're a loop, as that's defined below: joined up, with good readings, and ending at the first station. Each leg has the three numbers in its row, and counts as backward exactly when it runs against the loop. | What's said about rows that aren't a loop, and how much of them is drawn. |
 | **Every mistake is tried on every leg.** | If a loop is accused, then of the guesses about every reading, its suspects are exactly those that close the loop or narrow its gap. If one of them is all that keeps a loop from closing, it's listed as closing it. Each guess is a valid reading with a new value. | That the guesses are just the reversed bearings, wrong signs and swaps. They're compared with plain arithmetic for every bearing, every slope and every length to 200, at up to two decimals, and for samples of the rest. Also the count of those tried. |
-| **Each correction changes exactly one reading.** | Accepting a suspect changes the text of its one reading, and of no other reading or station, and what was typed is kept beside it. If that reading has changed since, nothing changes. | That each Accept button applies the suspect that it's beside. |
+| **Each correction changes exactly one reading.** | Accepting a suspect changes the text of its one reading, and of no other reading or station, and what was typed is kept beside it. If that reading has changed since, nothing changes. | That each Accept button applies the suspect that it's beside, even if the list changes while it's pressed. |
 | **Each shows the gap that would remain.** | Any suspect can be accepted. The loop is then still judged, has just the gap that was worked out for the suspect, and closes exactly if the suspect said that it would. | That the list and the drawings show that gap. |
-| **Typed readings stay untouched until a correction is accepted.** | Typing changes only its own field. Adding or inserting a leg puts in one with no readings, removing one takes out just that, and the title, unit and errors change no row. The compiler checks that the notebook is saved only by those edits, Accept, Undo, Redo and opening another loop. It also checks that only the Accept button's function can apply a correction, only a field can type, only a leg's menu can remove a leg, and only the toolbar can open a loop. | That each control passes on the right leg and text, and that survey.stet makes and saves the edit that it's asked for. Undo, Redo, reloading, a second tab, and asking before a loop is replaced. |
-| **A loop within the expected error is never accused.** | A gap within three standard deviations, both from above and from the side, has no suspects. A loop is accused exactly when one of its two gaps is more than its allowance, to the hundredth. | Working out the standard deviations, which is compared with simulated instruments. |
+| **Typed readings stay untouched until a correction is accepted.** | Typing changes only its own field. Adding or inserting a leg puts in one with no readings, removing one takes out just that, and the title, unit and errors change no row. The compiler checks that the notebook is saved only by those edits, Accept, Undo, Redo and opening another loop. It also checks that only the Accept button's function can apply a correction, only a field can type, only a leg's menu can remove a leg, only New loop, an example or Import can open a loop, and only their own buttons and keys can undo and redo. | That each control passes on the right leg and text, and that survey.stet makes and saves the edit that it's asked for. Undo and Redo, keeping the browser's own undo out of the fields, importing, reloading, a second tab, and asking before a loop is replaced. |
+| **A loop within the expected error is never accused.** | A gap within three standard deviations, both from above and from the side, has no suspects. A loop is accused exactly when one of its two gaps is more than its allowance, to the hundredth. | That the gap is the true one, which is compared with unrounded sums. Working out the standard deviations, which is compared with a simulated tape, compass and clino. |
 | **The best suspect is first.** | Those that close the loop come first, and then those that leave less. | That the best is usually the real mistake. In simulated surveys of up to 20 legs, at least 85% of the planted mistakes that show come first. |
-| **A spread loop closes.** | It ends exactly at its first station, which stays put. Each other station moves by its share of the gap that was judged, to within a millionth. The moves that are worked out for the drawings are all enlarged by one factor. | The table, the file, the drawings and their key. |
+| **A spread loop closes.** | It ends exactly at its first station, which stays put. Each other station moves by its share, by length, of the gap that was judged, to within a millionth. The moves that are worked out for the drawings are all enlarged by one factor. | The table, the file, the drawings and their key. |
 
 The proofs are about calls that return, so they don't rule out a panic. They take four things as they
 find them: how a number is read from its text, which names are the same station, each leg's offset,
@@ -51,8 +68,8 @@ The brief leaves these open.
 
 - **The expected error** is three standard deviations, from the errors of the tape, the compass, the
   clino and the position at each station. The level gap and the height are judged separately, and a
-  loop has to pass both. The errors are taken to be independent, so an honest loop still falls outside
-  a few times in a thousand, and a mistake that's smaller than the expected error goes unnoticed.
+  loop has to pass both. The errors are taken to be independent, and a mistake that's smaller than
+  the expected error goes unnoticed. A typed error counts once Enter is pressed or its field is left.
 - **Swapped digits** are two neighbors, even across the decimal point. A bearing counts as having
   three whole digits and a slope two, so 47 may be a slip for 074. Only a slope has a sign.
 - **A suspect** is a correction that closes the loop or narrows its gap. If several close it, the page
@@ -64,13 +81,16 @@ The brief leaves these open.
   most 2,000. A plumbed leg is written with a slope of ±90 and any bearing. Each leg is worked to a
   millionth, so even 500 of them put a gap out by less than a thousandth.
 - **Choosing feet** changes what the lengths mean, and converts nothing that was typed.
-- **Import** takes five columns: from, to, length, bearing and slope. It refuses Survex's `*` commands
-  and headings in another order, since ignoring those could change what the numbers mean.
+- **Import** takes five columns: from, to, length, bearing and slope. It skips Survex's comments. It
+  refuses its `*` commands, and headings that it doesn't know or that are in another order, since
+  ignoring those could change what the numbers mean. Its text is kept until it's used, or a reload.
+- **Another loop** replaces this one only after a question, or Import's warning, if a name or a reading
+  would be lost. An example has its own unit and errors, so it asks before it changes those too.
+- **Ctrl+Z** is the page's Undo, even in a field, where it takes back all that was typed there.
 - **One loop is kept** in the browser, and shared by its tabs. Undo's history is lost at a reload, or
   when another tab makes a change. A tab that slept through another's change catches up at its next
   edit, says so, and leaves that edit unmade. A browser has no lock on this storage, so if two tabs
-  save within a few milliseconds, one's edit can be lost. A download has the readings, but not the
-  unit or the errors.
+  save within a few milliseconds, one's edit can be lost.
 
 ## The code
 
