@@ -1,6 +1,11 @@
 // Steps and questions that the page tests share.
 import test_tabs { BrowserTab, css, role }
 
+// The first length is really 2.09. It was miscopied as 2.90, and a spreadsheet dropped the zero.
+pub const dropped_zero_legs: List<Text> = [
+  "A B 2.9 072 2", "B C 7.67 082 -10", "C D 4.71 172 4", "D A 10.51 286 5",
+]
+
 pub fn headline(tab: BrowserTab) -> Text { tab.texts(css(".verdict h2")).join("") }
 
 pub fn open_example(tab: BrowserTab, label: Str) {

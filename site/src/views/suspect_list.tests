@@ -1,5 +1,5 @@
 import test_tabs { BrowserTab, css, open_tab }
-import ../steps { entries, gap, headline, import_legs, open_example }
+import ../steps { dropped_zero_legs, entries, gap, headline, import_legs, open_example }
 
 with test_tabs
 
@@ -140,4 +140,34 @@ test "however the list changes under a press, only the correction that was press
   if is_from_another_tab { tab.store(:local, "notebook", stored.replace("750", "3000")) }
   tab.pointer_up()
   expect tab.value("Compass error") == "3" and [typed, with_correction].has(entries(tab, 4))
+}
+
+test "a length whose last zero was dropped is a suspect, and is crossed out as it was typed" {
+  tab = open_tab("/")
+  import_legs(tab, dropped_zero_legs)
+  expect gap(tab) == "0.85 m"
+  expect tab.texts(css(".closes .what small"))
+    == ["in the length of A → B", "in the length of B → C"]
+  expect tab.texts(css(".suspects del"))[..2] == ["2.9", "7.67"]
+  expect tab.texts(css(".suspects ins"))[..2] == ["2.09", "6.77"]
+  expect tab.texts(css(".remaining strong"))[..2] == ["0.09 m left", "0.19 m left"]
+  expect tab.value("Length, leg 1") == "2.9"
+  tab.click("Accept 2.09 as the length of A → B")
+  expect tab.value("Length, leg 1") == "2.09" and tab.texts(css(".entry del")) == ["2.9"]
+  expect gap(tab) == "0.09 m"
+}
+
+test "a length that has lost all its decimals is a suspect too" {
+  tab = open_tab("/")
+  import_legs(tab, ["A B 14 000 0", "B C 8.25 090 0", "C A 13.27 218 0"])
+  expect tab.texts(css(".what small"))[0] == "in the length of A → B"
+  expect tab.texts(css(".suspects ins"))[0] == "10.40"
+  expect tab.texts(css(".remaining > *"))[..2] == ["0.10 m left", "closes the loop"]
+}
+
+test "a decimal that no length has isn't tried" {
+  tab = open_tab("/")
+  import_legs(tab, ["A B 2.9 072 2", "B C 7.7 082 -10", "C D 4.7 172 4", "D A 10.5 286 5"])
+  expect gap(tab) == "0.88 m" and headline(tab) == "No single slip explains it"
+  expect not tab.texts(css(".suspects ins")).has("2.09")
 }
