@@ -13,8 +13,6 @@ The brief doesn't settle these, so each says what the page does today.
 
 1. **Is it too much to accuse three to five honest loops in a thousand?** That's how many fall outside
    three standard deviations by chance. Allowing more would let more small mistakes through.
-2. **Should a dropped last zero be tried?** A spreadsheet shows 12.90 as 12.9, and then 12.09 isn't
-   tried, so another leg may be blamed. Padding to the loop's other readings would find it.
 3. **Should a unit travel with the readings?** A download has no unit or errors, and Import ignores a
    heading's "(ft)" or "(%)". It could write them, and refuse those that don't match.
 4. **Should choosing feet convert errors that were partly typed?** A starting point's errors are
@@ -72,6 +70,9 @@ The brief leaves these open.
   the expected error goes unnoticed. A typed error counts once Enter is pressed or its field is left.
 - **Swapped digits** are two neighbors, even across the decimal point. A bearing counts as having
   three whole digits and a slope two, so 47 may be a slip for 074. Only a slope has a sign.
+- **A spreadsheet drops last zeros,** so for swapped digits each length counts as having as many
+  decimals as the loop's length that has most. Beside 7.67, then, 2.9 may be a slip for 2.09, and 14
+  for 10.40. The suggestion is written with that many, after a comma if its own reading has one.
 - **A suspect** is a correction that closes the loop or narrows its gap. If several close it, the page
   says so, and if none does, it says that no single slip explains the gap.
 - **A gap is spread** by Bowditch's rule, in proportion to the legs' lengths.

@@ -1,7 +1,9 @@
 import ./reading { Bearing, Length, Slope }
 import ./slips { Slip, Written, slips_of }
 
-fn texts(field: Field, typed: Str) -> List<Text> { guesses(field, typed).map(guess => guess.text) }
+fn texts(field: Field, typed: Str, length_decimals: Size = 0) -> List<Text> {
+  guesses(field, typed, length_decimals).map(guess => guess.text)
+}
 
 fn written(thousandths: Int) -> Text { (F64(thousandths) / 1000.0).to_fixed(3) }
 
@@ -12,8 +14,21 @@ test "a length may have had any two neighboring digits swapped" {
   expect texts(:length, "11.1") == []
 }
 
+test "a length is filled out with zeros, however it's spelled" {
+  expect texts(:length, "2.9", 2) == ["9.20", "2.09"]
+  expect texts(:length, " 2,9 ", 3) == ["9,200", "2,090"]
+  expect texts(:length, each("14", "14."), 2) == ["41.00", "10.40"]
+  expect texts(:length, ".5", 2) == ["5.00", "0.05"]
+}
+
+test "a length's decimals are counted as they're written, zeros and all" {
+  (text, decimals) = each(("8", 0), ("8.", 0), (" 8,20 ", 2), ("8.2°", 1), ("8.2500", 4))
+  expect most_decimals([Row("A", "B", "14", "047.25", "-5.125"), Row("B", "C", text, "0", "0")])
+    == decimals
+}
+
 test "a bearing may have been reversed or swapped, but never to more than 360" {
-  expect guesses(:bearing, "47") == [
+  expect guesses(:bearing, "47", 0) == [
     Guess { mistake: :reversed_bearing, text: "227" },
     Guess { mistake: :swapped_digits, text: "074" },
   ]
@@ -30,20 +45,20 @@ test "a slope may have had the wrong sign or been swapped, but never past the ve
 }
 
 test "two mistakes that come to the same reading are one guess" {
-  expect guesses(:bearing, "020") == [
+  expect guesses(:bearing, "020", 0) == [
     Guess { mistake: :reversed_bearing, text: "200" },
     Guess { mistake: :swapped_digits, text: "002" },
   ]
 }
 
 test "every bearing is tried half a turn away" (bearing: Bearing) {
-  guess = guesses(:bearing, written(bearing))[0]
+  guess = guesses(:bearing, written(bearing), 0)[0]
   turned = parse_thousandths(guess.text) else panic("a guess is a number")
   expect guess.mistake == :reversed_bearing and (turned - bearing).abs() == 180_000
 }
 
 test "every slope but a level one is tried with the other sign" (slope: Slope) {
-  signs = guesses(:slope, written(slope)).filter(guess => guess.mistake == :wrong_sign)
+  signs = guesses(:slope, written(slope), 0).filter(guess => guess.mistake == :wrong_sign)
   expect signs.map(guess => parse_thousandths(guess.text))
     == if slope == 0 { [] } else { [some(-slope)] }
 }
@@ -53,11 +68,11 @@ test "a swap can be swapped back" (length: Length) {
 }
 
 test "whatever is typed, each guess is a valid reading" (field: Field, typed: Text) {
-  for text in texts(field, typed) { expect field.complaint(text) is none }
+  for text in texts(field, typed, each(0..=4)) { expect field.complaint(text) is none }
 }
 
 fn expect_every_slip(reading: Written, typed: Str) {
-  found = guesses(reading.field, typed).map(guess => {
+  found = guesses(reading.field, typed, reading.decimals).map(guess => {
     Slip {
       mistake: guess.mistake,
       value: Written(reading.field, guess.text.replace(",", ".")).value,

@@ -1,7 +1,7 @@
 // What a surveyor can count on from one verdict to the next, stated from the rows to the verdict.
 import ./diagnosis { Diagnosis, diagnose }
 import ./instruments { Errors }
-import ./mistakes { Mistake }
+import ./mistakes { Mistake, most_decimals }
 import ./row { Correction, Row, accept, differs_only_by }
 import ./suspects { Suspect, keeps_its_promise, undoes }
 import ./traverse { is_backward, is_loop_through, read_leg }
@@ -40,7 +40,9 @@ pub proof fn finds_the_slip(
 ) {
   require seen == diagnose(rows, errors) and truth == diagnose(true_rows, errors)
   require seen.verdict is :blunder(_) and truth.verdict is :ordinary(_)
-  require cure.fits(rows) and undoes(cure, mistake) and differs_only_by(true_rows, rows, cure)
+  require cure.fits(rows)
+    and undoes(cure, mistake, most_decimals(rows))
+    and differs_only_by(true_rows, rows, cure)
   claim any suspect in seen.suspects() { suspect.correction == cure and suspect.closes_the_loop() }
 
   // The true loop differs in one leg, so the cure makes an honest suspect, and none is missed.

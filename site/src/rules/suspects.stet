@@ -2,7 +2,7 @@
 import ./closure { Closure, Totals, closure_of, totals_of }
 import ./instruments { Errors }
 import ./leg { Leg }
-import ./mistakes { Guess, Mistake, guesses }
+import ./mistakes { Guess, Mistake, guesses, most_decimals }
 import ./reading { Field }
 import ./row { Correction, Row, differs_only_by }
 import ./traverse { are_read_from, is_backward, read_leg }
@@ -21,13 +21,14 @@ pub spec fn Suspect.is_honest(self, rows: [Row], legs: [Leg], errors: Errors) ->
 }
 
 // Whether the correction undoes that mistake, and isn't just any change to its reading.
-pub spec fn undoes(correction: Correction, mistake: Mistake) -> Bool {
-  guesses(correction.field, correction.was).has(Guess { mistake, text: correction.text })
+pub spec fn undoes(correction: Correction, mistake: Mistake, length_decimals: Size) -> Bool {
+  guesses(correction.field, correction.was, length_decimals)
+    .has(Guess { mistake, text: correction.text })
 }
 
 // Whether this is one of the copying mistakes, in one of the readings, and is worked out truly.
 pub spec fn Suspect.is_possible(self, rows: [Row], legs: [Leg], errors: Errors) -> Bool {
-  @is_honest(rows, legs, errors) and undoes(@correction, @mistake)
+  @is_honest(rows, legs, errors) and undoes(@correction, @mistake, most_decimals(rows))
 }
 
 // Every guess about every reading, whether or not it helps.
@@ -39,6 +40,7 @@ pub fn try_everything(rows: [Row], legs: [Leg], errors: Errors) -> List<Suspect>
   }
 
   totals = totals_of(legs, errors)
+  length_decimals = most_decimals(rows)
   var tried = List<Suspect>()
   for index, row in rows {
     invariant every suspect in tried { suspect.is_possible(rows, legs, errors) }
@@ -48,7 +50,7 @@ pub fn try_everything(rows: [Row], legs: [Leg], errors: Errors) -> List<Suspect>
       }
     }
 
-    corrections = corrections_of(row, index)
+    corrections = corrections_of(row, index, length_decimals)
     for at, (mistake, correction) in corrections {
       invariant every suspect in tried { suspect.is_possible(rows, legs, errors) }
       invariant every suspect: Suspect {
@@ -68,21 +70,21 @@ pub fn try_everything(rows: [Row], legs: [Leg], errors: Errors) -> List<Suspect>
   tried
 }
 
-fn corrections_of(row: Row, index: Size) -> List<(Mistake, Correction)> {
+fn corrections_of(row: Row, index: Size, length_decimals: Size) -> List<(Mistake, Correction)> {
   claim every (mistake, correction) in result {
-    correction.index == index and undoes(correction, mistake)
+    correction.index == index and undoes(correction, mistake, length_decimals)
   }
 
   claim every field: Field {
     was = row.cell(field).text
-    every guess in guesses(field, was) {
+    every guess in guesses(field, was, length_decimals) {
       result.has((guess.mistake, Correction { index, field, was, text: guess.text }))
     }
   }
 
   Field.all.flat_map(field => {
     was = row.cell(field).text
-    guesses(field, was)
+    guesses(field, was, length_decimals)
       .map(guess => (guess.mistake, Correction { index, field, was, text: guess.text }))
   })
 }
