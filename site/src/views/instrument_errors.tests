@@ -1,5 +1,5 @@
 import test_tabs { BrowserTab, css, open_tab }
-import ../steps { gap, headline }
+import ../steps { gap, headline, import_legs }
 
 with test_tabs
 
@@ -58,4 +58,19 @@ test "feet change what the lengths mean, and convert a kit's errors but nothing 
   tab.press("enter")
   tab.type("Unit of length", "meters")
   expect errors(tab) == ["0.1", "0.75", "0.5", "0.16"]
+}
+
+test "a typed error doesn't keep the others from being converted, and get a good loop accused" {
+  tab = open_tab("/")
+  tab.type("Compass error", "0.5")
+  tab.press("enter")
+  tab.type("Unit of length", "feet")
+  import_legs(tab, ["A B 10.9 000 0", "B C 10 090 0", "C D 10 180 0", "D A 10 270 0"])
+  expect headline(tab) == "The loop closes" and gap(tab) == "0.90 ft"
+  expect errors(tab) == ["0.16", "0.5", "0.5", "0.16"]
+
+  tab.type("Tape error", "0.1")
+  tab.press("enter")
+  tab.type("Unit of length", "meters")
+  expect errors(tab) == ["0.1", "0.5", "0.5", "0.05"]
 }
