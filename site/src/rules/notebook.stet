@@ -73,13 +73,7 @@ pub fn Notebook.apply(edit self, change: Change) {
   claim @unit == if change is :set_unit(unit) { unit } else { old @unit }
   claim match change {
     :set_errors(errors) => @errors == errors
-    :set_unit(unit) => if any kit: Kit { kit.errors(old @unit) == old @errors } {
-      any kit: Kit {
-        kit.errors(old @unit) == old @errors and kit.errors(unit) == @errors
-      }
-    } else {
-      @errors == old @errors
-    }
+    :set_unit(unit) => are_carried_over(@errors, unit, old @errors, old @unit)
     else => @errors == old @errors
   }
 
@@ -110,6 +104,21 @@ spec fn has_gained_a_blank_leg(after: [Row], before: [Row], index: Int) -> Bool 
   0 <= index < after.size
     and after.without(index) == before
     and after[index] == Row { from: after[index].from, to: after[index].to }
+}
+
+// Tape and Station each follow any kit that gave that same instrument its number, and otherwise
+// stay. Angles always stay.
+spec fn are_carried_over(after: Errors, unit: Unit, before: Errors, old_unit: Unit) -> Bool {
+  after.compass == before.compass
+    and after.clino == before.clino
+    and (after.tape == before.tape or any kit: Kit { kit.errors(old_unit).tape == before.tape })
+    and (after.station == before.station
+      or any kit: Kit { kit.errors(old_unit).station == before.station })
+    and every kit: Kit {
+      (given, converted) = (kit.errors(old_unit), kit.errors(unit))
+      (given.tape != before.tape or after.tape == converted.tape)
+        and (given.station != before.station or after.station == converted.station)
+    }
 }
 
 // Typing over a corrected reading makes it the surveyor's own again.

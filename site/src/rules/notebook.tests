@@ -1,4 +1,5 @@
 import ./helpers { triangle }
+import ./instruments { Instrument, UsualError }
 
 test "a station's name is counted on" {
   names = ["1", "A9", "b-07", "Dôme", "é9"]
@@ -25,6 +26,46 @@ test "writing changes one cell, and keeps just what was typed" (text: Text) {
     for other in columns {
       expect other.text_in(row)
         == if i == 1 and other == column { text } else { other.text_in(triangle()[i]) }
+    }
+  }
+}
+
+test "it makes no difference whether the unit is chosen before or after an angle's error" (
+  kit: Kit,
+  old_unit: Unit,
+  unit: Unit,
+  error: UsualError,
+) {
+  instrument = each(Instrument.compass, Instrument.clino)
+  var notebook = Notebook {
+    unit: old_unit,
+    errors: kit.errors(old_unit).with_error(instrument, error),
+  }
+
+  notebook.apply(:set_unit(unit))
+  expect notebook.errors == kit.errors(unit).with_error(instrument, error)
+}
+
+test "an error is converted only if a kit gives that number to that instrument in the old unit" {
+  // Each has a number in thousandths, and what it becomes as the tape's error and as the station's.
+  (old_unit, unit, numbers) = each(
+    (
+      Unit.meters,
+      Unit.feet,
+      [(10, 30, 10), (30, 30, 100), (50, 160, 160), (250, 820, 820), (160, 160, 160)],
+    ),
+    (
+      Unit.feet,
+      Unit.meters,
+      [(30, 10, 30), (100, 100, 30), (160, 50, 50), (820, 250, 250), (50, 50, 50)],
+    ),
+  )
+  for (tape, new_tape, _) in numbers {
+    for (station, _, new_station) in numbers {
+      errors = Errors { tape, compass: tape, clino: station, station }
+      var notebook = Notebook { unit: old_unit, errors }
+      notebook.apply(:set_unit(unit))
+      expect notebook.errors == Errors { ..errors, tape: new_tape, station: new_station }
     }
   }
 }
