@@ -15,8 +15,6 @@ The brief doesn't settle these, so each says what the page does today.
    three standard deviations by chance. Allowing more would let more small mistakes through.
 3. **Should a unit travel with the readings?** A download has no unit or errors, and Import ignores a
    heading's "(ft)" or "(%)". It could write them, and refuse those that don't match.
-4. **Should choosing feet convert errors that were partly typed?** A starting point's errors are
-   converted. But once any of the four has been changed, none is, so 0.05 m becomes 0.05 ft.
 5. **Should the loop outlast a crash?** A browser that's killed can lose its last minute of saves, and
    a saved loop that can't be read is silently replaced by an example. Stet has a safer store, but
    the saved loops would have to be moved to it.
@@ -81,7 +79,9 @@ The brief leaves these open.
 - **Readings** have up to three decimals, after a point or a comma. A length is more than 0 and at
   most 2,000. A plumbed leg is written with a slope of ±90 and any bearing. Each leg is worked to a
   millionth, so even 500 of them put a gap out by less than a thousandth.
-- **Choosing feet** changes what the lengths mean, and converts nothing that was typed.
+- **Choosing a unit** changes what the lengths mean, and converts no reading and no angle. Tape and
+  Station are each taken on their own. A number that a starting point gives that same instrument in
+  the old unit becomes that starting point's number in the new one, and any other number stays.
 - **Import** takes five columns: from, to, length, bearing and slope. It skips Survex's comments. It
   refuses its `*` commands, and headings that it doesn't know or that are in another order, since
   ignoring those could change what the numbers mean. Its text is kept until it's used, or a reload.

@@ -131,12 +131,16 @@ fn Notebook.write(edit self, index: Size, column: Column, text: Str) {
   }
 }
 
-// No typed number is converted. But errors that came from a kit are taken from it again.
+// No reading is converted. But a tape's or station's error that a kit gives is taken from it again.
 fn Notebook.set_unit(edit self, unit: Unit) {
   claim identical(@rows, old @rows)
 
-  if Kit.all.first_where(kit => kit.errors(@unit) == @errors) is some(kit) {
-    @errors = kit.errors(unit)
+  if Kit.all.first_where(kit => kit.errors(@unit).tape == @errors.tape) is some(kit) {
+    @errors.tape = kit.errors(unit).tape
+  }
+
+  if Kit.all.first_where(kit => kit.errors(@unit).station == @errors.station) is some(kit) {
+    @errors.station = kit.errors(unit).station
   }
 
   @unit = unit

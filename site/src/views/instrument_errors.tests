@@ -57,7 +57,7 @@ test "feet change what the lengths mean, and convert a kit's errors but nothing 
   tab.type("Tape error", "0.1")
   tab.press("enter")
   tab.type("Unit of length", "meters")
-  expect errors(tab) == ["0.1", "0.75", "0.5", "0.16"]
+  expect errors(tab) == ["0.1", "0.75", "0.5", "0.05"]
 }
 
 test "a typed error doesn't keep the others from being converted, and get a good loop accused" {
