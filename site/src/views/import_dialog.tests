@@ -1,5 +1,5 @@
-import test_tabs { css, open_tab, role }
-import ../steps { entries, gap, headline }
+import test_tabs { BrowserTab, css, open_tab, role }
+import ../steps { dropped_zero_legs, entries, gap, headline, import_legs }
 
 with test_tabs
 
@@ -70,4 +70,42 @@ test "however the dialog is left, its legs are either in the notebook or still i
   expect tab.value("From, leg 1") == if exit == :use_the_legs { "A" } else { "A1" }
   tab.click("Import")
   expect tab.value("Legs") == if exit == :use_the_legs { "" } else { triangle }
+}
+
+fn under(headings: Text) -> List<Text> { [headings] + dropped_zero_legs }
+
+fn refusal(tab: BrowserTab) -> Text { tab.texts(css("dialog [role=alert]")).join("") }
+
+test "lengths in feet are refused until feet are chosen, and then the same text is taken" {
+  tab = open_tab("/")
+  import_legs(tab, under("from,to,Length (FT),bearing,slope"))
+  expect refusal(tab)
+    == "Line 1 has the heading “Length (FT)”, but the page is in meters. Choose feet first, and then import this again."
+  tab.click("Cancel")
+  expect gap(tab) == "5.22 m"
+  tab.type("Unit of length", "feet")
+  tab.click("Import")
+  tab.click("Use these legs")
+  expect gap(tab) == "0.85 ft" and entries(tab, 1) == ["A", "B", "2.9", "072", "2"]
+}
+
+test "a unit that the page doesn't have is refused, and the loop and the text are kept" {
+  tab = open_tab("/")
+  (readings, heading, advice) = each(
+    ("length,bearing,gradient (%)", "gradient (%)", "a slope has to be in degrees"),
+    ("length,bearing [grads],slope", "bearing [grads]", "a bearing has to be in degrees"),
+    ("length (cm),bearing,slope", "length (cm)", "a length has to be in meters"),
+  )
+  lines = under("from,to,{readings}")
+  import_legs(tab, lines)
+  expect refusal(tab) == "Line 1 has the heading “{heading}”, but {advice}."
+  expect tab.value("Legs") == lines.join("\n")
+  tab.click("Cancel")
+  expect gap(tab) == "5.22 m" and tab.is_disabled("Undo")
+}
+
+test "headings that name the page's own units are taken" {
+  tab = open_tab("/")
+  import_legs(tab, under("from,to,tape (metres),compass (°),clino (deg)"))
+  expect gap(tab) == "0.85 m" and tab.count(css(".entry")) == 20
 }
