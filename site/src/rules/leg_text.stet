@@ -2,20 +2,22 @@
 import csv
 import unicode
 import ./closure { most_legs }
-import ./reading { parse_thousandths }
+import ./reading { Field, Unit, parse_thousandths }
 import ./row { Row }
 
-// A Size is a line's number, from 1.
+// A Size is a line's number, from 1, and a Text is a heading.
 pub type Unreadable =
   | not_five_columns(Size)
   | survex_command(Size)
   | strange_headings(Size)
+  | other_unit(Size, Text, Unit)
+  | strange_unit(Size, Text, Field)
   | no_legs
   | too_many_legs
 
 // Each line has from, to, length, bearing and slope. The readings are taken just as they're
 // written, and a bad one is left for the notebook to point out.
-pub fn read_rows(text: Str) -> List<Row> {
+pub fn read_rows(text: Str, _unit: Unit) -> List<Row> {
   var rows = List<Row>()
   for index, line in text.replace("\r\n", "\n").replace("\r", "\n").lines() {
     trimmed = unicode.trim(line)

@@ -7,31 +7,31 @@ test "legs are read from a spreadsheet, a CSV file or Survex's data lines" {
     "A, B,\"12,3\", 047, -05",
     "; Entrance series\n\n  A   B\t12,3 047 -05 ; wet",
   )
-  expect read_rows(text) == [Row("A", "B", "12,3", "047", "-05")]
+  expect read_rows(text, :meters) == [Row("A", "B", "12,3", "047", "-05")]
 }
 
 test "a bad or missing reading is kept for the notebook to point out" {
-  expect read_rows("A,B,12.3,,up") == [Row("A", "B", "12.3", "", "up")]
-  expect read_rows("A\tB\t12.3\t047\t5;5") == [Row("A", "B", "12.3", "047", "5;5")]
+  expect read_rows("A,B,12.3,,up", :meters) == [Row("A", "B", "12.3", "", "up")]
+  expect read_rows("A\tB\t12.3\t047\t5;5", :meters) == [Row("A", "B", "12.3", "047", "5;5")]
 }
 
 test "text that can't be trusted is refused, with its line" {
-  expect read_rows("A B 1 2 3\n\nB C 1 2") fails :not_five_columns(3)
-  expect read_rows("*units tape feet\nA B 1 2 3") fails :survex_command(1)
-  expect read_rows("from to compass clino tape\nA B 1 2 3") fails :strange_headings(1)
-  expect read_rows(" \n; nothing") fails :no_legs
-  expect read_rows("A B 1 2 3\n".repeat(501)) fails :too_many_legs
-  expect read_rows("A B 1 2 3\n".repeat(500)).size == 500
+  expect read_rows("A B 1 2 3\n\nB C 1 2", :meters) fails :not_five_columns(3)
+  expect read_rows("*units tape feet\nA B 1 2 3", :meters) fails :survex_command(1)
+  expect read_rows("from to compass clino tape\nA B 1 2 3", :meters) fails :strange_headings(1)
+  expect read_rows(" \n; nothing", :meters) fails :no_legs
+  expect read_rows("A B 1 2 3\n".repeat(501), :meters) fails :too_many_legs
+  expect read_rows("A B 1 2 3\n".repeat(500), :meters).size == 500
 }
 
 test "what's downloaded can be read again" (example: Example) {
   rows = example.notebook().rows
     + [Row("=Main, \"wet\"", "a;b", "1,5", "", "+05"), Row("", "12 , 12 wet ,;", "", "", "")]
-  expect read_rows(write_rows(rows)) == rows
+  expect read_rows(write_rows(rows), :meters) == rows
 }
 
 test "no text makes the reader panic" (text: Text) {
-  _ = read_rows(text) catch _ { return }
+  _ = read_rows(text, :meters) catch _ { return }
 }
 
 test "a Survex comment isn't taken for readings" {
@@ -40,12 +40,12 @@ test "a Survex comment isn't taken for readings" {
     "A\tB\t12.3\t047\t-05;wet",
     "A B 12.3 047 -05 ; LRUD, 1, 2, 3, 4",
   )
-  expect read_rows(line) == [Row("A", "B", "12.3", "047", "-05")]
+  expect read_rows(line, :meters) == [Row("A", "B", "12.3", "047", "-05")]
 }
 
 test "no leg is passed over as a comment" {
-  expect read_rows("A;B;1;2;3\n;C;4;5;6").size == 2
-  expect read_rows("A B 1 2 3 ; wet\rB C 4 5 6\r").size == 2
+  expect read_rows("A;B;1;2;3\n;C;4;5;6", :meters).size == 2
+  expect read_rows("A B 1 2 3 ; wet\rB C 4 5 6\r", :meters).size == 2
 }
 
 type Layout = tabs | semicolons | commas | survex_spaces | survex_tabs | survex_columns
@@ -84,28 +84,31 @@ test "every leg is read as it was written, in any layout and with any comment" (
 
   lines = rows.map(row => line_of(row, layout, comment_of(comment)))
   text = ([Text("; Entrance series"), ";A;B;1;2;3"] + lines).join(each("\n", "\r\n", "\r"))
-  expect read_rows(text) == rows
+  expect read_rows(text, :meters) == rows
 }
 
 test "whatever is typed in a row is read back from a download" (cells: [List<Piece>; 5]) {
   [from, to, length, bearing, slope] =
     cells.map(pieces => Text(comment_of(pieces)[1..].trim())) else panic("there are five")
   rows = [Row("A", "B", "1", "2", "3"), Row(from, to, length, bearing, slope)]
-  expect read_rows(write_rows(rows)) == rows
+  expect read_rows(write_rows(rows), :meters) == rows
 }
 
 test "a Survex command isn't a leg, even if it has five words" {
-  expect read_rows("A B 1 2 3\n*fix A 100 200 30") fails :survex_command(2)
+  expect read_rows("A B 1 2 3\n*fix A 100 200 30", :meters) fails :survex_command(2)
 }
 
 test "headings that have To before From are refused" {
-  expect read_rows("to from tape compass clino\nA B 1 2 3") fails :strange_headings(1)
+  expect read_rows("to from tape compass clino\nA B 1 2 3", :meters) fails :strange_headings(1)
 }
 
 test "a Survex command is refused, however many words it has and wherever it stands" {
   words = ["*calibrate", "tape", "0.3", "1", "2", "3", "4"][..each(1..=7)]
   command = each("", "  ") + words.join(each(" ", "\t")) + each("", " ; 1, 2, 3, 4, 5")
-  expect read_rows(each("{command}\nA B 1 2 3", "A B 1 2 3\n{command}")) fails :survex_command(_)
+  expect read_rows(
+    each("{command}\nA B 1 2 3", "A B 1 2 3\n{command}"),
+    :meters,
+  ) fails :survex_command(_)
 }
 
 test "of all the orders of the headings, only the usual one is taken" {
@@ -116,8 +119,86 @@ test "of all the orders of the headings, only the usual one is taken" {
 
   text = "{headings.join(",")}\nA,B,1,2,3"
   if headings == ["From", "To", "Length", "Bearing", "Slope"] {
-    expect read_rows(text).size == 1
+    expect read_rows(text, :meters).size == 1
   } else {
-    expect read_rows(text) fails :strange_headings(1)
+    expect read_rows(text, :meters) fails :strange_headings(1)
   }
+}
+
+// What a heading might have in brackets, and what that measures.
+type Measure = meters | feet | degrees | other
+
+const unit_names: List<(Text, Measure)> = [
+  ("m", :meters), ("meters", :meters), ("metres", :meters), ("ft", :feet), ("feet", :feet),
+  ("°", :degrees), ("deg", :degrees), ("degrees", :degrees), ("", :other), ("cm", :other),
+  ("mm", :other), ("mils", :other), ("%", :other), ("grads", :other), ("ft in", :other),
+  ("deg min", :other),
+]
+
+fn measure_of(field: Field, unit: Unit) -> Measure {
+  if field != :length { :degrees } else if unit == :feet { :feet } else { :meters }
+}
+
+// Three headings with their units rightly given, but for one that has `brackets`.
+fn headings_with(field: Field, brackets: Str, unit: Unit) -> List<Text> {
+  var headings: List<Text> = ["From (station)", "To", "Tape ({unit.name})", "Compass", "Clino [°]"]
+  headings[2 + Int(field)] = "{field.label}{brackets}"
+  headings
+}
+
+fn refusal_of(text: Str, unit: Unit) -> Unreadable? {
+  _ = read_rows(text, unit) catch e { return e }
+  none
+}
+
+test "a column is taken just if its heading names the unit that it would be read in" {
+  (field, unit) = (Field.all[each(0..3)], Unit.all[each(0..2)])
+  for (name, measure) in unit_names {
+    for style in [" (#)", "[#]", " (  # ) as read", " [\u{a0}#\u{a0}]", "（#）"] {
+      for separator in [",", ";", "\t"] {
+        for spelled in [name, name.upper_ascii()] {
+          headings = headings_with(field, style.replace("#", spelled), unit)
+          heading = headings[2 + Int(field)]
+          text = "; Sump\n{headings.join(separator)}\nA B 1 2 3"
+          if measure == measure_of(field, unit) {
+            expect read_rows(text, unit) == [Row("A", "B", "1", "2", "3")]
+          } else if field == :length and measure is :meters | :feet {
+            other: Unit = if measure == :feet { :feet } else { :meters }
+            expect refusal_of(text, unit) == Unreadable.other_unit(2, heading, other)
+          } else {
+            expect refusal_of(text, unit) == Unreadable.strange_unit(2, heading, field)
+          }
+        }
+      }
+    }
+  }
+}
+
+type Mark = open_round | close_round | open_square | close_square | space | right_unit | wrong_unit
+
+test "however the brackets are jumbled, a wrong unit that follows one isn't let through" (
+  field: Field,
+  unit: Unit,
+  before: List<Mark>,
+  after: List<Mark>,
+) {
+  right = if field == :length { unit.symbol } else { "deg" }
+  marks = before + [each(Mark.open_round, Mark.open_square), :wrong_unit] + after
+  brackets = marks.map(mark => ["(", ")", "[", "]", " ", right, "%"][Int(mark)]).join("")
+  text = "{headings_with(field, brackets, unit).join(",")}\nA,B,1,2,3"
+  expect read_rows(text, unit) fails :strange_unit(1, _, _)
+}
+
+test "a heading's unit counts further down, and in a line that's incomplete or out of order" {
+  above = each("", "from,to,length,bearing,slope\n", "A,B,1,2,3\n")
+  expect read_rows("{above}from,to,length (ft),bearing,\nB,C,1,2,3", :meters) fails :other_unit(
+    _, _, :feet,
+  )
+  headings = each("from,to,length (ft),bearing,slope", "to,from,compass,tape [ft],clino")
+  expect read_rows("A,B,1,2,3\n{headings}\nB,C,1,2,3", :meters) fails :other_unit(2, _, :feet)
+}
+
+test "brackets in a leg aren't a unit, and nor is a word that's outside them" (unit: Unit) {
+  expect read_rows("from,to,length ft,bearing,slope %\nA (old),B [ft],tape (lost),2,3", unit)
+    == [Row("A (old)", "B [ft]", "tape (lost)", "2", "3")]
 }

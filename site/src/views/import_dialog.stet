@@ -3,6 +3,7 @@ import widgets/dialog
 import ../rules/closure { most_legs }
 import ../rules/leg_text { Unreadable, read_rows }
 import ../rules/row { Row }
+import ../survey
 
 const sample = "A1  A2  11.27  037  -08\nA2  A3   9.17  343  -16"
 
@@ -11,7 +12,7 @@ pub view ImportDialog(edit text: Text, warns: Bool, on.import: List<Row>, on.clo
   var problem = ""
 
   fn submit() {
-    rows = read_rows(@text) catch e {
+    rows = read_rows(@text, survey.unit) catch e {
       @problem = explain(e)
       return
     }
@@ -69,6 +70,11 @@ fn explain(problem: Unreadable) -> Text {
     :survex_command(line) => "Line {line} is a Survex command, which could change what the numbers mean. Paste just the legs."
     :strange_headings(line) =>
       "Line {line} looks like headings, but not from, to, length, bearing and slope in that order."
+    :other_unit(line, heading, unit) => "Line {line} has the heading “{heading}”, but the page is in {survey.unit.name}. Choose {unit.name} first, and then import this again."
+    :strange_unit(line, heading, field) => {
+      needed = if field == :length { survey.unit.name } else { "degrees" }
+      "Line {line} has the heading “{heading}”, but a {field.name} has to be in {needed}."
+    }
     :no_legs => "There are no legs here yet."
     :too_many_legs => "A loop can have at most {most_legs} legs."
   }
