@@ -13,8 +13,6 @@ The brief doesn't settle these, so each says what the page does today.
 
 1. **Is it too much to accuse three to five honest loops in a thousand?** That's how many fall outside
    three standard deviations by chance. Allowing more would let more small mistakes through.
-3. **Should a unit travel with the readings?** A download has no unit or errors, and Import ignores a
-   heading's "(ft)" or "(%)". It could write them, and refuse those that don't match.
 5. **Should the loop outlast a crash?** A browser that's killed can lose its last minute of saves, and
    a saved loop that can't be read is silently replaced by an example. Stet has a safer store, but
    the saved loops would have to be moved to it.
@@ -85,6 +83,12 @@ The brief leaves these open.
 - **Import** takes five columns: from, to, length, bearing and slope. It skips Survex's comments. It
   refuses its `*` commands, and headings that it doesn't know or that are in another order, since
   ignoring those could change what the numbers mean. Its text is kept until it's used, or a reload.
+- **A heading's unit** is whatever a reading's heading has in round or square brackets, in any capitals.
+  A length's has to be the page's unit (m, meters or metres, or else ft or feet), and an angle's has to
+  be °, deg or degrees. Import refuses anything else, or a bracket that's left open, and converts
+  nothing. Where only spaces separate the columns, a heading can't have one: write "length(ft)".
+- **A unit that isn't in a heading's brackets isn't seen.** Under "length ft" or "slope %", or with the
+  unit in a comment, lengths are taken in the page's unit and angles in degrees.
 - **Another loop** replaces this one only after a question, or Import's warning, if a name or a reading
   would be lost. An example has its own unit and errors, so it asks before it changes those too.
 - **Ctrl+Z** is the page's Undo, even in a field, where it takes back all that was typed there.

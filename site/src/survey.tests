@@ -76,6 +76,14 @@ test "an import that a tab slept through can be tried again" {
   expect entries(tab, 1) == ["A", "B", "30", "000", "0"]
 }
 
+test "a tab that slept through a change of unit doesn't import meters as feet" {
+  tab = open_tab("/")
+  tab.store(:local, "notebook", `{"unit":"feet"}`, is_heard: false)
+  import_legs(tab, ["from,to,length (m),bearing,slope", "A,B,30,000,0"])
+  tab.click("Use these legs")
+  expect tab.has_text(css("dialog"), "Choose meters first") and tab.count(css(".entry")) == 0
+}
+
 test "a leg that wasn't inserted doesn't take the focus into another's field" {
   tab = open_tab("/")
   tab.click("Careful")

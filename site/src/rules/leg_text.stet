@@ -16,19 +16,25 @@ pub type Unreadable =
   | too_many_legs
 
 // Each line has from, to, length, bearing and slope. The readings are taken just as they're
-// written, and a bad one is left for the notebook to point out.
-pub fn read_rows(text: Str, _unit: Unit) -> List<Row> {
+// written, and a bad one is left for the notebook to point out. Lengths will be read in `unit`.
+pub fn read_rows(text: Str, unit: Unit) -> List<Row> {
   var rows = List<Row>()
   for index, line in text.replace("\r\n", "\n").replace("\r", "\n").lines() {
     trimmed = unicode.trim(line)
     if trimmed.is_empty() or is_a_comment(trimmed) { continue }
     if is_a_command(trimmed) { fail Unreadable.survex_command(index + 1) }
     cells = five_cells(line) else fail Unreadable.not_five_columns(index + 1)
-    if rows.is_empty() and cells[2..].all(cell => is_a_word(cell)) {
-      if not are_usual_headings(cells) { fail Unreadable.strange_headings(index + 1) }
-      continue
+    are_headings = rows.is_empty() and cells[2..].all(cell => is_a_word(cell))
+    if are_headings and not are_usual_headings(cells) {
+      fail Unreadable.strange_headings(index + 1)
     }
 
+    // Headings that have a blank or come further down are kept as a bad leg, but their units count.
+    if cells[2..].all(cell => parse_thousandths(cell) is none) {
+      for heading in cells[2..] { check_unit(heading, index + 1, unit) }
+    }
+
+    if are_headings { continue }
     if rows.size == most_legs { fail Unreadable.too_many_legs }
     rows.push(Row(cells[0], cells[1], cells[2], cells[3], cells[4]))
   }
@@ -90,13 +96,50 @@ fn is_a_word(cell: Str) -> Bool { not cell.is_empty() and parse_thousandths(cell
 fn are_usual_headings(cells: [Text]) -> Bool {
   is_called(cells[0], ["from", "start"])
     and is_called(cells[1], ["to", "end"])
-    and is_called(cells[2], ["len", "tape", "dist"])
-    and is_called(cells[3], ["bear", "comp", "azi"])
-    and is_called(cells[4], ["slope", "clino", "inc", "grad"])
+    and field_called(cells[2]) == :length
+    and field_called(cells[3]) == :bearing
+    and field_called(cells[4]) == :slope
+}
+
+fn field_called(heading: Str) -> Field? {
+  if is_called(heading, ["len", "tape", "dist"]) { return :length }
+  if is_called(heading, ["bear", "comp", "azi"]) { return :bearing }
+  if is_called(heading, ["slope", "clino", "inc", "grad"]) { return :slope }
+  none
 }
 
 fn is_called(heading: Str, beginnings: [Str]) -> Bool {
   beginnings.any(beginning => heading.lower_ascii().starts_with(beginning))
+}
+
+// Fails unless all that a reading's heading has in brackets is the unit that it would be read in.
+fn check_unit(heading: Str, line: Size, unit: Unit) {
+  field = field_called(heading) else return
+  names = names_in_brackets(heading)
+  if field == :length {
+    if names.all(name => unit_called(name) == unit) { return }
+    if unit_called(names[0]) is some(other) and names.all(name => unit_called(name) == other) {
+      fail Unreadable.other_unit(line, heading, other)
+    }
+  } else if names.all(name => name is "°" | "deg" | "degrees") {
+    return
+  }
+
+  fail Unreadable.strange_unit(line, heading, field)
+}
+
+table unit_called(name: Str) -> Unit? {
+  "m" or "meters" or "metres" => :meters
+  "ft" or "feet"              => :feet
+  else                        => none
+}
+
+// Full-width brackets count too. One that's left open gives an empty name, which is no unit's.
+fn names_in_brackets(heading: Str) -> List<Text> {
+  plain = unicode.nfkc(heading).replace("[", "(").replace("]", ")")
+  plain.split('(').list()[1..].map(part => {
+    if part.cut(')') is (name, some(_)) { unicode.name_key(name) } else { "" }
+  })
 }
 
 pub fn write_rows(rows: [Row]) -> Text {

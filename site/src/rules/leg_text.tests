@@ -202,3 +202,15 @@ test "brackets in a leg aren't a unit, and nor is a word that's outside them" (u
   expect read_rows("from,to,length ft,bearing,slope %\nA (old),B [ft],tape (lost),2,3", unit)
     == [Row("A (old)", "B [ft]", "tape (lost)", "2", "3")]
 }
+
+test "a heading that names both units of length is refused in either" (unit: Unit) {
+  text = "from,to,length {each("(m) [ft]", "(ft) (m)")},bearing,slope\nA,B,1,2,3"
+  expect read_rows(text, unit) fails :strange_unit(1, _, :length)
+}
+
+test "headings that are separated by spaces can have units too" {
+  text = "from to tape(ft) compass[deg] clino\nA B 1 2 3"
+  expect read_rows(text, :feet).size == 1
+  expect read_rows(text, :meters) fails :other_unit(1, "tape(ft)", :feet)
+  expect read_rows(text.replace("(", " ("), :meters) fails :not_five_columns(1)
+}

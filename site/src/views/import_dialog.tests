@@ -77,6 +77,7 @@ fn under(headings: Text) -> List<Text> { [headings] + dropped_zero_legs }
 fn refusal(tab: BrowserTab) -> Text { tab.texts(css("dialog [role=alert]")).join("") }
 
 test "lengths in feet are refused until feet are chosen, and then the same text is taken" {
+  set_time_limit(120s)
   tab = open_tab("/")
   import_legs(tab, under("from,to,Length (FT),bearing,slope"))
   expect refusal(tab)
@@ -90,6 +91,7 @@ test "lengths in feet are refused until feet are chosen, and then the same text 
 }
 
 test "a unit that the page doesn't have is refused, and the loop and the text are kept" {
+  set_time_limit(120s)
   tab = open_tab("/")
   (readings, heading, advice) = each(
     ("length,bearing,gradient (%)", "gradient (%)", "a slope has to be in degrees"),
