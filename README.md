@@ -89,6 +89,8 @@ The brief leaves these open.
   nothing. Where only spaces separate the columns, a heading can't have one: write "length(ft)".
 - **A unit that isn't in a heading's brackets isn't seen.** Under "length ft" or "slope %", or with the
   unit in a comment, lengths are taken in the page's unit and angles in degrees.
+- **Downloads** name the unit in each heading of a length, as in "length (m)" or "east (ft)". They
+  don't carry the instruments' errors.
 - **Another loop** replaces this one only after a question, or Import's warning, if a name or a reading
   would be lost. An example has its own unit and errors, so it asks before it changes those too.
 - **Ctrl+Z** is the page's Undo, even in a field, where it takes back all that was typed there.

@@ -2,6 +2,7 @@
 import csv
 import fields
 import ./rules/leg_text { for_a_spreadsheet }
+import ./rules/reading { Unit }
 import ./rules/spread { spread }
 import ./rules/traverse { Traverse }
 import ./words { Hundredths, to_hundredths }
@@ -33,9 +34,11 @@ pub fn stations_of(traverse: Traverse) -> List<Station> {
 
 fn shown(thousandths: Int) -> Hundredths { Hundredths.units(to_hundredths(thousandths)) }
 
-pub fn as_csv(stations: [Station]) -> Text {
+pub fn as_csv(stations: [Station], unit: Unit) -> Text {
   var writer = csv.Writer.for_people(',')
-  writer.write_header<Station>()
+  names = csv.column_names<Station>()
+  writer.write_row(names.map(name => if name == "name" { name } else { "{name} ({unit.symbol})" }))
+  writer.use_header(names)
   for station in stations {
     writer.write_record(station) catch e { panic("a station is only a name and some numbers: {e}") }
   }

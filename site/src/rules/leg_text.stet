@@ -142,9 +142,9 @@ fn names_in_brackets(heading: Str) -> List<Text> {
   })
 }
 
-pub fn write_rows(rows: [Row]) -> Text {
+pub fn write_rows(rows: [Row], unit: Unit) -> Text {
   var writer = csv.Writer.for_people(',')
-  writer.write_row(["from", "to", "length", "bearing", "slope"])
+  writer.write_row(["from", "to", "length ({unit.symbol})", "bearing", "slope"])
   for row in rows {
     writer.write_row([row.from, row.to, row.length.text, row.bearing.text, row.slope.text])
   }

@@ -27,7 +27,7 @@ test "text that can't be trusted is refused, with its line" {
 test "what's downloaded can be read again" (example: Example) {
   rows = example.notebook().rows
     + [Row("=Main, \"wet\"", "a;b", "1,5", "", "+05"), Row("", "12 , 12 wet ,;", "", "", "")]
-  expect read_rows(write_rows(rows), :meters) == rows
+  expect read_rows(write_rows(rows, :meters), :meters) == rows
 }
 
 test "no text makes the reader panic" (text: Text) {
@@ -91,7 +91,7 @@ test "whatever is typed in a row is read back from a download" (cells: [List<Pie
   [from, to, length, bearing, slope] =
     cells.map(pieces => Text(comment_of(pieces)[1..].trim())) else panic("there are five")
   rows = [Row("A", "B", "1", "2", "3"), Row(from, to, length, bearing, slope)]
-  expect read_rows(write_rows(rows), :meters) == rows
+  expect read_rows(write_rows(rows, :meters), :meters) == rows
 }
 
 test "a Survex command isn't a leg, even if it has five words" {
@@ -213,4 +213,19 @@ test "headings that are separated by spaces can have units too" {
   expect read_rows(text, :feet).size == 1
   expect read_rows(text, :meters) fails :other_unit(1, "tape(ft)", :feet)
   expect read_rows(text.replace("(", " ("), :meters) fails :not_five_columns(1)
+}
+
+test "a download is read back in its own unit, and in no other" (written_in: Unit, unit: Unit) {
+  rows = Example.clean.notebook().rows
+  text = write_rows(rows, written_in)
+  if unit == written_in {
+    expect read_rows(text, unit) == rows
+  } else {
+    expect read_rows(text, unit) fails :other_unit(1, _, _)
+  }
+}
+
+test "an earlier download, which names no unit, is read in either" (unit: Unit) {
+  expect read_rows("\u{feff}from,to,length,bearing,slope\r\nA,B,2.9,072,-10\r\n", unit)
+    == [Row("A", "B", "2.9", "072", "-10")]
 }

@@ -24,7 +24,10 @@ pub view Adjustment() {
     <header class="heading">
       <h2>"Adjusted stations"</h2>
       <p>"Each leg takes a share of the gap by its length. Your readings stay as they are."</p>
-      <button class="small" on.click={Files.download(File([as_csv(@stations)], "stations.csv"))}>
+      <button
+        class="small"
+        on.click={Files.download(File([as_csv(@stations, survey.unit)], "stations.csv"))}
+      >
         <Icon name={icons.download}/>
         "Download CSV"
       </button>

@@ -30,9 +30,14 @@ test "an ordinary gap is spread over the stations, and not over the readings" {
 test "the stations can be downloaded" {
   tab = open_tab("/")
   open_example(tab, "A clean survey")
+  (unit, headings) = each(
+    ("meters", "name,east (m),north (m),up (m),moved (m)"),
+    ("feet", "name,east (ft),north (ft),up (ft),moved (ft)"),
+  )
+  tab.type("Unit of length", unit)
   tab.click("Download CSV")
   lines = csv.rows(tab.downloads()[0].text(), ',').map(cells => cells.join(","))
-  expect lines.size == 11 and lines[0] == "name,east,north,up,moved"
+  expect lines.size == 11 and lines[0] == headings
   expect lines[7] == "A7,37.97,10.05,-13.15,0.10"
 }
 

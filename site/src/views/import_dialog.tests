@@ -111,3 +111,22 @@ test "headings that name the page's own units are taken" {
   import_legs(tab, under("from,to,tape (metres),compass (°),clino (deg)"))
   expect gap(tab) == "0.85 m" and tab.count(css(".entry")) == 20
 }
+
+test "the readings' download names their unit, and imports to the same readings" {
+  set_time_limit(120s)
+  tab = open_tab("/")
+  (unit, headings) = each(
+    ("meters", "from,to,length (m),bearing,slope"),
+    ("feet", "from,to,length (ft),bearing,slope"),
+  )
+  tab.type("Unit of length", unit)
+  import_legs(tab, dropped_zero_legs)
+  imported = entries(tab, 4)
+  tab.click("Download")
+  file = tab.downloads()[0]
+  expect file.body.starts_with("\u{feff}{headings}\r\n")
+
+  tab.type("Length, leg 1", "3")
+  import_legs(tab, [file.text()])
+  expect entries(tab, 4) == imported and tab.count(css(".entry")) == 20
+}

@@ -44,7 +44,7 @@ fn may_replace_with(other: Notebook) -> Bool {
 }
 
 fn download_readings() {
-  Files.download(File([write_rows(survey.notebook.rows)], "readings.csv"))
+  Files.download(File([write_rows(survey.notebook.rows, survey.unit)], "readings.csv"))
 }
 
 pub view Toolbar() {
