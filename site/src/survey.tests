@@ -247,3 +247,16 @@ test "typing is a step of its own, even if its first key changes nothing" {
   tab.click("Undo")
   expect tab.value("Length, leg 1") == "5"
 }
+
+const unreadable_notice = "The saved loop couldn't be read, so this is an example."
+
+test "a saved loop that can't be read is reported, until the next change" {
+  tab = open_tab("/")
+  expect not tab.is_visible(unreadable_notice)
+  tab.store(:local, "notebook", "broken")
+  tab.reload()
+  expect tab.value("Name of the loop") == "Cascade Round Trip" and gap(tab) == "5.22 m"
+  expect tab.is_visible(unreadable_notice)
+  tab.type("Name of the loop", "Sump")
+  expect not tab.is_visible(unreadable_notice)
+}
