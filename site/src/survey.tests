@@ -260,3 +260,62 @@ test "a saved loop that can't be read is reported, until the next change" {
   tab.type("Name of the loop", "Sump")
   expect not tab.is_visible(unreadable_notice)
 }
+
+// As the page saved it before it converted each error on its own. Tape and Station are 0.05 ft.
+const earlier_save = `{"title":"Sump","unit":"feet","errors":{"tape":50,"compass":500,"clino":500,"station":50},"rows":[`
+  + `{"from":"A","to":"B","length":{"text":"2.9"},"bearing":{"text":"072"},"slope":{"text":"2"}},`
+  + `{"from":"B","to":"C","length":{"text":"6.77","was":"7.67"},"bearing":{"text":"082"},"slope":{"text":"-10"}},`
+  + `{"from":"C","to":"D","length":{"text":"4.71"},"bearing":{"text":"172"},"slope":{"text":"4"}},`
+  + `{"from":"D","to":"A","length":{"text":"10.51"},"bearing":{"text":"286"},"slope":{"text":"5"}}]}`
+
+test "a loop that an earlier version saved opens as it was, with no notice" {
+  tab = open_tab("/")
+  tab.store(:local, "notebook", earlier_save)
+  tab.reload()
+  expect entries(tab, 4).join(" ")
+    == "A B 2.9 072 2 B C 6.77 082 -10 C D 4.71 172 4 D A 10.51 286 5"
+  expect tab.texts(css(".entry del")) == ["7.67"] and tab.value("Name of the loop") == "Sump"
+  expect gap(tab) == "0.19 ft" and tab.value("Tape error") == "0.05"
+  expect not tab.is_visible(unreadable_notice) and tab.stored(:local, "notebook") == earlier_save
+}
+
+test "however a saved loop is damaged, and whenever that's found, the page says so" {
+  set_time_limit(120s)
+  tab = open_tab("/")
+  damaged = each(
+    Text(""),
+    Text(earlier_save[..100]),
+    earlier_save.replace("feet", "fathoms"),
+    earlier_save.replace("500", "-500"),
+  )
+  tab.store(:local, "notebook", earlier_save)
+  tab.store(:local, "notebook", damaged)
+  if each(false, true) { tab.reload() }
+  expect tab.is_visible(unreadable_notice) and gap(tab) == "5.22 m"
+}
+
+test "the notice outlasts all that changes nothing, and so does the text that couldn't be read" {
+  set_time_limit(120s)
+  tab = open_tab("/")
+  tab.store(:local, "notebook", "broken")
+  tab.click(css(".suspects li:nth-child(2) .pick"))
+  tab.click("Careful")
+  tab.press("ctrl+z")
+  tab.click("Download")
+  open_example(tab, "Swapped digits")
+  expect tab.is_visible(unreadable_notice) and tab.stored(:local, "notebook") == "broken"
+  tab.reload()
+  expect tab.is_visible(unreadable_notice)
+}
+
+test "any change ends the notice for good, even one that can't be saved" {
+  set_time_limit(120s)
+  tab = open_tab("/")
+  tab.store(:local, "notebook", "broken")
+  tab.set_storage_full(each(false, true))
+  expect tab.is_visible(unreadable_notice)
+  tab.click(each("Rough", "New loop", "Accept 114 as the bearing of A6 → A7"))
+  expect not tab.is_visible(unreadable_notice)
+  tab.click("Undo")
+  expect not tab.is_visible(unreadable_notice) and gap(tab) == "5.22 m"
+}
