@@ -13,9 +13,7 @@ The brief doesn't settle these, so each says what the page does today.
 
 1. **Is it too much to accuse three to five honest loops in a thousand?** That's how many fall outside
    three standard deviations by chance. Allowing more would let more small mistakes through.
-5. **Should the loop outlast a crash?** A browser that's killed can lose its last minute of saves, and
-   a saved loop that can't be read is silently replaced by an example. Stet has a safer store, but
-   the saved loops would have to be moved to it.
+5. **Should the loop outlast a crash?** A browser that's killed can lose its last minute of saves.
 6. **Should each tab have its own loop?** They share one, with the limits that are given below.
 
 ## Using it
@@ -98,6 +96,8 @@ The brief leaves these open.
   when another tab makes a change. A tab that slept through another's change catches up at its next
   edit, says so, and leaves that edit unmade. A browser has no lock on this storage, so if two tabs
   save within a few milliseconds, one's edit can be lost.
+- **A saved loop that can't be read** gives way to an example, and the page says so until the next
+  change. A tab that already has the loop open keeps it.
 
 ## The code
 

@@ -72,6 +72,11 @@ view Page() {
       </hgroup>
       <Toolbar/>
     </header>
+    if survey.is_standing_in {
+      <p class="alert warning" role="alert">
+        "The saved loop couldn't be read, so this is an example."
+      </p>
+    }
     <main>
       <div class="findings">
         <VerdictBanner/>

@@ -24,6 +24,10 @@ pub live unit = @notebook.unit
 pub live diagnosis = diagnose(@notebook.rows, @notebook.errors)
 pub live places = positions(@diagnosis.traverse.legs)
 
+// Whether the example stands in for a saved loop that couldn't be read. It doesn't if the slot has
+// a loop anyway: one that it read earlier, or a change that it couldn't save.
+pub live is_standing_in = @saved.is_unreadable and @saved.found is none
+
 pub live can_undo = @history.can_undo()
 pub live can_redo = @history.can_redo()
 
@@ -39,7 +43,9 @@ fn save(make_change: fn(edit Notebook)) -> ignorable Bool {
   }
 
   make_change(edit changed)
-  @saved.set(changed)
+
+  // The example is taken for the surveyor's own loop only once something in it changes.
+  if not @is_standing_in or changed != @notebook { @saved.set(changed) }
   true
 }
 

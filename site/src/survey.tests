@@ -279,7 +279,7 @@ test "a loop that an earlier version saved opens as it was, with no notice" {
   expect not tab.is_visible(unreadable_notice) and tab.stored(:local, "notebook") == earlier_save
 }
 
-test "however a saved loop is damaged, and whenever that's found, the page says so" {
+test "however a saved loop is damaged, the page says so once an example takes its place" {
   set_time_limit(120s)
   tab = open_tab("/")
   damaged = each(
@@ -290,7 +290,10 @@ test "however a saved loop is damaged, and whenever that's found, the page says 
   )
   tab.store(:local, "notebook", earlier_save)
   tab.store(:local, "notebook", damaged)
-  if each(false, true) { tab.reload() }
+
+  // A tab that's open keeps the loop that it has, which isn't an example.
+  expect not tab.is_visible(unreadable_notice) and gap(tab) == "0.19 ft"
+  tab.reload()
   expect tab.is_visible(unreadable_notice) and gap(tab) == "5.22 m"
 }
 
@@ -298,6 +301,7 @@ test "the notice outlasts all that changes nothing, and so does the text that co
   set_time_limit(120s)
   tab = open_tab("/")
   tab.store(:local, "notebook", "broken")
+  tab.reload()
   tab.click(css(".suspects li:nth-child(2) .pick"))
   tab.click("Careful")
   tab.press("ctrl+z")
@@ -312,6 +316,7 @@ test "any change ends the notice for good, even one that can't be saved" {
   set_time_limit(120s)
   tab = open_tab("/")
   tab.store(:local, "notebook", "broken")
+  tab.reload()
   tab.set_storage_full(each(false, true))
   expect tab.is_visible(unreadable_notice)
   tab.click(each("Rough", "New loop", "Accept 114 as the bearing of A6 → A7"))
