@@ -1,6 +1,6 @@
 // These read the drawings back as a surveyor would, by measuring them against their scale bars.
 import test_tabs { BrowserTab, css, open_tab, wait }
-import ../steps { gap, headline, import_legs, open_example }
+import ../steps { dropped_zero_legs, gap, headline, import_legs, open_example }
 
 with test_tabs
 
@@ -147,4 +147,15 @@ test "a correction is drawn just as the loop is once it's accepted, from above a
     expect tab.count(css(".verdict.is-ordinary")) == if rank == 1 { 1 } else { 0 }
     tab.click("Undo")
   }
+}
+
+fn name_of_the_line(tab: BrowserTab) -> Text { tab.texts(css(".legend .key-typed")).join("") }
+
+test "the key doesn't call a corrected loop as typed" {
+  tab = open_tab("/")
+  import_legs(tab, dropped_zero_legs)
+  tab.click("Accept 2.09 as the length of A → B")
+  expect name_of_the_line(tab) == "As corrected"
+  tab.click("Undo")
+  expect name_of_the_line(tab) == "As typed"
 }
