@@ -1,6 +1,6 @@
 // These read the drawings back as a surveyor would, by measuring them against their scale bars.
 import test_tabs { BrowserTab, css, open_tab, wait }
-import ../steps { dropped_zero_legs, gap, headline, import_legs, open_example }
+import ../steps { act_on_leg, dropped_zero_legs, gap, headline, import_legs, open_example }
 
 with test_tabs
 
@@ -158,4 +158,36 @@ test "the key doesn't call a corrected loop as typed" {
   expect name_of_the_line(tab) == "As corrected"
   tab.click("Undo")
   expect name_of_the_line(tab) == "As typed"
+}
+
+type Sequel = nothing | reload | unfinish | accept_another | type_over | remove_the_leg | new_loop
+
+test "the key says that the loop is corrected just while a reading is crossed out" {
+  set_time_limit(120s)
+  tab = open_tab("/")
+  (example, suspect, column, leg) = each(
+    ("Swapped digits", "12.17 as the length of A1 → A2", "Length", 1),
+    ("Swapped digits", "330 as the bearing of A10 → A1", "Bearing", 10),
+    ("Two slips at once", "-26 as the slope of B5 → B6", "Slope", 5),
+  )
+  open_example(tab, example)
+  tab.click("Accept {suspect}")
+  sequel = Sequel.all[each(0..Sequel.all.size)]
+  match sequel {
+    :nothing => {}
+    :reload => tab.reload()
+    :unfinish => tab.type("Length, leg 2", "")
+    :accept_another => {
+      wait(1s)
+      tab.click(css(".suspects li:first-child > button:last-child"))
+      tab.type("{column}, leg {leg}", "12")
+    }
+    :type_over => tab.type("{column}, leg {leg}", "12")
+    :remove_the_leg => act_on_leg(tab, leg, "Remove this leg")
+    :new_loop => tab.click("New loop")
+  }
+
+  is_corrected = sequel is :nothing | :reload | :unfinish | :accept_another
+  expect tab.count(css(".entry del")) == if is_corrected { 1 } else { 0 }
+  expect name_of_the_line(tab) == if is_corrected { "As corrected" } else { "As typed" }
 }
