@@ -23,6 +23,7 @@ The brief doesn't settle these, so each says what the page does today.
 2. Set your instruments' usual errors, or choose one of the three starting points.
 3. If the gap is too wide, pick a suspect to see its correction drawn. Check it against the original
    notes, and then **Accept** it. What you typed stays beside it, crossed out, and Undo takes it back.
+   While any reading is crossed out, the drawings' key says "As corrected".
 4. Once the loop closes, download the adjusted stations or the corrected readings.
 
 To run it you need Stet, and Node 22.15 or later.

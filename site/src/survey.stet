@@ -21,6 +21,7 @@ live saved =
 
 pub live notebook = @saved.value
 pub live unit = @notebook.unit
+pub live is_corrected = @notebook.rows.any(row => row != row.before_corrections())
 pub live diagnosis = diagnose(@notebook.rows, @notebook.errors)
 pub live places = positions(@diagnosis.traverse.legs)
 

@@ -117,9 +117,9 @@ test "the key has a sample of each line that's drawn, and of no other" {
   expect key_to_lines(tab)
     == ["typed: As typed", "gap: The gap", "suspect: Suspect leg", "trial: With 114 for 141"]
   tab.click("Accept 114 as the bearing of A6 → A7")
-  expect key_to_lines(tab) == ["typed: As typed", "shift: How each station moves, × 16"]
+  expect key_to_lines(tab) == ["typed: As corrected", "shift: How each station moves, × 16"]
   tab.type("Slope, leg 4", "")
-  expect key_to_lines(tab) == ["typed: As typed"]
+  expect key_to_lines(tab) == ["typed: As corrected"]
 }
 
 test "a correction is drawn just as the loop is once it's accepted, from above and from the side" {

@@ -50,7 +50,9 @@ view Caption(aspect: Aspect) {
 
 view Legend() {
   <ul class="legend" aria-label="Key to the drawings">
-    <li class="key-typed">"As typed"</li>
+    <li class="key-typed">
+      if survey.is_corrected { "As corrected" } else { "As typed" }
+    </li>
     if survey.diagnosis.verdict is :blunder(_) { <li class="key-gap">"The gap"</li> }
     if preview.suspect is some(suspect) {
       <li class="key-suspect">"Suspect leg"</li>

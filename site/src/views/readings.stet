@@ -44,7 +44,7 @@ pub view Readings() {
       }
     }
   </data_table.Table>
-  if survey.notebook.rows.any(row => row != row.before_corrections()) {
+  if survey.is_corrected {
     <p class="hint">"A crossed-out reading is what was typed, before it was corrected."</p>
   }
   <button disabled={survey.notebook.rows.size >= most_legs} on.click={add_leg()}>
