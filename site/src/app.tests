@@ -1,5 +1,5 @@
 // The figures here were worked out by a separate program.
-import test_tabs { BrowserTab, becomes_true, css, open_tab }
+import test_tabs { BrowserTab, becomes_true, css, open_tab, role }
 import ./steps { act_on_leg, gap, headline, import_legs, open_example }
 
 with test_tabs
@@ -75,6 +75,29 @@ test "the longest loop is judged, and can't be made longer" {
   // The gap is to the south, and the first leg runs north.
   tab.type("Length, leg 1", "6.1")
   expect gap(tab) == "11.90 m"
+}
+
+test "a leg can't be inserted in the longest loop, until one is removed" {
+  set_time_limit(120s)
+  tab = open_tab("/")
+  import_ring(tab, 500)
+  for leg in [1, 500] {
+    tab.click("Actions for leg {leg}")
+    expect tab.is_disabled(role(:menuitem, "Insert a leg below"))
+    tab.press("escape")
+  }
+
+  act_on_leg(tab, 2, "Remove this leg")
+  act_on_leg(tab, 1, "Insert a leg below")
+  expect tab.is_focused("To, leg 2") and tab.count(css(".entry")) == 2500
+}
+
+test "Enter doesn't add a 501st leg, or move to a reading that would be typed over" {
+  set_time_limit(120s)
+  tab = open_tab("/")
+  import_legs(tab, List.filled_by(500, i => "S{i} S{i + 1} 6.00 090 0"))
+  tab.press_in("Slope, leg 500", "enter")
+  expect tab.count(css(".entry")) == 2500 and tab.is_focused("Slope, leg 500")
 }
 
 test "far down a long loop, an edit changes just the leg that it's made in" {
