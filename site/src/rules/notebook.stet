@@ -61,12 +61,15 @@ pub fn Notebook.apply(edit self, change: Change) {
     :write(index, column, text) if index < before.size => @rows.size == before.size
       and @rows.without(index) == before.without(index)
       and is_typed_over(@rows[index], before[index], column, text)
-    :add_leg => has_gained_a_blank_leg(@rows, before, before.size)
-    :insert_leg_after(index) if index < before.size =>
+    :add_leg if before.size < 500 => has_gained_a_blank_leg(@rows, before, before.size)
+    :insert_leg_after(index) if index < before.size < 500 =>
       has_gained_a_blank_leg(@rows, before, index + 1)
     :remove_leg(index) if index < before.size => @rows == before.without(index)
     else => @rows == before
   }
+
+  // No change adds a leg that a loop can't have. A notebook may have been saved with more.
+  claim @rows.size <= max(before.size, 500)
 
   // The rest is what was last entered.
   claim @title == if change is :write_title(title) { title } else { old @title }
