@@ -72,7 +72,8 @@ The brief leaves these open.
   says so, and if none does, it says that no single slip explains the gap.
 - **A gap is spread** by Bowditch's rule, in proportion to the legs' lengths.
 - **A loop** has 3 to 500 legs, and visits no station twice. A leg may be measured in either
-  direction. Station names ignore capitals. An unfinished loop is drawn, but not judged.
+  direction. Station names ignore capitals. An unfinished loop is drawn, but not judged. At 500
+  legs, neither Add a leg, Insert nor Enter makes another.
 - **Readings** have up to three decimals, after a point or a comma. A length is more than 0 and at
   most 2,000. A plumbed leg is written with a slope of ±90 and any bearing. Each leg is worked to a
   millionth, so even 500 of them put a gap out by less than a thousandth.

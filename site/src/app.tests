@@ -1,6 +1,6 @@
 // The figures here were worked out by a separate program.
 import test_tabs { BrowserTab, becomes_true, css, open_tab, role }
-import ./steps { act_on_leg, gap, headline, import_legs, open_example }
+import ./steps { act_on_leg, detail, gap, headline, import_legs, open_example }
 
 with test_tabs
 
@@ -77,9 +77,17 @@ test "the longest loop is judged, and can't be made longer" {
   expect gap(tab) == "11.90 m"
 }
 
+// The simulated browser takes half a minute to open one of 500 menus. It has no layout, so asking
+// about that moves the test to Chromium.
+fn open_tab_in_chromium() -> BrowserTab {
+  tab = open_tab("/")
+  expect not tab.overflows_horizontally(css("html"))
+  tab
+}
+
 test "a leg can't be inserted in the longest loop, until one is removed" {
   set_time_limit(120s)
-  tab = open_tab("/")
+  tab = open_tab_in_chromium()
   import_ring(tab, 500)
   for leg in [1, 500] {
     tab.click("Actions for leg {leg}")
@@ -98,6 +106,16 @@ test "Enter doesn't add a 501st leg, or move to a reading that would be typed ov
   import_legs(tab, List.filled_by(500, i => "S{i} S{i + 1} 6.00 090 0"))
   tab.press_in("Slope, leg 500", "enter")
   expect tab.count(css(".entry")) == 2500 and tab.is_focused("Slope, leg 500")
+}
+
+test "a loop that was saved with 501 legs still opens, and can be shortened" {
+  set_time_limit(120s)
+  tab = open_tab_in_chromium()
+  rows = List.filled(501, Text(`{"from":"A","to":"B"}`)).join(",")
+  tab.store(:local, "notebook", `{"rows":[` + rows + "]}")
+  expect detail(tab) == "A loop can have at most 500 legs." and tab.is_disabled("Add a leg")
+  act_on_leg(tab, 1, "Remove this leg")
+  expect tab.count(css(".entry")) == 2500
 }
 
 test "far down a long loop, an edit changes just the leg that it's made in" {

@@ -21,6 +21,7 @@ live saved =
 
 pub live notebook = @saved.value
 pub live unit = @notebook.unit
+pub live is_full = @notebook.is_full()
 pub live is_corrected = @notebook.rows.any(row => row != row.before_corrections())
 pub live diagnosis = diagnose(@notebook.rows, @notebook.errors)
 pub live places = positions(@diagnosis.traverse.legs)
@@ -90,8 +91,8 @@ pub fn set_unit(unit: Unit) { apply(:set_unit(unit)) }
 pub fn remove_leg(index: Size) { apply(:remove_leg(index)) }
 
 // These make something for the page to go on to, so a caller has to ask whether they did.
-pub fn add_leg() -> Bool { apply(:add_leg) }
-pub fn insert_leg_after(index: Size) -> Bool { apply(:insert_leg_after(index)) }
+pub fn add_leg() -> Bool { not @is_full and apply(:add_leg) }
+pub fn insert_leg_after(index: Size) -> Bool { not @is_full and apply(:insert_leg_after(index)) }
 pub fn open(other: Notebook) -> Bool { take_step(it => it = other) }
 
 // Returns false if the reading has changed since the correction was suggested.

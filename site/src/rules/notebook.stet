@@ -1,5 +1,6 @@
 // Everything that a surveyor enters. All else on the page is worked out from this.
 import json { Json }
+import ./closure { most_legs }
 import ./instruments { Errors, Kit }
 import ./reading { Field, Unit }
 import ./row { Cell, Row }
@@ -20,6 +21,8 @@ pub fn Notebook.next_loop(self) -> Notebook {
   blank.add_leg()
   blank
 }
+
+pub fn Notebook.is_full(self) -> Bool { @rows.size >= most_legs }
 
 pub type Column = from | to | reading(Field)
 
@@ -151,6 +154,7 @@ fn Notebook.set_unit(edit self, unit: Unit) {
 
 // Adds a leg with no readings, from the end of the last one to a new station.
 fn Notebook.add_leg(edit self) {
+  if @is_full() { return }
   from: Text = if @rows.is_empty() { "1" } else { ends_of(@rows, @rows.size - 1).1 }
   var to = next_name(from)
   while @rows.any(row => touches(row, to)) { to = next_name(to) }
@@ -159,7 +163,7 @@ fn Notebook.add_leg(edit self) {
 
 // Puts a leg with no readings after the one at `index`, for a leg that was missed in copying.
 fn Notebook.insert_leg_after(edit self, index: Size) {
-  if index >= @rows.size { return }
+  if index >= @rows.size or @is_full() { return }
   @rows.insert(index + 1, Row { from: ends_of(@rows, index).1, to: "" })
 }
 

@@ -4,7 +4,6 @@ import icons { Icon }
 import extra/data_table
 import widgets/menus
 import ../preview
-import ../rules/closure { most_legs }
 import ../rules/notebook { Column, columns }
 import ../rules/row { Row }
 import ../survey
@@ -47,7 +46,7 @@ pub view Readings() {
   if survey.is_corrected {
     <p class="hint">"A crossed-out reading is what was typed, before it was corrected."</p>
   }
-  <button disabled={survey.notebook.rows.size >= most_legs} on.click={add_leg()}>
+  <button disabled={survey.is_full} on.click={add_leg()}>
     <Icon name={icons.plus}/>
     "Add a leg"
   </button>
@@ -127,7 +126,9 @@ view LegMenu(index: Size) {
 
   <menus.Menu class="ghost icon small" aria-label="Actions for leg {index + 1}">
     view label() { <Icon name={icons.ellipsis_vertical}/> }
-    <menus.MenuItem on.click={insert_leg()}>"Insert a leg below"</menus.MenuItem>
+    <menus.MenuItem disabled={survey.is_full} on.click={insert_leg()}>
+      "Insert a leg below"
+    </menus.MenuItem>
     <menus.MenuItem on.click={survey.remove_leg(index)}>"Remove this leg"</menus.MenuItem>
   </menus.Menu>
 }
