@@ -7,15 +7,6 @@ explain it. If the gap is only ordinary error, it spreads that round the loop in
 It runs in the browser, with no server. It's written in Stet, whose pages are experimental, and it
 has been tried only in Chromium.
 
-## Questions for the owner
-
-The brief doesn't settle these, so each says what the page does today.
-
-1. **Is it too much to accuse three to five honest loops in a thousand?** That's how many fall outside
-   three standard deviations by chance. Allowing more would let more small mistakes through.
-5. **Should the loop outlast a crash?** A browser that's killed can lose its last minute of saves.
-6. **Should each tab have its own loop?** They share one, with the limits that are given below.
-
 ## Using it
 
 1. Type a loop's legs in order, ending back at the first station. Enter moves to the next reading.
@@ -38,11 +29,14 @@ To run it you need Stet, and Node 22.15 or later.
 | Rule | Proved | Only tested |
 |-|-|-|
 | **Every loop is judged, and nothing else is.** | Rows get a verdict exactly when they're a loop, as that's defined below: joined up, with good readings, and ending at the first station. Each leg has the three numbers in its row, and counts as backward exactly when it runs against the loop. | What's said about rows that aren't a loop, and how much of them is drawn. |
-| **Every mistake is tried on every leg.** | If a loop is accused, then of the guesses about every reading, its suspects are exactly those that close the loop or narrow its gap. If one of them is all that keeps a loop from closing, it's listed as closing it. Each guess is a valid reading with a new value. | That the guesses are just the reversed bearings, wrong signs and swaps. They're compared with plain arithmetic for every bearing, every slope and every length to 200, at up to two decimals, and for samples of the rest. Also the count of those tried. |
+| **Every mistake is tried on every leg.** | If a loop is accused, then of the guesses about every reading, its suspects are exactly those that close the loop or narrow its gap. If one of them is all that keeps a loop from closing, it's listed as closing it. Each guess is a valid reading with a new value. | That the guesses are just the reversed bearings, wrong signs and swaps, with each length filled out to the loop's decimals. They're compared with plain arithmetic for every bearing, every slope and every length to 200, at up to two decimals, and for samples of the rest. Also the count of those tried. |
 | **Each correction changes exactly one reading.** | Accepting a suspect changes the text of its one reading, and of no other reading or station, and what was typed is kept beside it. If that reading has changed since, nothing changes. | That each Accept button applies the suspect that it's beside, even if the list changes while it's pressed. |
 | **Each shows the gap that would remain.** | Any suspect can be accepted. The loop is then still judged, has just the gap that was worked out for the suspect, and closes exactly if the suspect said that it would. | That the list and the drawings show that gap. |
-| **Typed readings stay untouched until a correction is accepted.** | Typing changes only its own field. Adding or inserting a leg puts in one with no readings, removing one takes out just that, and the title, unit and errors change no row. The compiler checks that the notebook is saved only by those edits, Accept, Undo, Redo and opening another loop. It also checks that only the Accept button's function can apply a correction, only a field can type, only a leg's menu can remove a leg, only New loop, an example or Import can open a loop, and only their own buttons and keys can undo and redo. | That each control passes on the right leg and text, and that survey.stet makes and saves the edit that it's asked for. Undo and Redo, keeping the browser's own undo out of the fields, importing, reloading, a second tab, and asking before a loop is replaced. |
+| **Typed readings stay untouched until a correction is accepted.** | Typing changes only its own field. Adding or inserting a leg puts in one with no readings, unless there are 500 already. Removing one takes out just that, and the title, unit and errors change no row. The compiler checks that the notebook is saved only by those edits, Accept, Undo, Redo and opening another loop. It also checks that only the Accept button's function can apply a correction, only a field can type, only a leg's menu can remove a leg, only New loop, an example or Import can open a loop, and only their own buttons and keys can undo and redo. | That each control passes on the right leg and text, and that survey.stet makes and saves the edit that it's asked for. Undo and Redo, keeping the browser's own undo out of the fields, importing, reloading, a second tab, and asking before a loop is replaced. |
 | **A loop within the expected error is never accused.** | A gap within three standard deviations, both from above and from the side, has no suspects. A loop is accused exactly when one of its two gaps is more than its allowance, to the hundredth. | That the gap is the true one, which is compared with unrounded sums. Working out the standard deviations, which is compared with a simulated tape, compass and clino. |
+| **Choosing a unit converts just a starting point's errors.** | Tape and Station each take a starting point's number in the new unit if they had its number in the old one, and otherwise stay. No angle or reading changes. | The starting points' own numbers, in meters and in feet. |
+| **Import never takes a column in another unit than the one in its heading's brackets.** | Nothing. | All of it, with right and wrong units in each reading's heading, and jumbled brackets. Also that a download is read back only in its own unit. |
+| **A saved loop opens as it was.** | Nothing, though the compiler refuses a change to the notebook's type that would lose what's saved. | That a loop from an earlier version opens unchanged, and that the page says when one can't be read. |
 | **The best suspect is first.** | Those that close the loop come first, and then those that leave less. | That the best is usually the real mistake. In simulated surveys of up to 20 legs, at least 85% of the planted mistakes that show come first. |
 | **A spread loop closes.** | It ends exactly at its first station, which stays put. Each other station moves by its share, by length, of the gap that was judged, to within a millionth. The moves that are worked out for the drawings are all enlarged by one factor. | The table, the file, the drawings and their key. |
 
@@ -57,12 +51,14 @@ arithmetic, and each kind of mistake is planted and found.
 
 ## What was decided
 
-The brief leaves these open.
+The brief leaves these open, and this is how they're settled.
 
 - **The expected error** is three standard deviations, from the errors of the tape, the compass, the
   clino and the position at each station. The level gap and the height are judged separately, and a
   loop has to pass both. The errors are taken to be independent, and a mistake that's smaller than
-  the expected error goes unnoticed. A typed error counts once Enter is pressed or its field is left.
+  the expected error goes unnoticed. Three to five honest loops in a thousand fall outside it by
+  chance. That's accepted, since allowing more would let more small mistakes through. A typed error
+  counts once Enter is pressed or its field is left.
 - **Swapped digits** are two neighbors, even across the decimal point. A bearing counts as having
   three whole digits and a slope two, so 47 may be a slip for 074. Only a slope has a sign.
 - **A spreadsheet drops last zeros,** so for swapped digits each length counts as having as many
@@ -86,7 +82,7 @@ The brief leaves these open.
 - **A heading's unit** is whatever a reading's heading has in round or square brackets, in any capitals.
   A length's has to be the page's unit (m, meters or metres, or else ft or feet), and an angle's has to
   be °, deg or degrees. Import refuses anything else, or a bracket that's left open, and converts
-  nothing. Where only spaces separate the columns, a heading can't have one: write "length(ft)".
+  nothing. Where only spaces separate the columns, a heading can't have a space: write "length(ft)".
 - **A unit that isn't in a heading's brackets isn't seen.** Under "length ft" or "slope %", or with the
   unit in a comment, lengths are taken in the page's unit and angles in degrees.
 - **Downloads** name the unit in each heading of a length, as in "length (m)" or "east (ft)". They
@@ -97,7 +93,8 @@ The brief leaves these open.
 - **One loop is kept** in the browser, and shared by its tabs. Undo's history is lost at a reload, or
   when another tab makes a change. A tab that slept through another's change catches up at its next
   edit, says so, and leaves that edit unmade. A browser has no lock on this storage, so if two tabs
-  save within a few milliseconds, one's edit can be lost.
+  save within a few milliseconds, one's edit can be lost. A browser that's killed may lose its last
+  minute of saves.
 - **A saved loop that can't be read** gives way to an example, and the page says so until the next
   change. A tab that already has the loop open keeps it.
 
