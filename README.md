@@ -64,6 +64,7 @@ The brief leaves these open, and this is how they're settled.
 - **A spreadsheet drops last zeros,** so for swapped digits each length counts as having as many
   decimals as the loop's length that has most. Beside 7.67, then, 2.9 may be a slip for 2.09, and 14
   for 10.40. The suggestion is written with that many, after a comma if its own reading has one.
+  A zero in front isn't put back, so if 10.58 was miscopied as 01.58 and shown as 1.58, it isn't found.
 - **A suspect** is a correction that closes the loop or narrows its gap. If several close it, the page
   says so, and if none does, it says that no single slip explains the gap.
 - **A gap is spread** by Bowditch's rule, in proportion to the legs' lengths.

@@ -97,18 +97,19 @@ test "a planted mistake that shows is always a suspect, and usually the first" {
   expect Mistake.all.all(mistake => noticed.count(it => it == mistake) >= 25)
 }
 
-// Drops the zeros at the end of a length's decimals.
-fn from_a_spreadsheet(row: Row) -> Row {
-  length = row.length.text.to_float() else panic("a length is a number")
-  row.with_cell(:length, Cell { text: "{length}" })
+// The row's length has two decimals.
+fn without_last_zeros(row: Row) -> Row {
+  length = row.length.text
+  text = length.strip_suffix(".00") else (length.strip_suffix("0") else length)
+  row.with_cell(:length, Cell { text })
 }
 
-test "a spreadsheet hides no suspect, so long as one length keeps all its decimals" (seed: Int) {
+test "dropped last zeros hide no suspect, while one length has all its decimals" (seed: Int) {
   var rows = honest_survey(seed)
   _ = miscopy(edit rows, seed)
   rows[seed.floor_mod(rows.size)].length.text = "12.34"
   in_full = diagnose(rows, usual_errors)
-  shortened = diagnose(rows.map(row => from_a_spreadsheet(row)), usual_errors)
+  shortened = diagnose(rows.map(row => without_last_zeros(row)), usual_errors)
   expect shortened.suspects().map(it => (cure_of(it), it.remaining))
     == in_full.suspects().map(it => (cure_of(it), it.remaining))
 }

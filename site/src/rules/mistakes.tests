@@ -21,6 +21,11 @@ test "a length is filled out with zeros, however it's spelled" {
   expect texts(:length, ".5", 2) == ["5.00", "0.05"]
 }
 
+test "a length gets no zero in front that it wasn't typed with" {
+  expect texts(:length, "01.58", 2) == ["10.58", "05.18", "01.85"]
+  expect texts(:length, "1.58", 2) == ["5.18", "1.85"]
+}
+
 test "a length's decimals are counted as they're written, zeros and all" {
   (text, decimals) = each(("8", 0), ("8.", 0), (" 8,20 ", 2), ("8.2°", 1), ("8.2500", 4))
   expect most_decimals([Row("A", "B", "14", "047.25", "-5.125"), Row("B", "C", text, "0", "0")])
