@@ -2,7 +2,8 @@
 
 A calculator for cave surveyors. A loop of readings should end where it began. This page measures
 the gap, draws it from above and from the side, and looks for the one copying mistake that would
-explain it. If the gap is only ordinary error, it spreads that round the loop instead.
+explain it. It also says which readings are worth measuring again. If the gap is only ordinary error,
+it spreads that round the loop instead.
 
 It runs in the browser, with no server. It's written in Stet, whose pages are experimental, and it
 has been tried only in Chromium.
@@ -15,7 +16,11 @@ has been tried only in Chromium.
 3. If the gap is too wide, pick a suspect to see its correction drawn. Check it against the original
    notes, and then **Accept** it. What you typed stays beside it, crossed out, and Undo takes it back.
    While any reading is crossed out, the drawings' key says "As corrected".
-4. Once the loop closes, download the adjusted stations or the corrected readings.
+4. If it was copied rightly, press **Matches notes**, and it's no longer suspected. A leg's menu marks
+   or unmarks any of its readings, or all three, and the table shows a tick on each that's marked.
+5. If the notes themselves may be wrong, look at **Readings to resurvey**, and download that list for
+   the next trip. A best fit isn't a measurement, so it can be drawn but not accepted.
+6. Once the loop closes, download the adjusted stations or the corrected readings.
 
 To run it you need Stet, and Node 22.15 or later.
 
@@ -66,7 +71,23 @@ The brief leaves these open, and this is how they're settled.
   for 10.40. The suggestion is written with that many, after a comma if its own reading has one.
   A zero in front isn't put back, so if 10.58 was miscopied as 01.58 and shown as 1.58, it isn't found.
 - **A suspect** is a correction that closes the loop or narrows its gap. If several close it, the page
-  says so, and if none does, it says that no single slip explains the gap.
+  says so. If none does, the headline is about the readings to resurvey, and if there are none of
+  those either, it says that no single slip explains the gap.
+- **A mark** says that a reading matches the notes. Any reading that isn't blank can have one, even a bad
+  or a corrected one, and a leg's menu passes over those that are blank. A marked reading has no
+  suspects, and its guesses aren't counted as tried, but a marked length still counts toward the loop's
+  decimals. A mark goes when its reading's text changes at all, even from 2.9 to 2.90. Marks are
+  saved with the loop, and each marking is a step for Undo.
+- **A best fit** is the value of one reading that leaves the smallest whole gap, before that's rounded,
+  while every other reading stays. It's in hundredths for a length and tenths of a degree for an
+  angle, within the reading's limits, and as the leg was shot. It's written with a point and with no
+  plus or zeros in front, as in 72.0. North is 0.0, and the shortest length is 0.01.
+- **The readings to resurvey** are those of an accused loop whose best fit closes it, whether or not
+  they're marked. The smallest gap, as it's shown, comes first. Ties go by leg, and then by length,
+  bearing and slope. Ten are shown until the rest are asked for, and the download has them all.
+- **One line of the two lists is drawn.** Until one is picked, it's the best suspect if that closes the
+  loop, or else the first reading to resurvey, or else the best suspect anyway. A pick lasts while its
+  line is listed and its reading stays the same, or until another loop is opened.
 - **A gap is spread** by Bowditch's rule, in proportion to the legs' lengths.
 - **A loop** has 3 to 500 legs, and visits no station twice. A leg may be measured in either
   direction. Station names ignore capitals. An unfinished loop is drawn, but not judged. At 500
@@ -87,9 +108,10 @@ The brief leaves these open, and this is how they're settled.
 - **A unit that isn't in a heading's brackets isn't seen.** Under "length ft" or "slope %", or with the
   unit in a comment, lengths are taken in the page's unit and angles in degrees.
 - **Downloads** name the unit in each heading of a length, as in "length (m)" or "east (ft)". They
-  don't carry the instruments' errors.
-- **Another loop** replaces this one only after a question, or Import's warning, if a name or a reading
-  would be lost. An example has its own unit and errors, so it asks before it changes those too.
+  don't carry the instruments' errors or the marks.
+- **Another loop** replaces this one only after a question, or Import's warning, if a name, a reading
+  or a mark would be lost. An example has its own unit and errors, so it asks before it changes those
+  too. A new, imported or example loop starts with no marks.
 - **Ctrl+Z** is the page's Undo, even in a field, where it takes back all that was typed there.
 - **One loop is kept** in the browser, and shared by its tabs. Undo's history is lost at a reload, or
   when another tab makes a change. A tab that slept through another's change catches up at its next
