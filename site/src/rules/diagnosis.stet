@@ -42,6 +42,11 @@ pub fn diagnose(rows: [Row], errors: Errors) -> Diagnosis {
     }
   }
 
+  // A reading that's known to match the notes is never blamed on copying.
+  claim every suspect in result.suspects() {
+    not rows[suspect.correction.index].cell(suspect.correction.field).is_marked
+  }
+
   claim every later in 0..result.suspects().size {
     every earlier in 0..later {
       result.suspects()[earlier].is_no_worse_than(result.suspects()[later])

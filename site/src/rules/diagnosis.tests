@@ -199,3 +199,36 @@ test "a loop that closes exactly isn't accused, however many of its legs are ali
   diagnosis = diagnose(rows, Errors { tape: 0, compass: 0, clino: 0, station: 0 })
   expect diagnosis.verdict is :ordinary(_) and diagnosis.closure()?.distance == 0
 }
+
+test "marks take away their own readings' suspects and guesses, and change nothing else" (
+  seed: Int,
+) {
+  var rows = honest_survey(seed), rng = random.stream(seed, 2)
+  _ = miscopy(edit rows, seed)
+  :blunder(before) = diagnose(rows, usual_errors).verdict else return
+
+  var marked = Set<(Int, Field)>(), guesses = 0
+  for index in 0..rows.size {
+    for field in Field.all {
+      if rng.below(3) > 0 { continue }
+      rows[index] =
+        rows[index].with_cell(field, Cell { ..rows[index].cell(field), is_marked: true })
+      marked.add((index, field))
+      guesses += slips_of(reading_at(rows, index, field)).size
+    }
+  }
+
+  suspects =
+    before.suspects.filter(it => not marked.has((it.correction.index, it.correction.field)))
+  expect diagnose(rows, usual_errors).verdict
+    == :blunder(Inquiry { ..before, suspects, tried: before.tried - guesses })
+}
+
+test "a marked length still counts toward the loop's decimals" {
+  var rows = [
+    Row("A", "B", "14", "000", "0"), Row("B", "C", "8.25", "090", "0"),
+    Row("C", "A", "13.3", "218", "0"),
+  ]
+  rows[1].length.is_marked = true
+  expect diagnose(rows, usual_errors).suspects()[0].correction.text == "10.40"
+}

@@ -1,5 +1,6 @@
 // Everything that a surveyor enters. All else on the page is worked out from this.
 import json { Json }
+import unicode
 import ./closure { most_legs }
 import ./instruments { Errors, Kit }
 import ./reading { Field, Unit }
@@ -49,6 +50,7 @@ pub fn Column.text_in(self, row: Row) -> Text {
 // All that can be done to a notebook, short of accepting a correction or opening another.
 pub type Change =
   | write(Size, Column, Text)
+  | mark(Size, List<Field>, is_marked: Bool)
   | write_title(Text)
   | set_errors(Errors)
   | set_unit(Unit)
@@ -57,13 +59,16 @@ pub type Change =
   | remove_leg(Size)
 
 pub fn Notebook.apply(edit self, change: Change) {
-  // No reading or station changes, but for the one that's typed over or the leg that's removed.
-  // The last arm covers any change that's added later.
+  // No reading, mark or station changes, but for what's typed over or marked, or the leg that's
+  // removed. The last arm covers any change that's added later.
   spec before = old @rows
   claim match change {
     :write(index, column, text) if index < before.size => @rows.size == before.size
       and @rows.without(index) == before.without(index)
       and is_typed_over(@rows[index], before[index], column, text)
+    :mark(index, fields, is_marked) if index < before.size => @rows.size == before.size
+      and @rows.without(index) == before.without(index)
+      and has_marks_set(@rows[index], before[index], fields, is_marked)
     :add_leg if before.size < 500 => has_gained_a_blank_leg(@rows, before, before.size)
     :insert_leg_after(index) if index < before.size < 500 =>
       has_gained_a_blank_leg(@rows, before, index + 1)
@@ -85,6 +90,7 @@ pub fn Notebook.apply(edit self, change: Change) {
 
   match change {
     :write(index, column, text) => @write(index, column, text)
+    :mark(index, fields, is_marked) => @mark(index, fields, is_marked)
     :write_title(title) => @title = title
     :set_errors(errors) => @errors = errors
     :set_unit(unit) => @set_unit(unit)
@@ -94,16 +100,40 @@ pub fn Notebook.apply(edit self, change: Change) {
   }
 }
 
-// These two name a row's fields themselves, so that they don't share a slip with `Row.with_cell`.
+// These name a row's fields themselves, so that they don't share a slip with `Row.with_cell`.
 spec fn is_typed_over(after: Row, before: Row, column: Column, text: Str) -> Bool {
-  typed = Cell { text, was: none }
   after == match column {
     :from => Row { ..before, from: text }
     :to => Row { ..before, to: text }
-    :reading(:length) => Row { ..before, length: typed }
-    :reading(:bearing) => Row { ..before, bearing: typed }
-    :reading(:slope) => Row { ..before, slope: typed }
+    :reading(:length) => Row { ..before, length: retyped(before.length, text) }
+    :reading(:bearing) => Row { ..before, bearing: retyped(before.bearing, text) }
+    :reading(:slope) => Row { ..before, slope: retyped(before.slope, text) }
   }
+}
+
+spec fn retyped(before: Cell, text: Str) -> Cell {
+  if text == before.text {
+    Cell { ..before, was: none }
+  } else {
+    Cell { text, was: none, is_marked: false }
+  }
+}
+
+spec fn has_marks_set(after: Row, before: Row, fields: [Field], is_marked: Bool) -> Bool {
+  after == Row {
+    ..before,
+    length: if fields.has(:length) { with_mark(before.length, is_marked) } else { before.length },
+    bearing: if fields.has(:bearing) {
+      with_mark(before.bearing, is_marked)
+    } else {
+      before.bearing
+    },
+    slope: if fields.has(:slope) { with_mark(before.slope, is_marked) } else { before.slope },
+  }
+}
+
+spec fn with_mark(before: Cell, is_marked: Bool) -> Cell {
+  Cell { ..before, is_marked: is_marked and unicode.trim(before.text) != "" }
 }
 
 spec fn has_gained_a_blank_leg(after: [Row], before: [Row], index: Int) -> Bool {
@@ -127,14 +157,28 @@ spec fn are_carried_over(after: Errors, unit: Unit, before: Errors, old_unit: Un
     }
 }
 
-// Typing over a corrected reading makes it the surveyor's own again.
+// Typing over a corrected reading makes it the surveyor's own again. A mark is about one text,
+// and goes with it.
 fn Notebook.write(edit self, index: Size, column: Column, text: Str) {
   row = @rows.get(index) else return
   @rows[index] = match column {
     :from => Row { ..row, from: text }
     :to => Row { ..row, to: text }
-    :reading(field) => row.with_cell(field, Cell { text })
+    :reading(field) => {
+      is_marked = row.cell(field).is_marked and row.cell(field).text == text
+      row.with_cell(field, Cell { text, is_marked })
+    }
   }
+}
+
+fn Notebook.mark(edit self, index: Size, fields: [Field], is_marked: Bool) {
+  var row = copy (@rows.get(index) else return)
+  for field in fields {
+    cell = row.cell(field)
+    row = row.with_cell(field, Cell { ..cell, is_marked: is_marked and cell.can_be_marked() })
+  }
+
+  @rows[index] = row
 }
 
 // No reading is converted. But a tape's or station's error that a kit gives is taken from it again.

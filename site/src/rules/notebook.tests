@@ -69,3 +69,32 @@ test "an error is converted only if a kit gives that number to that instrument i
     }
   }
 }
+
+fn marks_in(notebook: Notebook) -> List<(Int, Field)> {
+  var marks = List<(Int, Field)>()
+  for index, row in notebook.rows {
+    for field in Field.all {
+      if row.cell(field).is_marked { marks.push((index, field)) }
+    }
+  }
+
+  marks
+}
+
+test "a bad reading can be marked, but not a blank one" {
+  var notebook = Notebook { rows: [Row("A", "B", "1o.5", each("", " ", "\u{a0}"), "0")] }
+  notebook.apply(:mark(0, Field.all, true))
+  expect marks_in(notebook) == [(0, :length), (0, :slope)]
+  notebook.apply(:mark(0, [:slope], false))
+  expect marks_in(notebook) == [(0, :length)]
+}
+
+test "a mark goes with any change to its reading's text, and with no other typing" {
+  var notebook = Notebook { rows: triangle() }
+  notebook.apply(:mark(1, [:length], true))
+  for column in columns { notebook.apply(:write(1, column, "40.0")) }
+  expect marks_in(notebook) == [(1, :length)]
+  notebook.apply(:write(1, :reading(:length), "40.00"))
+  notebook.apply(:write(1, :reading(:length), "40.0"))
+  expect marks_in(notebook) == []
+}

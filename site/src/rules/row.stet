@@ -1,8 +1,12 @@
 // A row of the notebook, kept exactly as it was typed, and the one way that the page may change it.
+import unicode
 import ./reading { Field }
 
-// If a correction has been accepted, `was` has what the surveyor typed, to show crossed out.
-pub data Cell { text: Text = "", was: Text? = none }
+// If a correction has been accepted, `was` has what the surveyor typed, to show crossed out. It
+// `is_marked` once the surveyor has found that its text matches the original notes.
+pub data Cell { text: Text = "", was: Text? = none, is_marked: Bool = false }
+
+pub fn Cell.can_be_marked(self) -> Bool { not unicode.trim(@text).is_empty() }
 
 spec fn Cell.as_typed(self) -> Text { @was else @text }
 
@@ -40,14 +44,18 @@ pub fn Row.with_cell(self, field: Field, take cell: Cell) -> Row {
   }
 }
 
+pub fn Row.has_marks(self) -> Bool { Field.all.any(field => @cell(field).is_marked) }
+
 pub fn Row.name(self) -> Text { "{@from.trim()} → {@to.trim()}" }
 
 // Says to change one reading of the row at `index`, from `was` to `text`.
 pub data Correction { index: Size, field: Field, was: Text, text: Text }
 
-// A correction stops fitting once its reading has changed, so it can't be accepted twice.
+// A correction stops fitting once its reading has changed, so it can't be accepted twice. Nor does
+// it fit a reading that's marked, since that was copied rightly.
 pub fn Correction.fits(self, rows: [Row]) -> Bool {
-  @index < rows.size and rows[@index].cell(@field).text == @was and @text != @was
+  cell = (rows.get(@index) else return false).cell(@field)
+  cell.text == @was and @text != @was and not cell.is_marked
 }
 
 pub fn Row.corrected(self, correction: Correction) -> Row {
@@ -73,6 +81,11 @@ pub fn accept(edit rows: List<Row>, correction: Correction) -> Bool {
   // However often a reading is corrected, what was typed is never lost.
   claim every i, row in old rows {
     every field: Field { rows[i].cell(field).as_typed() == row.cell(field).as_typed() }
+  }
+
+  // Accepting marks nothing, and never overrules a mark.
+  claim every i, row in old rows {
+    every field: Field { rows[i].cell(field).is_marked == row.cell(field).is_marked }
   }
 
   if not correction.fits(rows) { return false }

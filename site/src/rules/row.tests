@@ -26,3 +26,9 @@ test "a reading that's corrected again still shows what was first typed" {
   expect accept(edit rows, Correction { ..reversal, was: "272", text: "047" })
   expect rows == two_rows()
 }
+
+test "a correction can't be accepted once its reading has been marked" {
+  var rows = two_rows()
+  rows[1].bearing.is_marked = true
+  expect not accept(edit rows, reversal) and rows[1].bearing.text == "047"
+}

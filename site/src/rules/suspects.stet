@@ -31,7 +31,7 @@ pub spec fn Suspect.is_possible(self, rows: [Row], legs: [Leg], errors: Errors) 
   @is_honest(rows, legs, errors) and undoes(@correction, @mistake, most_decimals(rows))
 }
 
-// Every guess about every reading, whether or not it helps.
+// Every guess about every reading that isn't marked, whether or not it helps.
 pub fn try_everything(rows: [Row], legs: [Leg], errors: Errors) -> List<Suspect> {
   require rows.size == legs.size
   claim every suspect in result { suspect.is_possible(rows, legs, errors) }
