@@ -96,6 +96,7 @@ main { display: grid; grid-template-columns: minmax(0, 1fr); gap: 1.5rem 2rem; a
   .toolbar > button { padding-inline: 0.375rem }
   .toolbar > button:not(.icon) > svg { display: none }
   .notebook { padding-inline: 0.625rem }
+  .readings td { padding-inline: 1px }
   .readings tr > :first-child { width: 1.5rem }
   .readings thead th { padding-inline: 0.25rem }
 }

@@ -26,8 +26,9 @@ claim never uses survey.save except [
   survey.step_forward,
 ]
 
-// A reading is typed over, removed or replaced only by the controls that say so.
+// A reading is typed over, marked, removed or replaced only by the controls that say so.
 claim never uses survey.write except [readings.Entry]
+claim never uses survey.mark except [readings.MarkItems]
 claim never uses survey.remove_leg except [readings.LegMenu]
 
 claim never uses survey.open except [

@@ -40,3 +40,22 @@ pub fn import_legs(tab: BrowserTab, lines: [Text]) {
   tab.paste("Legs", lines.join("\n"))
   tab.click("Use these legs")
 }
+
+pub fn mark_leg(tab: BrowserTab, leg: Int) {
+  act_on_leg(tab, leg, "Mark all three as matching the notes")
+}
+
+pub fn toggle_mark(tab: BrowserTab, column: Str, leg: Int) {
+  tab.click("Actions for leg {leg}")
+  tab.click(role(:menuitemcheckbox, "{column} matches the notes"))
+  tab.press("escape")
+}
+
+// The labels of the fields that have a tick, in the first legs. No other field may have one.
+pub fn marks(tab: BrowserTab, legs: Int) -> List<Text> {
+  labels = List.filled_by(legs * 3, i => "{["Length", "Bearing", "Slope"][i % 3]}, leg {i / 3 + 1}")
+  ticked = labels.filter(label => tab.count(css("[aria-label='{label}'] + .tick")) == 1)
+  expect ticked.size == tab.count(css(".tick"))
+  expect ticked == labels.filter(label => tab.attribute(label, "aria-description") is not none)
+  ticked
+}

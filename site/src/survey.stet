@@ -7,7 +7,7 @@ import ./rules/examples { Example }
 import ./rules/instruments { Errors }
 import ./rules/leg { positions }
 import ./rules/notebook { Change, Column, Notebook }
-import ./rules/reading { Unit }
+import ./rules/reading { Field, Unit }
 import ./rules/row { Correction }
 
 type Spot = title | cell(Size, Column)
@@ -23,6 +23,7 @@ pub live notebook = @saved.value
 pub live unit = @notebook.unit
 pub live is_full = @notebook.is_full()
 pub live is_corrected = @notebook.rows.any(row => row != row.before_corrections())
+pub live has_marks = @notebook.rows.any(row => row.has_marks())
 pub live diagnosis = diagnose(@notebook.rows, @notebook.errors)
 pub live places = positions(@diagnosis.traverse.legs)
 
@@ -89,6 +90,11 @@ pub fn write_title(text: Str) { apply(:write_title(text), spot: :title) }
 pub fn set_errors(errors: Errors) { apply(:set_errors(errors)) }
 pub fn set_unit(unit: Unit) { apply(:set_unit(unit)) }
 pub fn remove_leg(index: Size) { apply(:remove_leg(index)) }
+
+// Returns false if the tab had to catch up with another instead.
+pub fn mark(index: Size, fields: [Field], is_marked: Bool) -> ignorable Bool {
+  apply(:mark(index, fields, is_marked))
+}
 
 // These make something for the page to go on to, so a caller has to ask whether they did.
 pub fn add_leg() -> Bool { not @is_full and apply(:add_leg) }

@@ -1,5 +1,5 @@
 import test_tabs { BrowserTab, css, open_tab }
-import ./steps { act_on_leg, entries, gap, headline, import_legs, open_example }
+import ./steps { act_on_leg, entries, gap, headline, import_legs, marks, open_example }
 
 with test_tabs
 
@@ -275,7 +275,7 @@ test "a loop that an earlier version saved opens as it was, with no notice" {
   expect entries(tab, 4).join(" ")
     == "A B 2.9 072 2 B C 6.77 082 -10 C D 4.71 172 4 D A 10.51 286 5"
   expect tab.texts(css(".entry del")) == ["7.67"] and tab.value("Name of the loop") == "Sump"
-  expect gap(tab) == "0.19 ft" and tab.value("Tape error") == "0.05"
+  expect gap(tab) == "0.19 ft" and tab.value("Tape error") == "0.05" and marks(tab, 4) == []
   expect not tab.is_visible(unreadable_notice) and tab.stored(:local, "notebook") == earlier_save
 }
 

@@ -21,9 +21,10 @@ pub fn Example.notebook(self) -> Notebook {
   }
 }
 
-// Whether anyone has typed a name or a reading here. Accepting a correction to an example doesn't
-// count.
+// Whether anyone has typed a name or a reading here, or marked one. Accepting a correction to an
+// example doesn't count.
 pub fn has_own_loop(notebook: Notebook) -> Bool {
+  if notebook.rows.any(row => row.has_marks()) { return true }
   given = Example.all.map(example => example.notebook()) + [Notebook {}, notebook.next_loop()]
   typed = notebook.rows.map(row => row.before_corrections())
   not given.any(it => it.rows == typed) or not given.any(it => it.title == notebook.title)

@@ -14,6 +14,7 @@ input {
 }
 
 input:hover, input:placeholder-shown { border-color: var(--input) }
+.is-marked input { border-color: var(--muted-foreground); border-end-end-radius: 0.25rem }
 input:focus { outline: 2px solid var(--primary); outline-offset: -2px }
 input[aria-invalid="true"] { border-color: var(--open); color: var(--open) }
 
@@ -22,6 +23,24 @@ input[aria-invalid="true"] { border-color: var(--open); color: var(--open) }
   background: color-mix(in srgb, var(--trial) 12%, transparent);
   font-weight: 700;
 }
+
+/* The tick sits on the field's corner, since a phone has no room for it beside the reading. */
+.tick {
+  position: absolute;
+  right: 0;
+  bottom: 0;
+  display: grid;
+  place-items: center;
+  width: 0.875rem;
+  height: 0.6875rem;
+  border-radius: 0.25rem 0;
+  background: var(--muted-foreground);
+  color: var(--sheet);
+  pointer-events: none;
+  print-color-adjust: exact;
+}
+
+.tick :global(svg) { width: 0.625rem; height: 0.625rem; stroke-width: 4 }
 
 /* As in a real notebook, the old reading is crossed out. A level stroke would hide a minus sign. */
 del {
@@ -35,9 +54,10 @@ del {
   font: 0.75rem / 1 var(--font-readings);
 }
 
+.is-marked del { margin-bottom: 0 }
 del + input { color: var(--closed); font-weight: 700 }
 
 /* A phone zooms in on any field whose text is smaller than this. */
 @media (pointer: coarse), (max-width: 30rem) {
-  input { padding: 0 0.1875rem; font: 16px var(--font-sans); font-variant-numeric: tabular-nums }
+  input { padding: 0 0.125rem; font: 16px var(--font-sans); font-variant-numeric: tabular-nums }
 }

@@ -5,6 +5,7 @@ import extra/data_table
 import widgets/menus
 import ../preview
 import ../rules/notebook { Column, columns }
+import ../rules/reading { Field }
 import ../rules/row { Row }
 import ../survey
 
@@ -43,6 +44,13 @@ pub view Readings() {
       }
     }
   </data_table.Table>
+  <p class="hint">
+    if survey.has_marks {
+      "A ticked reading matches the notes, so it isn't suspected. Its leg's menu can unmark it."
+    } else {
+      "Use a leg's menu to tick off the readings that match the notes."
+    }
+  </p>
   if survey.is_corrected {
     <p class="hint">"A crossed-out reading is what was typed, before it was corrected."</p>
   }
@@ -73,11 +81,12 @@ view Entry(index: Size, row: Row, column: Column) {
   text = column.text_in(row)
   is_invalid =
     column is :reading(field) and not text.is_blank() and field.complaint(text) is not none
+  is_marked = column is :reading(field) and row.cell(field).is_marked
   is_suspect = preview.suspect is some(suspect)
     and suspect.correction.index == index
     and column == :reading(suspect.correction.field)
 
-  <div class="entry" class.is-suspect={is_suspect}>
+  <div class="entry" class.is-suspect={is_suspect} class.is-marked={is_marked}>
     if column is :reading(field) and row.cell(field).was is some(was) {
       <del>{was}</del>
     }
@@ -85,6 +94,7 @@ view Entry(index: Size, row: Row, column: Column) {
       id={entry_id(index, column)}
       aria-label="{column.label()}, leg {index + 1}"
       aria-invalid={is_invalid}
+      aria-description={if is_marked { some("Matches the notes") } else { none }}
       inputmode={if column is :reading(:length) | :reading(:bearing) { "decimal" } else { "text" }}
       placeholder=" "
       autocomplete="off"
@@ -98,6 +108,7 @@ view Entry(index: Size, row: Row, column: Column) {
         if index + 1 < survey.notebook.rows.size { Window.focus(entry_id(index + 1, column)) }
       }
     />
+    if is_marked { <span class="tick"><Icon name={icons.check}/></span> }
   </div>
 }
 
@@ -130,5 +141,29 @@ view LegMenu(index: Size) {
       "Insert a leg below"
     </menus.MenuItem>
     <menus.MenuItem on.click={survey.remove_leg(index)}>"Remove this leg"</menus.MenuItem>
+    <hr/>
+    <MarkItems index={index}/>
   </menus.Menu>
+}
+
+view MarkItems(index: Size) {
+  row = survey.notebook.rows.get(index) else return
+  filled = Field.all.filter(field => row.cell(field).can_be_marked())
+
+  <menus.MenuItem
+    disabled={filled.all(field => row.cell(field).is_marked)}
+    on.click={survey.mark(index, Field.all, true)}
+  >
+    "Mark all three as matching the notes"
+  </menus.MenuItem>
+  for field in Field.all {
+    is_marked = row.cell(field).is_marked
+    <menus.CheckboxItem
+      checked={is_marked}
+      disabled={not filled.has(field)}
+      on.click={survey.mark(index, [field], not is_marked)}
+    >
+      "{field.label} matches the notes"
+    </menus.CheckboxItem>
+  }
 }
