@@ -28,7 +28,7 @@ claim never uses survey.save except [
 
 // A reading is typed over, marked, removed or replaced only by the controls that say so.
 claim never uses survey.write except [readings.Entry]
-claim never uses survey.mark except [readings.MarkItems]
+claim never uses survey.mark except [readings.MarkItems, suspect_list.mark]
 claim never uses survey.remove_leg except [readings.LegMenu]
 
 claim never uses survey.open except [

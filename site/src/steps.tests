@@ -54,8 +54,11 @@ pub fn toggle_mark(tab: BrowserTab, column: Str, leg: Int) {
 // The labels of the fields that have a tick, in the first legs. No other field may have one.
 pub fn marks(tab: BrowserTab, legs: Int) -> List<Text> {
   labels = List.filled_by(legs * 3, i => "{["Length", "Bearing", "Slope"][i % 3]}, leg {i / 3 + 1}")
-  ticked = labels.filter(label => tab.count(css("[aria-label='{label}'] + .tick")) == 1)
-  expect ticked.size == tab.count(css(".tick"))
-  expect ticked == labels.filter(label => tab.attribute(label, "aria-description") is not none)
+  ticked = labels.filter(label => tab.count(css("[aria-label='{label}'][aria-description] + .tick")) == 1)
+  expect ticked.size == tab.count(css(".tick")) and ticked.size == tab.count(css("[aria-description]"))
   ticked
+}
+
+pub fn mark_suspect(tab: BrowserTab, rank: Int) {
+  tab.click(css(".suspects li:nth-child({rank}) > button", text: "Matches notes"))
 }

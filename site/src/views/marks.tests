@@ -1,8 +1,8 @@
 // Marking the readings that match the notes, through the whole page.
 import test_tabs { BrowserTab, css, open_blank_tab, open_tab, role, wait }
 import ../steps {
-  act_on_leg, dropped_zero_legs, entries, gap, headline, import_legs, mark_leg, marks, open_example,
-  toggle_mark,
+  act_on_leg, detail, dropped_zero_legs, entries, gap, headline, import_legs, mark_leg,
+  mark_suspect, marks, open_example, toggle_mark,
 }
 
 with test_tabs
@@ -156,4 +156,34 @@ test "two tabs share their marks, and one that slept doesn't mark a reading that
   first.store(:local, "notebook", stored.replace("9.17", "9.19"), is_heard: false)
   mark_leg(first, 2)
   expect first.value("Length, leg 2") == "9.19" and marks(first, 10).size == 2
+}
+
+test "a suspect's button marks its reading, which is then neither suspected nor tried" {
+  tab = open_tab("/")
+  import_legs(tab, dropped_zero_legs)
+  typed = entries(tab, 4)
+  expect detail(tab).contains("Of 25 corrections tried")
+  mark_suspect(tab, 1)
+  expect headline(tab) == "Suspect the length of B → C"
+  expect detail(tab).contains("Of 23 corrections tried") and marks(tab, 4) == ["Length, leg 1"]
+  expect tab.is_visible("The length of A → B is marked as matching the notes.")
+  expect tab.is_focused(css(".suspects"))
+
+  mark_suspect(tab, 1)
+  expect tab.count(css(".suspects li")) == 0 and gap(tab) == "0.85 m" and entries(tab, 4) == typed
+  expect tab.texts(css(".suspects .empty")) == [
+    "No reversed bearing, wrong sign or swap of digits in an unmarked reading makes this gap any smaller.",
+  ]
+
+  tab.click("Undo")
+  expect tab.texts(css(".suspects ins")) == ["6.77"]
+  tab.click("Redo")
+  tab.reload()
+  expect marks(tab, 4) == ["Length, leg 1", "Length, leg 2"]
+}
+
+test "a double click marks only one suspect's reading" {
+  tab = open_tab("/")
+  tab.double_click("Matches notes: 303 and not 330 as the bearing of A10 → A1")
+  expect marks(tab, 10) == ["Bearing, leg 10"]
 }

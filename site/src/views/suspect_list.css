@@ -1,4 +1,4 @@
-.suspects { container-type: inline-size }
+.suspects { container-type: inline-size; outline: none }
 
 ol { display: grid; gap: 0.375rem; margin: 0 0 0.5rem; padding: 0; list-style: none }
 
@@ -51,8 +51,15 @@ ins { background: none; color: inherit; font-weight: 700; text-decoration: none 
 .remaining { justify-items: end; font-variant-numeric: tabular-nums }
 .remaining strong { color: var(--tone) }
 
-@container (max-width: 36rem) {
+@container (max-width: 44rem) {
   .pick { grid-template-columns: 1.75rem minmax(0, 1fr); gap: 0.125rem 0.625rem; padding-right: 0 }
   .rank { grid-row: span 3 }
   .remaining { display: flex; flex-wrap: wrap; gap: 0 0.5rem; align-items: baseline }
+}
+
+/* There's no room for two buttons beside a suspect. */
+@container (max-width: 30rem) {
+  li { flex-wrap: wrap; gap: 0 0.5rem; justify-content: end }
+  li > button:not(.pick) { margin-bottom: 0.625rem }
+  .pick { flex-basis: 100% }
 }

@@ -18,14 +18,17 @@ pub view SuspectList(inquiry: Inquiry) {
     min(@short_list, inquiry.suspects.size)
   }
 
-  <section class="suspects" aria-label="Suspects">
+  // The list takes the focus from a suspect that's marked, and so goes.
+  <section class="suspects" aria-label="Suspects" tabindex="-1">
     <header class="heading">
       <h2>"Suspects"</h2>
       <p>"Pick one to see it drawn. Your readings don't change until you accept it."</p>
     </header>
     if inquiry.suspects.is_empty() {
       <p class="empty">
-        "No reversed bearing, wrong sign or swap of digits makes this gap any smaller."
+        "No reversed bearing, wrong sign or swap of digits"
+        if survey.has_marks { " in an unmarked reading" }
+        " makes this gap any smaller."
       </p>
     }
     <ol>
@@ -67,6 +70,12 @@ view SuspectRow(suspect: Suspect, rank: Int) {
       </span>
     </button>
     <button
+      aria-label="Matches notes: {correction.was.trim()} and not {correction.text} as the {reading}"
+      on.click={mark(correction, reading, event)}
+    >
+      "Matches notes"
+    </button>
+    <button
       class.primary={is_previewed and suspect.closes_the_loop()}
       aria-label="Accept {correction.text} as the {reading}"
       on.click={accept(suspect, reading, event)}
@@ -87,4 +96,10 @@ fn accept(suspect: Suspect, reading: Str, click: PointerEvent) {
   if click.click_count > 1 or not survey.accept(suspect.correction) { return }
   toasts.show("The {reading} is now {suspect.correction.text}.")
   Window.focus("verdict")
+}
+
+fn mark(correction: Correction, reading: Str, click: PointerEvent) {
+  // As with Accept, another suspect takes this one's place.
+  if click.click_count > 1 or not survey.mark(correction.index, [correction.field], true) { return }
+  toasts.show("The {reading} is marked as matching the notes.")
 }
