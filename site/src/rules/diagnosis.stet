@@ -1,4 +1,5 @@
 // Decides what to say about a loop.
+import ./best_fits { BestFit, closing_fits }
 import ./closure { Closure, closure_of, totals_of }
 import ./instruments { Errors }
 import ./row { Row }
@@ -6,7 +7,13 @@ import ./suspects { Suspect, rank, try_everything }
 import ./traverse { Hitch, Traverse, follow, is_loop_through }
 
 // `tried` counts the corrections that were tried, and `suspects` has those that help, best first.
-pub data Inquiry { closure: Closure, suspects: List<Suspect>, tried: Size }
+// `best_fits` are those of the readings to resurvey.
+pub data Inquiry {
+  closure: Closure,
+  suspects: List<Suspect>,
+  tried: Size,
+  best_fits: List<BestFit>,
+}
 
 pub type Verdict = unfinished(Hitch) | ordinary(Closure) | blunder(Inquiry)
 
@@ -53,6 +60,20 @@ pub fn diagnose(rows: [Row], errors: Errors) -> Diagnosis {
     }
   }
 
+  // The readings to resurvey are all those whose best fit closes an accused loop, each once.
+  claim every fit: BestFit {
+    result.best_fits().has(fit)
+      == (result.verdict is :blunder(_)
+        and fit.is_honest(rows, legs, errors)
+        and fit.remaining.is_ordinary())
+  }
+
+  claim every later in 0..result.best_fits().size {
+    every earlier in 0..later {
+      result.best_fits()[earlier].comes_before(result.best_fits()[later])
+    }
+  }
+
   traverse = follow(rows)
   if traverse.hitch is some(hitch) { return Diagnosis { traverse, verdict: :unfinished(hitch) } }
 
@@ -60,7 +81,8 @@ pub fn diagnose(rows: [Row], errors: Errors) -> Diagnosis {
   if closure.is_ordinary() { return Diagnosis { traverse, verdict: :ordinary(closure) } }
 
   tried = try_everything(rows, traverse.legs, errors)
-  inquiry = Inquiry { closure, suspects: rank(tried, closure), tried: tried.size }
+  best_fits = closing_fits(rows, traverse.legs, errors)
+  inquiry = Inquiry { closure, suspects: rank(tried, closure), tried: tried.size, best_fits }
   Diagnosis { traverse, verdict: :blunder(inquiry) }
 }
 
@@ -74,4 +96,8 @@ pub fn Diagnosis.closure(self) -> Closure? {
 
 pub fn Diagnosis.suspects(self) -> [Suspect] {
   if @verdict is :blunder(inquiry) { inquiry.suspects } else { [] }
+}
+
+pub fn Diagnosis.best_fits(self) -> [BestFit] {
+  if @verdict is :blunder(inquiry) { inquiry.best_fits } else { [] }
 }

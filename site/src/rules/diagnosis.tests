@@ -207,21 +207,21 @@ test "marks take away their own readings' suspects and guesses, and change nothi
   _ = miscopy(edit rows, seed)
   :blunder(before) = diagnose(rows, usual_errors).verdict else return
 
-  var marked = Set<(Int, Field)>(), guesses = 0
+  guessed = try_everything(rows, follow(rows).legs, usual_errors).map(it => it.correction)
+  var marked = Set<(Int, Field)>()
   for index in 0..rows.size {
     for field in Field.all {
       if rng.below(3) > 0 { continue }
       rows[index] =
         rows[index].with_cell(field, Cell { ..rows[index].cell(field), is_marked: true })
       marked.add((index, field))
-      guesses += slips_of(reading_at(rows, index, field)).size
     }
   }
 
   suspects =
     before.suspects.filter(it => not marked.has((it.correction.index, it.correction.field)))
-  expect diagnose(rows, usual_errors).verdict
-    == :blunder(Inquiry { ..before, suspects, tried: before.tried - guesses })
+  tried = guessed.count(it => not marked.has((it.index, it.field)))
+  expect diagnose(rows, usual_errors).verdict == :blunder(Inquiry { ..before, suspects, tried })
 }
 
 test "a marked length still counts toward the loop's decimals" {
