@@ -3,9 +3,8 @@ import extra/zoomable { Zoom, Zoomable }
 import ../drawing/frame { Frame, Point, Viewpoint, fit, height, polyline, width }
 import ../drawing/labels { place_labels }
 import ../drawing/shifts { enlarged_shifts }
-import ../preview
+import ../preview { Trial }
 import ../rules/diagnosis { Diagnosis }
-import ../rules/suspects { Suspect }
 import ../survey
 import ../words
 
@@ -35,8 +34,8 @@ pub view Drawing(viewpoint: Viewpoint, label: Str) {
       if survey.diagnosis.verdict is :ordinary(_) {
         <Shifts picture={@picture}/>
       }
-      if preview.suspect is some(suspect) {
-        <Trial suspect={suspect} typed={@typed} corrected={@corrected}/>
+      if preview.trial is some(trial) {
+        <TrialLines trial={trial} typed={@typed} corrected={@corrected}/>
       }
       <Stations points={@typed} corrected={@corrected} zoom={@zoom.scale}/>
       <ScaleBar picture={@picture}/>
@@ -57,12 +56,12 @@ view Shifts(picture: Frame) {
 
 const swing_ms = 700.0
 
-// The loop from the suspect leg on, which swings from where it was typed to where it would be.
-view Trial(suspect: Suspect, typed: List<Point>, corrected: List<Point>) {
+// The loop from the trial's leg on, which swings from where it was typed to where it would be.
+view TrialLines(trial: Trial, typed: List<Point>, corrected: List<Point>) {
   var progress = 0.0
 
   task swing {
-    restart on suspect.correction
+    restart on trial.line
 
     @progress = if Window.matches_media("(prefers-reduced-motion: reduce)") { 1.0 } else { 0.0 }
     start = await Window.next_frame()
@@ -72,7 +71,7 @@ view Trial(suspect: Suspect, typed: List<Point>, corrected: List<Point>) {
     }
   }
 
-  first = suspect.correction.index
+  first = trial.index
   eased = @progress * @progress * (3.0 - 2.0 * @progress)
   points =
     List.filled_by(typed.size - first, i => typed[first + i].toward(corrected[first + i], eased))
@@ -81,7 +80,7 @@ view Trial(suspect: Suspect, typed: List<Point>, corrected: List<Point>) {
   <polyline class="trial" points={polyline(points)}/>
   <polyline
     class="gap remaining-gap"
-    class.is-ordinary={suspect.closes_the_loop() and @progress == 1.0}
+    class.is-ordinary={trial.remaining.is_ordinary() and @progress == 1.0}
     points={polyline([points[points.size - 1], typed[0]])}
   />
 }

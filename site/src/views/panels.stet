@@ -54,11 +54,9 @@ view Legend() {
       if survey.is_corrected { "As corrected" } else { "As typed" }
     </li>
     if survey.diagnosis.verdict is :blunder(_) { <li class="key-gap">"The gap"</li> }
-    if preview.suspect is some(suspect) {
+    if preview.trial is some(trial) {
       <li class="key-suspect">"Suspect leg"</li>
-      <li class="key-trial">
-        "With {suspect.correction.text} for {suspect.correction.was.trim()}"
-      </li>
+      <li class="key-trial">"With {trial.text} for {trial.was.trim()}"</li>
     }
     if survey.diagnosis.verdict is :ordinary(_) {
       <li class="key-shift">

@@ -82,9 +82,8 @@ view Entry(index: Size, row: Row, column: Column) {
   is_invalid =
     column is :reading(field) and not text.is_blank() and field.complaint(text) is not none
   is_marked = column is :reading(field) and row.cell(field).is_marked
-  is_suspect = preview.suspect is some(suspect)
-    and suspect.correction.index == index
-    and column == :reading(suspect.correction.field)
+  is_suspect =
+    preview.trial is some(trial) and trial.index == index and column == :reading(trial.field)
 
   <div class="entry" class.is-suspect={is_suspect} class.is-marked={is_marked}>
     if column is :reading(field) and row.cell(field).was is some(was) {

@@ -5,7 +5,7 @@ import ../rules/diagnosis { Inquiry }
 import ../rules/row { Correction }
 import ../rules/suspects { Suspect }
 import ../survey
-import ../words
+import ./trial_list { TrialList, TrialRow }
 
 pub view SuspectList(inquiry: Inquiry) {
   var shows_all = false
@@ -31,12 +31,12 @@ pub view SuspectList(inquiry: Inquiry) {
         " makes this gap any smaller."
       </p>
     }
-    <ol>
+    <TrialList>
       // A button stays with its suspect, since the list can be ranked again while it is held down.
       for i, suspect in inquiry.suspects[..@shown] key suspect.correction {
         <SuspectRow suspect={suspect} rank={i + 1}/>
       }
-    </ol>
+    </TrialList>
     if inquiry.suspects.size > @short_list {
       <button class="ghost small" on.click={@shows_all = not @shows_all}>
         if @shows_all { "Show fewer" } else { "Show all {inquiry.suspects.size} that would help" }
@@ -49,11 +49,10 @@ view SuspectRow(suspect: Suspect, rank: Int) {
   correction = suspect.correction
   row = survey.notebook.rows.get(correction.index) else return
   reading = "{correction.field.name} of {row.name()}"
-  is_previewed = preview.suspect?.correction == correction
+  trial = preview.of_suspect(suspect)
 
-  <li class.is-previewed={is_previewed} class.closes={suspect.closes_the_loop()}>
-    <button class="plain pick" aria-pressed={is_previewed} on.click={show(correction)}>
-      <span class="rank">"{rank}"</span>
+  <TrialRow trial={trial} rank={rank}>
+    view label() {
       <span class="what">
         <strong>{suspect.mistake.label}</strong><small>"in the {reading}"</small>
       </span>
@@ -62,13 +61,7 @@ view SuspectRow(suspect: Suspect, rank: Int) {
         <Icon name={icons.arrow_right}/>
         <ins>{correction.text}</ins>
       </span>
-      <span class="remaining">
-        <strong>"{words.distance(suspect.remaining.distance, survey.unit)} left"</strong>
-        <small>
-          if suspect.closes_the_loop() { "closes the loop" } else { "still too wide" }
-        </small>
-      </span>
-    </button>
+    }
     <button
       aria-label="Matches notes: {correction.was.trim()} and not {correction.text} as the {reading}"
       on.click={mark(correction, reading, event)}
@@ -76,19 +69,13 @@ view SuspectRow(suspect: Suspect, rank: Int) {
       "Matches notes"
     </button>
     <button
-      class.primary={is_previewed and suspect.closes_the_loop()}
+      class.primary={preview.trial?.line == trial.line and suspect.closes_the_loop()}
       aria-label="Accept {correction.text} as the {reading}"
       on.click={accept(suspect, reading, event)}
     >
       "Accept"
     </button>
-  </li>
-}
-
-// The drawings may have been scrolled out of sight. A slope shows best from the side.
-fn show(correction: Correction) {
-  preview.pick(correction)
-  Window.scroll_into_view(if correction.field == :slope { "side" } else { "plan" })
+  </TrialRow>
 }
 
 fn accept(suspect: Suspect, reading: Str, click: PointerEvent) {

@@ -1,0 +1,34 @@
+// A ranked list, each of whose lines can be picked to see it drawn.
+import ../preview { Trial }
+import ../survey
+import ../words
+
+pub view TrialList(children: view()) {
+  <ol>children()</ol>
+}
+
+// `label` has a `.what` and a `.change`, and the children are the line's other buttons.
+pub view TrialRow(trial: Trial, rank: Int, label: view(), children: view() = view() {}) {
+  is_previewed = preview.trial?.line == trial.line
+  closes = trial.remaining.is_ordinary()
+
+  <li class.is-previewed={is_previewed} class.closes={closes}>
+    <button class="plain pick" aria-pressed={is_previewed} on.click={show(trial)}>
+      <span class="rank">"{rank}"</span>
+      label()
+      <span class="remaining">
+        <strong>"{words.distance(trial.remaining.distance, survey.unit)} left"</strong>
+        <small>
+          if closes { "closes the loop" } else { "still too wide" }
+        </small>
+      </span>
+    </button>
+    children()
+  </li>
+}
+
+// The drawings may have been scrolled out of sight. A slope shows best from the side.
+fn show(trial: Trial) {
+  preview.pick(trial.line)
+  Window.scroll_into_view(if trial.field == :slope { "side" } else { "plan" })
+}
