@@ -8,6 +8,7 @@ import ./views/adjustment { Adjustment }
 import ./views/notebook_sheet { NotebookSheet }
 import ./views/panels { Panels }
 import ./views/readings
+import ./views/resurvey_list { ResurveyList }
 import ./views/suspect_list { SuspectList }
 import ./views/toolbar { Toolbar }
 import ./views/verdict { VerdictBanner }
@@ -83,7 +84,10 @@ view Page() {
         <VerdictBanner/>
         <Panels/>
         match survey.diagnosis.verdict {
-          :blunder(inquiry) => <SuspectList inquiry={inquiry}/>
+          :blunder(inquiry) => {
+            <SuspectList inquiry={inquiry}/>
+            <ResurveyList fits={inquiry.best_fits}/>
+          }
           :ordinary(_) => <Adjustment/>
           :unfinished(_) => {}
         }

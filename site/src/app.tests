@@ -69,7 +69,7 @@ test "the longest loop is judged, and can't be made longer" {
   expect gap(tab) == "12.00 m" and tab.is_disabled("Add a leg")
 
   // The leg across the ring is parallel to the reversed one, so it's just as good a suspect.
-  expect tab.texts(css(".what small"))[..2]
+  expect tab.texts(css(".suspects .what small"))[..2]
     == ["in the bearing of S249 → S250", "in the bearing of S499 → S0"]
 
   // The gap is to the south, and the first leg runs north.

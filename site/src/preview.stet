@@ -1,13 +1,15 @@
 // The value that's drawn over the loop in place of a reading. Nothing here changes a reading.
+import ./rules/best_fits { BestFit }
 import ./rules/closure { Closure }
 import ./rules/leg { Leg, Offset, positions }
 import ./rules/reading { Field }
-import ./rules/row { Correction }
+import ./rules/row { Correction, Row }
 import ./rules/suspects { Suspect }
 import ./survey
 
-// Tells a listed line from the others, however they're ranked.
-pub type Line = suspect(Correction)
+// Tells a line of either list from the others, however they're ranked. A best fit moves as other
+// readings are typed, so its line is known by the reading that it's for.
+pub type Line = suspect(Correction) | best_fit(Size, Field, was: Text)
 
 // What a line draws: the loop with `text` in place of one reading, which makes that leg `leg`.
 pub data Trial { line: Line, index: Size, field: Field, was: Text, text: Text, leg: Leg, remaining: Closure }
@@ -17,13 +19,26 @@ pub fn of_suspect(suspect: Suspect) -> Trial {
   Trial { line: :suspect(suspect.correction), index, field, was, text, leg: suspect.leg, remaining: suspect.remaining }
 }
 
+pub fn of_best_fit(fit: BestFit, rows: [Row]) -> Trial {
+  BestFit { index, field, text, leg, remaining } = fit
+  was = rows[index].cell(field).text
+  Trial { line: :best_fit(index, field, was), index, field, was, text, leg, remaining }
+}
+
 var picked: Line? = none
 
-// It's the best suspect until another is picked, and again once that one has gone.
-pub live trial: Trial? = {
-  suspects = survey.diagnosis.suspects()
-  of_suspect(suspects.first_where(it => @picked == :suspect(it.correction)) else try suspects.first())
+live picked_trial: Trial? = match try @picked {
+  :suspect(correction) =>
+    of_suspect(try survey.diagnosis.suspects().first_where(it => it.correction == correction))
+  :best_fit(index, field, was) => {
+    fit = try survey.diagnosis.best_fits().first_where(it => it.index == index and it.field == field)
+    rows = survey.notebook.rows
+    if rows[index].cell(field).text == was { of_best_fit(fit, rows) } else { none }
+  }
 }
+
+// It's the best suspect until a line is picked, and again once that one has gone.
+pub live trial: Trial? = @picked_trial else of_suspect(try survey.diagnosis.suspects().first())
 
 // Where the stations would be with the trial's value.
 pub live places: List<Offset> = if @trial is some(shown) {
@@ -35,3 +50,4 @@ pub live places: List<Offset> = if @trial is some(shown) {
 }
 
 pub fn pick(line: Line) { @picked = line }
+pub fn forget_pick() { @picked = none }

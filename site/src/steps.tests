@@ -62,3 +62,14 @@ pub fn marks(tab: BrowserTab, legs: Int) -> List<Text> {
 pub fn mark_suspect(tab: BrowserTab, rank: Int) {
   tab.click(css(".suspects li:nth-child({rank}) > button", text: "Matches notes"))
 }
+
+// Each line that's shown of the readings to resurvey.
+pub fn to_resurvey(tab: BrowserTab) -> List<Text> {
+  [names, now, best, left] = [".what strong", ".change > :first-child", ".change > :last-child", ".remaining strong"]
+    .map(part => tab.texts(css(".resurvey {part}"))) else panic("a line has four parts")
+  List.filled_by(names.size, i => "{names[i]}: {now[i]}, {best[i]}, {left[i]}")
+}
+
+pub fn pick_best_fit(tab: BrowserTab, rank: Int) {
+  tab.click(css(".resurvey li:nth-child({rank}) .pick"))
+}

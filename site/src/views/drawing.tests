@@ -1,6 +1,8 @@
 // These read the drawings back as a surveyor would, by measuring them against their scale bars.
 import test_tabs { BrowserTab, css, open_tab, wait }
-import ../steps { act_on_leg, dropped_zero_legs, gap, headline, import_legs, open_example }
+import ../steps {
+  act_on_leg, dropped_zero_legs, gap, headline, import_legs, open_example, pick_best_fit,
+}
 
 with test_tabs
 
@@ -74,6 +76,24 @@ test "picking a suspect draws its correction, and changes nothing" {
   expect_line(tab, "#plan", ".trial", [(8.82, -11.92), (1.60, 0.57)])
   expect_line(tab, "#plan", ".typed", cascade.map(place => (place.0, place.1)))
   expect gap(tab) == "5.22 m" and tab.is_disabled("Undo")
+}
+
+test "picking a best fit draws it as a suspect is drawn, and the key says what it is" {
+  tab = open_tab("/")
+  import_legs(tab, ["A B 10 000 0", "C B 10 310 0", "C D 10 180 0", "D A 10 270 0"])
+
+  // Shot from C, 310 puts C 7.66 east of B and 6.43 south.
+  pick_best_fit(tab, 2)
+  wait(1s)
+  expect tab.texts(css(".legend li"))[2..]
+    == ["Leg to resurvey", "With a best fit of 310.0 for 270"]
+  expect_line(tab, "#plan", ".trial", [(7.66, -6.43), (0.0, 0.0)])
+
+  pick_best_fit(tab, 1)
+  wait(1s)
+  expect_line(tab, "#plan", ".suspect", [(0.0, 10.0), (7.66, 3.57)])
+  expect_line(tab, "#plan", ".trial", [(0.0, 10.0), (10.0, 10.0), (10.0, 0.0), (0.0, 0.0)])
+  expect tab.count(css(".remaining-gap.is-ordinary")) == 2 and gap(tab) == "6.84 m"
 }
 
 test "a station's move is drawn as many times enlarged as the key says" {

@@ -55,8 +55,12 @@ view Legend() {
     </li>
     if survey.diagnosis.verdict is :blunder(_) { <li class="key-gap">"The gap"</li> }
     if preview.trial is some(trial) {
-      <li class="key-suspect">"Suspect leg"</li>
-      <li class="key-trial">"With {trial.text} for {trial.was.trim()}"</li>
+      (leg, value) = match trial.line {
+        :suspect(_) => ("Suspect leg", "With")
+        :best_fit(_, _, _) => ("Leg to resurvey", "With a best fit of")
+      }
+      <li class="key-suspect">{leg}</li>
+      <li class="key-trial">"{value} {trial.text} for {trial.was.trim()}"</li>
     }
     if survey.diagnosis.verdict is :ordinary(_) {
       <li class="key-shift">

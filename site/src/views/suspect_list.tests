@@ -13,20 +13,20 @@ test "the suspects are ranked, each with its one change and the gap that would r
   ]
   expect tab.texts(css(".suspects del")) == ["141", "303", "11.27", "12.90"]
   expect tab.texts(css(".suspects ins")) == ["114", "330", "12.17", "12.09"]
-  expect tab.texts(css(".remaining strong"))
+  expect tab.texts(css(".suspects .remaining strong"))
     == ["0.17 m left", "1.70 m left", "4.34 m left", "4.51 m left"]
-  expect tab.texts(css(".remaining small"))[..2] == ["closes the loop", "still too wide"]
+  expect tab.texts(css(".suspects .remaining small"))[..2] == ["closes the loop", "still too wide"]
   tab.click("Show all 12 that would help")
   expect tab.count(css(".suspects li")) == 12
 }
 
 test "each kind of mistake is called by its name" {
   tab = open_tab("/")
-  expect tab.texts(css(".what strong"))[0] == "Swapped digits"
+  expect tab.texts(css(".suspects .what strong"))[0] == "Swapped digits"
   open_example(tab, "A reversed bearing")
-  expect tab.texts(css(".what strong"))[0] == "Reversed bearing"
+  expect tab.texts(css(".suspects .what strong"))[0] == "Reversed bearing"
   open_example(tab, "A wrong sign")
-  expect tab.texts(css(".what strong"))[0] == "Wrong sign"
+  expect tab.texts(css(".suspects .what strong"))[0] == "Wrong sign"
 }
 
 test "accepting leaves the gap that was promised, and can be undone" {
@@ -96,9 +96,9 @@ test "if many slips would each close the loop, all of them are counted and shown
   bearings = ["000", "000", "000", "000", "000", "000", "090", "180", "180", "180", "180", "270"]
   import_legs(tab, List.filled_by(12, i => "S{i} S{(i + 1) % 12} 11.1 {bearings[i]} 0"))
   expect headline(tab) == "6 slips could each explain it"
-  expect tab.texts(css(".what small"))
+  expect tab.texts(css(".suspects .what small"))
     == List.filled_by(6, i => "in the bearing of S{i} → S{i + 1}")
-  expect tab.texts(css(".remaining strong")) == List.filled(6, Text("0.00 m left"))
+  expect tab.texts(css(".suspects .remaining strong")) == List.filled(6, Text("0.00 m left"))
 }
 
 // Two swaps each mend this from above, and two signs each mend it from the side. The swaps leave
@@ -146,11 +146,11 @@ test "a length whose last zero was dropped is a suspect, and is crossed out as i
   tab = open_tab("/")
   import_legs(tab, dropped_zero_legs)
   expect gap(tab) == "0.85 m"
-  expect tab.texts(css(".closes .what small"))
+  expect tab.texts(css(".suspects .closes .what small"))
     == ["in the length of A → B", "in the length of B → C"]
   expect tab.texts(css(".suspects del"))[..2] == ["2.9", "7.67"]
   expect tab.texts(css(".suspects ins"))[..2] == ["2.09", "6.77"]
-  expect tab.texts(css(".remaining strong"))[..2] == ["0.09 m left", "0.19 m left"]
+  expect tab.texts(css(".suspects .remaining strong"))[..2] == ["0.09 m left", "0.19 m left"]
   expect tab.value("Length, leg 1") == "2.9"
   tab.click("Accept 2.09 as the length of A → B")
   expect tab.value("Length, leg 1") == "2.09" and tab.texts(css(".entry del")) == ["2.9"]
@@ -160,9 +160,9 @@ test "a length whose last zero was dropped is a suspect, and is crossed out as i
 test "a length that has lost all its decimals is a suspect too" {
   tab = open_tab("/")
   import_legs(tab, ["A B 14 000 0", "B C 8.25 090 0", "C A 13.27 218 0"])
-  expect tab.texts(css(".what small"))[0] == "in the length of A → B"
+  expect tab.texts(css(".suspects .what small"))[0] == "in the length of A → B"
   expect tab.texts(css(".suspects ins"))[0] == "10.40"
-  expect tab.texts(css(".remaining > *"))[..2] == ["0.10 m left", "closes the loop"]
+  expect tab.texts(css(".suspects .remaining > *"))[..2] == ["0.10 m left", "closes the loop"]
 }
 
 test "a decimal that no length has isn't tried" {

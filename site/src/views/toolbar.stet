@@ -2,6 +2,7 @@ import browser
 import icons { Icon }
 import widgets/dialog
 import widgets/menus
+import ../preview
 import ../rules/examples { Example, has_own_loop }
 import ../rules/leg_text { write_rows }
 import ../rules/notebook { Notebook }
@@ -14,17 +15,23 @@ action start_new_loop() {
   skip if running
 
   if not await may_replace_with(survey.notebook.next_loop()) { return }
-  if survey.open(survey.notebook.next_loop()) { Window.focus(entry_id(0, :reading(:length))) }
+  if replace_with(survey.notebook.next_loop()) { Window.focus(entry_id(0, :reading(:length))) }
 }
 
 action open_example(example: Example) {
   skip if running
 
-  if await may_replace_with(example.notebook()) { _ = survey.open(example.notebook()) }
+  if await may_replace_with(example.notebook()) { _ = replace_with(example.notebook()) }
 }
 
 fn open_import(rows: List<Row>) -> Bool {
-  survey.open(Notebook { ..survey.notebook, title: "", rows })
+  replace_with(Notebook { ..survey.notebook, title: "", rows })
+}
+
+// Another loop may well have the same reading in the same place as the one that was picked.
+fn replace_with(other: Notebook) -> Bool {
+  preview.forget_pick()
+  survey.open(other)
 }
 
 // Undo can bring a loop back, but not after a reload.

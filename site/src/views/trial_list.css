@@ -41,7 +41,7 @@ li.is-previewed .rank { background: var(--trial); color: var(--sheet) }
 
 .pick :global(.what), .remaining { display: grid; overflow-wrap: anywhere }
 .pick :global(small) { color: var(--muted-foreground); font-size: 0.85rem }
-.pick :global(.change) { display: flex; gap: 0.5rem; align-items: center; font: 1rem var(--font-readings) }
+.pick :global(.change) { display: flex; flex-wrap: wrap; gap: 0 0.5rem; align-items: center; font: 1rem var(--font-readings) }
 
 .remaining { justify-items: end; font-variant-numeric: tabular-nums }
 .remaining strong { color: var(--tone) }
