@@ -12,11 +12,27 @@ import ./survey
 pub type Line = suspect(Correction) | best_fit(Size, Field, was: Text)
 
 // What a line draws: the loop with `text` in place of one reading, which makes that leg `leg`.
-pub data Trial { line: Line, index: Size, field: Field, was: Text, text: Text, leg: Leg, remaining: Closure }
+pub data Trial {
+  line: Line,
+  index: Size,
+  field: Field,
+  was: Text,
+  text: Text,
+  leg: Leg,
+  remaining: Closure,
+}
 
 pub fn of_suspect(suspect: Suspect) -> Trial {
   Correction { index, field, was, text } = suspect.correction
-  Trial { line: :suspect(suspect.correction), index, field, was, text, leg: suspect.leg, remaining: suspect.remaining }
+  Trial {
+    line: :suspect(suspect.correction),
+    index,
+    field,
+    was,
+    text,
+    leg: suspect.leg,
+    remaining: suspect.remaining,
+  }
 }
 
 pub fn of_best_fit(fit: BestFit, rows: [Row]) -> Trial {
@@ -31,14 +47,26 @@ live picked_trial: Trial? = match try @picked {
   :suspect(correction) =>
     of_suspect(try survey.diagnosis.suspects().first_where(it => it.correction == correction))
   :best_fit(index, field, was) => {
-    fit = try survey.diagnosis.best_fits().first_where(it => it.index == index and it.field == field)
+    fit = try survey.diagnosis.best_fits()
+      .first_where(it => it.index == index and it.field == field)
     rows = survey.notebook.rows
     if rows[index].cell(field).text == was { of_best_fit(fit, rows) } else { none }
   }
 }
 
-// It's the best suspect until a line is picked, and again once that one has gone.
-pub live trial: Trial? = @picked_trial else of_suspect(try survey.diagnosis.suspects().first())
+// What the headline is about, or failing that the best suspect.
+live first_trial: Trial? = {
+  suspects = survey.diagnosis.suspects()
+  if not suspects.any(it => it.closes_the_loop())
+      and survey.diagnosis.best_fits().first() is some(fit) {
+    of_best_fit(fit, survey.notebook.rows)
+  } else {
+    of_suspect(try suspects.first())
+  }
+}
+
+// It's the first until a line is picked, and again once that one has gone.
+pub live trial: Trial? = @picked_trial else try @first_trial
 
 // Where the stations would be with the trial's value.
 pub live places: List<Offset> = if @trial is some(shown) {

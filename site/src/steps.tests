@@ -54,8 +54,10 @@ pub fn toggle_mark(tab: BrowserTab, column: Str, leg: Int) {
 // The labels of the fields that have a tick, in the first legs. No other field may have one.
 pub fn marks(tab: BrowserTab, legs: Int) -> List<Text> {
   labels = List.filled_by(legs * 3, i => "{["Length", "Bearing", "Slope"][i % 3]}, leg {i / 3 + 1}")
-  ticked = labels.filter(label => tab.count(css("[aria-label='{label}'][aria-description] + .tick")) == 1)
-  expect ticked.size == tab.count(css(".tick")) and ticked.size == tab.count(css("[aria-description]"))
+  ticked =
+    labels.filter(label => tab.count(css("[aria-label='{label}'][aria-description] + .tick")) == 1)
+  expect ticked.size == tab.count(css(".tick"))
+    and ticked.size == tab.count(css("[aria-description]"))
   ticked
 }
 
@@ -65,8 +67,12 @@ pub fn mark_suspect(tab: BrowserTab, rank: Int) {
 
 // Each line that's shown of the readings to resurvey.
 pub fn to_resurvey(tab: BrowserTab) -> List<Text> {
-  [names, now, best, left] = [".what strong", ".change > :first-child", ".change > :last-child", ".remaining strong"]
-    .map(part => tab.texts(css(".resurvey {part}"))) else panic("a line has four parts")
+  [names, now, best, left] = [
+    ".what strong",
+    ".change > :first-child",
+    ".change > :last-child",
+    ".remaining strong",
+  ].map(part => tab.texts(css(".resurvey {part}"))) else panic("a line has four parts")
   List.filled_by(names.size, i => "{names[i]}: {now[i]}, {best[i]}, {left[i]}")
 }
 

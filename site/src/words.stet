@@ -37,20 +37,37 @@ fn accusation(inquiry: Inquiry, rows: [Row]) -> Summary {
   closing = inquiry.suspects.filter(suspect => suspect.closes_the_loop())
   opening =
     "The gap is too wide for these instruments. Of {inquiry.tried.with_noun("correction")} tried,"
+  to_resurvey = worth_resurveying(inquiry.best_fits.size)
   match closing {
-    [] => Summary {
-      headline: "No single slip explains it",
-      detail: "{opening} none closes the loop. There may be two slips, a missing leg or a misread instrument.",
+    [] => match inquiry.best_fits {
+      [] => Summary {
+        headline: "No single slip explains it",
+        detail: "{opening} none closes the loop. There may be two slips, a missing leg or a misread instrument.",
+      }
+      [only] => Summary {
+        headline: "Resurvey the {only.field.name} of {rows[only.index].name()}",
+        detail: "{opening} none closes the loop. This reading may have been misread, so measure it again.",
+      }
+      else => Summary {
+        headline: to_resurvey,
+        detail: "{opening} none closes the loop. One of these readings may have been misread, so measure them again.",
+      }
     }
     [only] => Summary {
       headline: "Suspect the {only.correction.field.name} of {rows[only.correction.index].name()}",
-      detail: "{opening} just one closes the loop: {only.correction.text} in place of {only.correction.was.trim()}.",
+      detail: "{opening} just one closes the loop: {only.correction.text} in place of {only.correction.was.trim()}. {to_resurvey}.",
     }
     else => Summary {
       headline: "{closing.size} slips could each explain it",
-      detail: "{opening} {closing.size} close the loop, so check them against the original notes.",
+      detail: "{opening} {closing.size} close the loop, so check them against the original notes. {to_resurvey}.",
     }
   }
+}
+
+table worth_resurveying(count: Size) -> Text {
+  0    => "No reading is worth resurveying"
+  1    => "1 reading is worth resurveying"
+  else => "{count.with_commas()} readings are worth resurveying"
 }
 
 // `stations` are those that were reached before the hitch.

@@ -16,3 +16,9 @@ test why_not {
   "A-B B-A"          => "A loop needs at least 3 legs."
   "A-B ".repeat(501) => "A loop can have at most 500 legs."
 }
+
+test worth_resurveying {
+  0    => "No reading is worth resurveying"
+  1    => "1 reading is worth resurveying"
+  1200 => "1,200 readings are worth resurveying"
+}

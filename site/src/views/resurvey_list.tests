@@ -1,6 +1,7 @@
 import test_tabs { BrowserTab, css, open_tab }
 import ../steps {
-  dropped_zero_legs, entries, gap, headline, import_legs, mark_suspect, pick_best_fit, to_resurvey,
+  detail, dropped_zero_legs, entries, gap, headline, import_legs, mark_leg, mark_suspect,
+  open_example, pick_best_fit, to_resurvey,
 }
 
 with test_tabs
@@ -20,6 +21,7 @@ test "a best fit is listed and can be picked, but closes the loop only once it's
   import_legs(tab, dropped_zero_legs)
   expect gap(tab) == "0.85 m" and headline(tab) == "2 slips could each explain it"
   expect tab.texts(css(".suspects ins")) == ["2.09", "6.77"]
+  expect detail(tab).ends_with("the original notes. 4 readings are worth resurveying.")
   expect to_resurvey(tab) == dropped_zero_list
   expect tab.has_text(css(".resurvey"), "measure the reading again")
   expect tab.count(css(".resurvey li button")) == 4
@@ -40,6 +42,7 @@ test "a marked reading is still listed, and shown as marked" {
   tab = open_tab("/")
   import_legs(tab, dropped_zero_legs)
   for _ in 0..2 { mark_suspect(tab, 1) }
+  expect headline(tab) == "4 readings are worth resurveying" and picked(tab) == ["Length of A → B"]
   expect to_resurvey(tab) == dropped_zero_list
   expect tab.texts(css(".resurvey .what small")) == [
     "leg 1 marked as matching the notes",
@@ -107,4 +110,36 @@ test "ten are shown until the rest are asked for" {
   expect tab.texts(css(".resurvey .what small")) == legs
   tab.click("Show the first 10")
   expect tab.count(css(".resurvey li")) == 10
+}
+
+test "the headline names the only reading to resurvey" {
+  tab = open_tab("/")
+  import_legs(tab, ["A B 8 090 -70", "B C 6.1 090 0", "C A 10 270 +53"])
+  expect gap(tab) == "2.86 m" and headline(tab) == "Resurvey the slope of A → B"
+  expect to_resurvey(tab) == ["Slope of A → B: now -70, best fit -90.0, 0.08 m left"]
+}
+
+test "once no suspect closes the loop, the first reading to resurvey is drawn until a pick" {
+  tab = open_tab("/")
+  expect detail(tab).ends_with("114 in place of 141. 5 readings are worth resurveying.")
+  expect picked(tab) == ["Swapped digits"]
+  mark_leg(tab, 6)
+  expect headline(tab) == "5 readings are worth resurveying"
+  expect to_resurvey(tab)[..2] == [
+    "Bearing of A6 → A7: now 141, best fit 113.6, 0.16 m left",
+    "Bearing of A10 → A1: now 303, best fit 323.5, 0.40 m left",
+  ]
+  expect tab.texts(css(".resurvey .what small"))[..2]
+    == ["leg 6 marked as matching the notes", "leg 10"]
+  expect picked(tab) == ["Bearing of A6 → A7"]
+  expect tab.texts(css(".key-trial")) == ["With a best fit of 113.6 for 141"]
+
+  tab.click(css(".suspects li:first-child .pick"))
+  expect picked(tab) == ["Swapped digits"] and tab.texts(css(".key-trial")) == ["With 330 for 303"]
+}
+
+test "with nothing to resurvey, the best suspect is drawn though it doesn't close the loop" {
+  tab = open_tab("/")
+  open_example(tab, "Two slips at once")
+  expect to_resurvey(tab) == [] and tab.count(css(".suspects li:first-child.is-previewed")) == 1
 }

@@ -168,6 +168,7 @@ test "a length that has lost all its decimals is a suspect too" {
 test "a decimal that no length has isn't tried" {
   tab = open_tab("/")
   import_legs(tab, ["A B 2.9 072 2", "B C 7.7 082 -10", "C D 4.7 172 4", "D A 10.5 286 5"])
-  expect gap(tab) == "0.88 m" and headline(tab) == "No single slip explains it"
+  expect gap(tab) == "0.88 m" and headline(tab) == "4 readings are worth resurveying"
+  expect tab.count(css(".suspects .closes")) == 0
   expect not tab.texts(css(".suspects ins")).has("2.09")
 }
