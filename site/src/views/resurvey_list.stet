@@ -1,5 +1,7 @@
+import browser
 import icons { Icon }
 import ../preview
+import ../resurvey_file { as_csv }
 import ../rules/best_fits { BestFit }
 import ../survey
 import ./trial_list { TrialList, TrialRow }
@@ -17,6 +19,9 @@ pub view ResurveyList(fits: List<BestFit>) {
         <p>
           "Pick one to see it drawn. A best fit isn't a measurement, so measure the reading again."
         </p>
+        <button class="small" on.click={download(fits)}>
+          <Icon name={icons.download}/>"Download the list"
+        </button>
       }
     </header>
     if fits.is_empty() {
@@ -33,6 +38,10 @@ pub view ResurveyList(fits: List<BestFit>) {
       </button>
     }
   </section>
+}
+
+fn download(fits: [BestFit]) {
+  Files.download(File([as_csv(fits, survey.notebook.rows, survey.unit)], "resurvey.csv"))
 }
 
 view BestFitRow(fit: BestFit, rank: Int) {

@@ -1,3 +1,4 @@
+import csv
 import test_tabs { BrowserTab, css, open_tab }
 import ../steps {
   detail, dropped_zero_legs, entries, gap, headline, import_legs, mark_leg, mark_suspect,
@@ -142,4 +143,42 @@ test "with nothing to resurvey, the best suspect is drawn though it doesn't clos
   tab = open_tab("/")
   open_example(tab, "Two slips at once")
   expect to_resurvey(tab) == [] and tab.count(css(".suspects li:first-child.is-previewed")) == 1
+}
+
+fn download_list(tab: BrowserTab) -> List<Text> {
+  tab.click("Download the list")
+  file = tab.downloads().last() else panic("the list is downloaded")
+  expect file.body.starts_with("\u{feff}")
+  csv.rows(file.text(), ',').map(cells => cells.join("|"))
+}
+
+test "the download has each leg as it was shot" {
+  tab = open_tab("/")
+  import_legs(tab, ["A B 10 000 0", "C B 10 310 0", "C D 10 180 0", "D A 10 270 0"])
+  expect gap(tab) == "6.84 m" and headline(tab) == "2 readings are worth resurveying"
+  expect download_list(tab) == [
+    "from|to|reading|unit|now|best fit|gap left (m)",
+    "C|B|bearing|deg|310|270.0|0.00",
+    "D|A|bearing|deg|270|310.0|0.00",
+  ]
+}
+
+test "the download has the whole list, in the page's unit, however much of it is shown" {
+  tab = open_tab("/")
+  (unit, symbol) = each(("meters", "m"), ("feet", "ft"))
+  tab.type("Unit of length", unit)
+  import_long_passage(tab)
+  lines = download_list(tab)
+  expect lines.size == 15 and lines[0].ends_with("|gap left ({symbol})")
+  expect lines[1] == "S0|S1|length|{symbol}|14|11.00|0.00"
+
+  // The gap of 3 is at right angles to this leg of 11, which is then 0.40 too short.
+  expect lines[14] == "S13|S0|bearing|deg|270|254.7|0.40"
+}
+
+test "a decimal comma and a minus sign come through the download" {
+  tab = open_tab("/")
+  import_legs(tab, ["A B 8 090 -70", "B C 6.1 090 0", "C A 10 270 +53"])
+  tab.type("Slope, leg 1", " -70,5")
+  expect download_list(tab)[1..] == ["A|B|slope|deg|-70,5|-90.0|0.08"]
 }
