@@ -22,6 +22,8 @@ test "each example gets its own verdict" {
   expect headline(tab) == "2 slips could each explain it"
   open_example(tab, "Two slips at once")
   expect headline(tab) == "No single slip explains it"
+  open_example(tab, "A misread compass")
+  expect headline(tab) == "2 readings are worth resurveying"
   open_example(tab, "A clean survey")
   expect headline(tab) == "The loop closes"
   expect tab.texts(css(".figure > *")) == ["0.17 m", "gap in 115.42 m, or 0.15%"]

@@ -8,6 +8,7 @@ pub table Example  | label: Str {
   reversed_bearing | "A reversed bearing"
   wrong_sign       | "A wrong sign"
   two_slips        | "Two slips at once"
+  misread_compass  | "A misread compass"
   clean            | "A clean survey"
 }
 
@@ -17,6 +18,7 @@ pub fn Example.notebook(self) -> Notebook {
     :reversed_bearing => miscopied(oxbow(), 5, :bearing, "348")
     :wrong_sign => miscopied(pot(), 4, :slope, "-17")
     :two_slips => miscopied(miscopied(oxbow(), 0, :length, "21.92"), 4, :slope, "+26")
+    :misread_compass => miscopied(oxbow(), 5, :bearing, "133")
     :clean => cascade()
   }
 }

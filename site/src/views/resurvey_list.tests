@@ -182,3 +182,17 @@ test "a decimal comma and a minus sign come through the download" {
   tab.type("Slope, leg 1", " -70,5")
   expect download_list(tab)[1..] == ["A|B|slope|deg|-70,5|-90.0|0.08"]
 }
+
+test "the misread compass is first to resurvey, and the list fits a phone" {
+  set_time_limit(120s)
+  tab = open_tab("/")
+  tab.resize(360, 800)
+  open_example(tab, "A misread compass")
+  mark_leg(tab, 6)
+  expect to_resurvey(tab) == [
+    "Bearing of B6 → B7: now 133, best fit 169.8, 0.27 m left",
+    "Bearing of B5 → B4: now 318, best fit 345.6, 0.29 m left",
+  ]
+  expect not tab.overflows_horizontally(css("html"))
+  expect not tab.overflows_horizontally(css(".resurvey li, .suspects li"))
+}
