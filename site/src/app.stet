@@ -85,8 +85,10 @@ view Page() {
         <Panels/>
         match survey.diagnosis.verdict {
           :blunder(inquiry) => {
+            // The list that the headline is about comes first.
+            if inquiry.points_to_resurvey() { <ResurveyList fits={inquiry.best_fits}/> }
             <SuspectList inquiry={inquiry}/>
-            <ResurveyList fits={inquiry.best_fits}/>
+            if not inquiry.points_to_resurvey() { <ResurveyList fits={inquiry.best_fits}/> }
           }
           :ordinary(_) => <Adjustment/>
           :unfinished(_) => {}

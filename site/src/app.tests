@@ -1,6 +1,8 @@
 // The figures here were worked out by a separate program.
 import test_tabs { BrowserTab, becomes_true, css, open_tab, role }
-import ./steps { act_on_leg, detail, gap, headline, import_legs, open_example }
+import ./steps {
+  act_on_leg, detail, gap, headline, import_legs, mark_suspect, open_example, to_resurvey,
+}
 
 with test_tabs
 
@@ -77,6 +79,24 @@ test "the longest loop is judged, and can't be made longer" {
   // The gap is to the south, and the first leg runs north.
   tab.type("Length, leg 1", "6.1")
   expect gap(tab) == "11.90 m"
+}
+
+test "the longest loop has its readings to resurvey, whether or not they're marked" {
+  set_time_limit(120s)
+  tab = open_tab("/")
+  import_ring(tab, 500)
+  listed = to_resurvey(tab)
+  mark_suspect(tab, 1)
+  expect tab.texts(css(".suspects .what small"))[0] == "in the bearing of S499 → S0"
+  expect to_resurvey(tab) == listed and listed.size == 10
+
+  // A leg that's 1.44° from parallel to the reversed one leaves 0.004, and so ties with it.
+  expect listed[..3] == [
+    "Bearing of S247 → S248: now 177.84, best fit 0.7, 0.00 m left",
+    "Bearing of S248 → S249: now 178.56, best fit 0.0, 0.00 m left",
+    "Bearing of S249 → S250: now 179.28, best fit 359.3, 0.00 m left",
+  ]
+  expect tab.count(css(".resurvey .marked")) == 1
 }
 
 // The simulated browser takes half a minute to open one of 500 menus. It has no layout, so asking

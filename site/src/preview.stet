@@ -55,14 +55,9 @@ live picked_trial: Trial? = match try @picked {
 }
 
 // What the headline is about, or failing that the best suspect.
-live first_trial: Trial? = {
-  suspects = survey.diagnosis.suspects()
-  if not suspects.any(it => it.closes_the_loop())
-      and survey.diagnosis.best_fits().first() is some(fit) {
-    of_best_fit(fit, survey.notebook.rows)
-  } else {
-    of_suspect(try suspects.first())
-  }
+live first_trial: Trial? = match survey.diagnosis.verdict {
+  :blunder(inquiry) if inquiry.points_to_resurvey() => of_best_fit(inquiry.best_fits[0], survey.notebook.rows)
+  else => of_suspect(try survey.diagnosis.suspects().first())
 }
 
 // It's the first until a line is picked, and again once that one has gone.

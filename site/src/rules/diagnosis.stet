@@ -15,6 +15,11 @@ pub data Inquiry {
   best_fits: List<BestFit>,
 }
 
+// Whether no slip in copying would close the loop, but a misread instrument could.
+pub fn Inquiry.points_to_resurvey(self) -> Bool {
+  not @best_fits.is_empty() and not @suspects.any(suspect => suspect.closes_the_loop())
+}
+
 pub type Verdict = unfinished(Hitch) | ordinary(Closure) | blunder(Inquiry)
 
 pub data Diagnosis { traverse: Traverse, verdict: Verdict }

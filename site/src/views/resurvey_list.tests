@@ -196,3 +196,11 @@ test "the misread compass is first to resurvey, and the list fits a phone" {
   expect not tab.overflows_horizontally(css("html"))
   expect not tab.overflows_horizontally(css(".resurvey li, .suspects li"))
 }
+
+test "the list that the headline is about comes first" {
+  tab = open_tab("/")
+  expect tab.texts(css(".findings .heading h2")) == ["Suspects", "Readings to resurvey"]
+  mark_suspect(tab, 1)
+  expect tab.texts(css(".findings .heading h2")) == ["Readings to resurvey", "Suspects"]
+  expect tab.is_focused(css(".suspects"))
+}
