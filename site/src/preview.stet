@@ -56,7 +56,8 @@ live picked_trial: Trial? = match try @picked {
 
 // What the headline is about, or failing that the best suspect.
 live first_trial: Trial? = match survey.diagnosis.verdict {
-  :blunder(inquiry) if inquiry.points_to_resurvey() => of_best_fit(inquiry.best_fits[0], survey.notebook.rows)
+  :blunder(inquiry) if inquiry.points_to_resurvey() =>
+    of_best_fit(inquiry.best_fits[0], survey.notebook.rows)
   else => of_suspect(try survey.diagnosis.suspects().first())
 }
 

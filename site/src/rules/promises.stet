@@ -1,10 +1,14 @@
 // What a surveyor can count on from one verdict to the next, stated from the rows to the verdict.
+import ./best_fits { BestFit, leaves_what_was_shown }
 import ./diagnosis { Diagnosis, diagnose }
 import ./instruments { Errors }
+import ./leg { Leg }
 import ./mistakes { Mistake, most_decimals }
+import ./notebook { Notebook }
+import ./reading { Field }
 import ./row { Correction, Row, accept, differs_only_by }
 import ./suspects { Suspect, keeps_its_promise, undoes }
-import ./traverse { is_backward, is_loop_through, read_leg }
+import ./traverse { are_read_from, is_backward, is_loop_through, read_leg }
 
 // Any suspect can be accepted, and then the loop is still judged, and has the gap that was shown.
 // Nothing runs this. It's code only since a claim can't call `accept`, which edits its argument.
@@ -55,4 +59,114 @@ pub proof fn finds_the_slip(
   prove read_leg(rows[cure.index].corrected(cure), legs[cure.index].is_backward) == suspect.leg
   prove suspect.is_honest(rows, legs, errors)
   prove seen.suspects().has(suspect)
+}
+
+// Any listed best fit, typed in alone, closes the loop with just the gap that was shown. Nothing
+// runs this either.
+pub fn typing_a_best_fit_closes_the_loop(notebook: Notebook, rank: Size) -> Bool {
+  claim result
+
+  before = diagnose(notebook.rows, notebook.errors)
+  fit = before.best_fits().get(rank) else return true
+  var typed = copy notebook
+  typed.apply(:write(fit.index, :reading(fit.field), fit.text))
+  after = diagnose(typed.rows, typed.errors)
+
+  // The stations are the same and the new reading is a good one, so it's still a loop.
+  prove fit.is_honest(notebook.rows, before.traverse.legs, notebook.errors)
+  prove fit.is_typed_into(typed.rows, notebook.rows)
+  prove read_leg(typed.rows[fit.index], before.traverse.legs[fit.index].is_backward) == fit.leg
+  prove is_loop_through(typed.rows, before.traverse.stations)
+  prove after.verdict is not :unfinished(_)
+  proof leaves_what_was_shown(
+    fit, notebook.errors, notebook.rows, before.traverse.legs, typed.rows, after.traverse.legs,
+  )
+  prove after.closure() == fit.remaining
+  after.verdict == :ordinary(fit.remaining)
+}
+
+// Gives the diagnoses from before and after marking or unmarking, only so that they can be
+// compared.
+pub fn marking_clears_only_its_own_readings(
+  notebook: Notebook,
+  index: Size,
+  fields: List<Field>,
+  is_marked: Bool,
+) -> (Diagnosis, Diagnosis) {
+  claim result.1.closure() == result.0.closure()
+  claim (result.1.verdict is :ordinary(_)) == (result.0.verdict is :ordinary(_))
+  claim every fit: BestFit {
+    result.1.best_fits().has(fit) == result.0.best_fits().has(fit)
+  }
+
+  claim every suspect: Suspect {
+    if suspect.correction.index != index or not fields.has(suspect.correction.field) {
+      result.1.suspects().has(suspect) == result.0.suspects().has(suspect)
+    }
+  }
+
+  (rows, errors) = (notebook.rows, notebook.errors)
+  before = diagnose(rows, errors)
+  var marked = copy notebook
+  marked.apply(:mark(index, fields, is_marked))
+  after = diagnose(marked.rows, marked.errors)
+
+  // No text has changed, so it's a loop just if it was one.
+  prove have_the_same_text(marked.rows, rows)
+  prove if before.verdict is not :unfinished(_) {
+    is_loop_through(marked.rows, before.traverse.stations)
+  }
+
+  prove if after.verdict is not :unfinished(_) { is_loop_through(rows, after.traverse.stations) }
+  prove (after.verdict is :unfinished(_)) == (before.verdict is :unfinished(_))
+  if before.verdict is :unfinished(_) { return (before, after) }
+
+  proof same_text_is_judged_alike(
+    rows, before.traverse.legs, marked.rows, after.traverse.legs, errors,
+  )
+  prove after.closure() == before.closure()
+  prove (after.verdict is :blunder(_)) == (before.verdict is :blunder(_))
+  prove every i, row in rows {
+    every field: Field {
+      (i == index and fields.has(field)) or marked.rows[i].cell(field) == row.cell(field)
+    }
+  }
+
+  (before, after)
+}
+
+spec fn have_the_same_text(after: [Row], before: [Row]) -> Bool {
+  after.size == before.size and every i, row in before {
+    after[i].from == row.from
+      and after[i].to == row.to
+      and after[i].length.text == row.length.text
+      and after[i].bearing.text == row.bearing.text
+      and after[i].slope.text == row.slope.text
+  }
+}
+
+proof fn same_text_is_judged_alike(
+  rows: [Row],
+  legs: [Leg],
+  new_rows: [Row],
+  new_legs: [Leg],
+  errors: Errors,
+) {
+  require have_the_same_text(new_rows, rows)
+  require are_read_from(legs, rows) and are_read_from(new_legs, new_rows)
+  claim new_legs == legs
+  claim every fit: BestFit {
+    fit.is_honest(new_rows, new_legs, errors) == fit.is_honest(rows, legs, errors)
+  }
+
+  claim every suspect: Suspect {
+    if suspect.correction.fits(new_rows) == suspect.correction.fits(rows) {
+      suspect.is_possible(new_rows, new_legs, errors) == suspect.is_possible(rows, legs, errors)
+    }
+  }
+
+  prove every i in 0..rows.size { is_backward(new_rows, i) == is_backward(rows, i) }
+  prove every i in 0..rows.size { new_legs[i] == legs[i] }
+  prove new_legs == legs
+  prove most_decimals(new_rows) == most_decimals(rows)
 }
