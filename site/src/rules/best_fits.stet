@@ -139,7 +139,5 @@ pub proof fn leaves_what_was_shown(
 
   // No leg has turned round, and only the one reads differently.
   prove every i in 0..rows.size { is_backward(new_rows, i) == is_backward(rows, i) }
-  prove every i in 0..rows.size { i == fit.index or new_legs[i] == legs[i] }
-  prove new_legs[fit.index] == fit.leg
   prove new_legs == legs.with_item_at(fit.index, fit.leg)
 }
