@@ -17,7 +17,7 @@ has been tried only in Chromium.
    notes, and then **Accept** it. What you typed stays beside it, crossed out, and Undo takes it back.
    While any reading is crossed out, the drawings' key says "As corrected".
 4. If it was copied rightly, press **Matches notes**, and it's no longer suspected. A leg's menu marks
-   or unmarks any of its readings, or all three, and the table shows a tick on each that's marked.
+   all three of its readings, or marks or unmarks any one. The table shows a tick on each that's marked.
 5. If the notes themselves may be wrong, look at **Readings to resurvey**, and download that list for
    the next trip. A best fit isn't a measurement, so it can be drawn but not accepted.
 6. Once the loop closes, download the adjusted stations or the corrected readings.
@@ -34,10 +34,14 @@ To run it you need Stet, and Node 22.15 or later.
 | Rule | Proved | Only tested |
 |-|-|-|
 | **Every loop is judged, and nothing else is.** | Rows get a verdict exactly when they're a loop, as that's defined below: joined up, with good readings, and ending at the first station. Each leg has the three numbers in its row, and counts as backward exactly when it runs against the loop. | What's said about rows that aren't a loop, and how much of them is drawn. |
-| **Every mistake is tried on every leg.** | If a loop is accused, then of the guesses about every reading, its suspects are exactly those that close the loop or narrow its gap. If one of them is all that keeps a loop from closing, it's listed as closing it. Each guess is a valid reading with a new value. | That the guesses are just the reversed bearings, wrong signs and swaps, with each length filled out to the loop's decimals. They're compared with plain arithmetic for every bearing, every slope and every length to 200, at up to two decimals, and for samples of the rest. Also the count of those tried. |
-| **Each correction changes exactly one reading.** | Accepting a suspect changes the text of its one reading, and of no other reading or station, and what was typed is kept beside it. If that reading has changed since, nothing changes. | That each Accept button applies the suspect that it's beside, even if the list changes while it's pressed. |
+| **Every mistake is tried on every unmarked reading.** | If a loop is accused, then of the guesses about every reading that isn't marked, its suspects are exactly those that close the loop or narrow its gap. If one of them is all that keeps a loop from closing, it's listed as closing it. Each guess is a valid reading with a new value. | That the guesses are just the reversed bearings, wrong signs and swaps, with each length filled out to the loop's decimals. They're compared with plain arithmetic for every bearing, every slope and every length to 200, at up to two decimals, and for samples of the rest. Also the count of those tried. |
+| **Each correction changes exactly one reading.** | Accepting a suspect changes the text of its one reading, and of no other reading or station, and what was typed is kept beside it. If that reading has changed or been marked since, nothing changes. | That each Accept button applies the suspect that it's beside, even if the list changes while it's pressed. |
 | **Each shows the gap that would remain.** | Any suspect can be accepted. The loop is then still judged, has just the gap that was worked out for the suspect, and closes exactly if the suspect said that it would. | That the list and the drawings show that gap. |
-| **Typed readings stay untouched until a correction is accepted.** | Typing changes only its own field. Adding or inserting a leg puts in one with no readings, unless there are 500 already. Removing one takes out just that, and the title, unit and errors change no row. The compiler checks that the notebook is saved only by those edits, Accept, Undo, Redo and opening another loop. It also checks that only the Accept button's function can apply a correction, only a field can type, only a leg's menu can remove a leg, only New loop, an example or Import can open a loop, and only their own buttons and keys can undo and redo. | That each control passes on the right leg and text, and that survey.stet makes and saves the edit that it's asked for. Undo and Redo, keeping the browser's own undo out of the fields, importing, reloading, a second tab, and asking before a loop is replaced. |
+| **Typed readings stay untouched until a correction is accepted.** | Typing changes only its own field, and marking changes no text. Adding or inserting a leg puts in one with no readings, unless there are 500 already. Removing one takes out just that, and the title, unit and errors change no row. The compiler checks that the notebook is saved only by those edits, Accept, Undo, Redo and opening another loop. It also checks that only the Accept button's function can apply a correction, only a field can type, only a leg's menu or a suspect's button can mark, only a leg's menu can remove a leg, only New loop, an example or Import can open a loop, and only their own buttons and keys can undo and redo. | That each control passes on the right leg and text, and that survey.stet makes and saves the edit that it's asked for. Undo and Redo, keeping the browser's own undo out of the fields, importing, reloading, a second tab, and asking before a loop is replaced. |
+| **A marked reading is never suspected, and a mark changes nothing else.** | No suspect is in a marked reading. Marking or unmarking leaves every other reading's suspects, the gap, whether the loop closes, and which readings are listed to resurvey. | The count of those tried, the adjusted stations and the downloads. |
+| **A mark stays with its reading.** | Marking changes just the marks that it's asked to, and never marks a blank. Typing clears its own reading's mark exactly if the text changes. No other edit, and no Accept, changes a mark on a leg that's still there. | That each control marks the right reading, and that the table shows it. Saving marks, Undo and Redo, asking before they're replaced, and that another loop starts with none. |
+| **The readings to resurvey are those whose best fit closes the loop.** | An accused loop lists exactly the readings whose worked-out value would close it, each once, with the smallest shown gap first, and ties by leg and then length, bearing, slope. Any other loop lists none. | That the value is the best fit, within its limits and with its decimals. It's compared with a plain search, for generated legs and on loops of up to 500. In simulated 15-leg loops, at least 99% of the misreadings that show are listed. Also the list, the headline, what's drawn and the download. |
+| **A best fit closes the loop, but only if it's typed.** | Any listed best fit, typed in alone, closes the loop with just the gap that was worked out for it. The compiler checks that only the controls above change a reading, and the list of best fits isn't one of them. | That the list and its download show that value and that gap. |
 | **A loop within the expected error is never accused.** | A gap within three standard deviations, both from above and from the side, has no suspects. A loop is accused exactly when one of its two gaps is more than its allowance, to the hundredth. | That the gap is the true one, which is compared with unrounded sums. Working out the standard deviations, which is compared with a simulated tape, compass and clino. |
 | **Choosing a unit converts just a starting point's errors.** | Tape and Station each take a starting point's number in the new unit if they had its number in the old one, and otherwise stay. No angle or reading changes. | The starting points' own numbers, in meters and in feet. |
 | **Import never takes a column in another unit than the one in its heading's brackets.** | Nothing. | All of it, with right and wrong units in each reading's heading, and jumbled brackets. Also that a download is read back only in its own unit. |
@@ -45,9 +49,9 @@ To run it you need Stet, and Node 22.15 or later.
 | **The best suspect is first.** | Those that close the loop come first, and then those that leave less. | That the best is usually the real mistake. In simulated surveys of up to 20 legs, at least 85% of the planted mistakes that show come first. |
 | **A spread loop closes.** | It ends exactly at its first station, which stays put. Each other station moves by its share, by length, of the gap that was judged, to within a millionth. The moves that are worked out for the drawings are all enlarged by one factor. | The table, the file, the drawings and their key. |
 
-The proofs are about calls that return, so they don't rule out a panic. They take four things as they
-find them: how a number is read from its text, which names are the same station, each leg's offset,
-which is trigonometry, and its variance. Those are only tested.
+The proofs are about calls that return, so they don't rule out a panic. They take five things as they
+find them: how a number is read from its text, which names are the same station, and three that are
+trigonometry: each leg's offset, its variance and each reading's best fit. Those are only tested.
 
 No claim says what a view draws. Page tests read back the figures, lists and drawings, and compare
 them with answers that were worked out separately. They don't look at colors. On loops of up to 500
@@ -87,7 +91,8 @@ The brief leaves these open, and this is how they're settled.
   bearing and slope. Ten are shown until the rest are asked for, and the download has them all.
 - **One line of the two lists is drawn.** Until one is picked, it's the best suspect if that closes the
   loop, or else the first reading to resurvey, or else the best suspect anyway. A pick lasts while its
-  line is listed and its reading stays the same, or until another loop is opened.
+  line is listed and its reading stays the same, or until another loop is opened. The suspects come
+  first on the page, unless the headline is about the readings to resurvey.
 - **A gap is spread** by Bowditch's rule, in proportion to the legs' lengths.
 - **A loop** has 3 to 500 legs, and visits no station twice. A leg may be measured in either
   direction. Station names ignore capitals. An unfinished loop is drawn, but not judged. At 500
@@ -130,4 +135,5 @@ which controls may change the notebook are in app.stet.
 
 The page uses Stet's look, data table, zoomable frame, undo history, dialogs, menus, toasts, tooltips,
 shortcuts, icons and file button. It leaves out the data table's `grid`, which keeps an edit only when
-it's finished, whereas here the loop is redrawn at each key.
+it's finished, whereas here the loop is redrawn at each key. The suspects and the readings to resurvey
+aren't data tables, since each line is one button to pick, in an order that mustn't be changed.
