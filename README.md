@@ -12,7 +12,9 @@ has been tried only in Chromium.
 
 1. Type a loop's legs in order, ending back at the first station. Enter moves to the next reading.
    Or press **Import** to paste them, or try the **Examples**, which are made up.
-2. Set your instruments' usual errors, or choose one of the three starting points.
+2. Set your instruments' usual errors, or choose one of the three starting points. To work to true
+   north, enter the **Declination**. The page doesn't look it up, and a loop has just one, so legs
+   that were surveyed years apart all get the same.
 3. If the gap is too wide, pick a suspect to see its correction drawn. Check it against the original
    notes, and then **Accept** it. What you typed stays beside it, crossed out, and Undo takes it back.
    While any reading is crossed out, the drawings' key says "As corrected".
@@ -93,6 +95,18 @@ The brief leaves these open, and this is how they're settled.
   loop, or else the first reading to resurvey, or else the best suspect anyway. A pick lasts while its
   line is listed and its reading stays the same, or until another loop is opened. The suspects come
   first on the page, unless the headline is about the readings to resurvey.
+- **The declination** is from -180 to 180 degrees, with east as plus, and is written as a reading is.
+  Blank means 0. It counts once Enter is pressed or its field is left, and any other entry is refused.
+  It's saved with the loop, and each change is a step for Undo. A loop that was saved without one has 0.
+- **Places and directions are to true north.** They're worked out from true bearings, each of which is a
+  leg's bearing plus the declination, brought round into 0 to 360. That covers both drawings, Facing,
+  the gap's direction, and the adjusted stations and their download. While the declination isn't 0,
+  each drawing and the table of stations say so. The download doesn't, since its headings stay the same.
+- **The declination changes no distance or height.** So the verdict, the size of each gap, how far a
+  station moves and how much that's enlarged are worked out from the bearings as they were read.
+  Turning them first could tip a figure that's on the edge of being rounded up, and even the verdict.
+- **Readings stay as the compass gave them,** in the table, the suspects, the best fits and the
+  downloads of readings, since those are compared with the notes or with the compass.
 - **A gap is spread** by Bowditch's rule, in proportion to the legs' lengths.
 - **A loop** has 3 to 500 legs, and visits no station twice. A leg may be measured in either
   direction. Station names ignore capitals. An unfinished loop is drawn, but not judged. At 500
@@ -113,10 +127,11 @@ The brief leaves these open, and this is how they're settled.
 - **A unit that isn't in a heading's brackets isn't seen.** Under "length ft" or "slope %", or with the
   unit in a comment, lengths are taken in the page's unit and angles in degrees.
 - **Downloads** name the unit in each heading of a length, as in "length (m)" or "east (ft)". They
-  don't carry the instruments' errors or the marks.
+  don't carry the instruments' errors, the marks or the declination.
 - **Another loop** replaces this one only after a question, or Import's warning, if a name, a reading
-  or a mark would be lost. An example has its own unit and errors, so it asks before it changes those
-  too. A new, imported or example loop starts with no marks.
+  or a mark would be lost. An example has its own unit and errors, and a declination of 0, so it asks
+  before it changes those too. New loop and Import keep all three. A new, imported or example loop
+  starts with no marks.
 - **Ctrl+Z** is the page's Undo, even in a field, where it takes back all that was typed there.
 - **One loop is kept** in the browser, and shared by its tabs. Undo's history is lost at a reload, or
   when another tab makes a change. A tab that slept through another's change catches up at its next
