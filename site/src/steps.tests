@@ -41,6 +41,11 @@ pub fn import_legs(tab: BrowserTab, lines: [Text]) {
   tab.click("Use these legs")
 }
 
+pub fn enter_declination(tab: BrowserTab, text: Str) {
+  tab.type("Declination", text)
+  tab.press("enter")
+}
+
 pub fn mark_leg(tab: BrowserTab, leg: Int) {
   act_on_leg(tab, leg, "Mark all three as matching the notes")
 }

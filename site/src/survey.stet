@@ -2,6 +2,7 @@
 import storage
 import extra/undo
 import widgets/toasts
+import ./rules/declination { Declination }
 import ./rules/diagnosis { diagnose }
 import ./rules/examples { Example }
 import ./rules/instruments { Errors }
@@ -21,6 +22,7 @@ live saved =
 
 pub live notebook = @saved.value
 pub live unit = @notebook.unit
+pub live declination = @notebook.declination
 pub live is_full = @notebook.is_full()
 pub live is_corrected = @notebook.rows.any(row => row != row.before_corrections())
 pub live has_marks = @notebook.rows.any(row => row.has_marks())
@@ -89,6 +91,7 @@ pub fn write(index: Size, column: Column, text: Str) {
 pub fn write_title(text: Str) { apply(:write_title(text), spot: :title) }
 pub fn set_errors(errors: Errors) { apply(:set_errors(errors)) }
 pub fn set_unit(unit: Unit) { apply(:set_unit(unit)) }
+pub fn set_declination(entered: Declination) { apply(:set_declination(entered)) }
 pub fn remove_leg(index: Size) { apply(:remove_leg(index)) }
 
 // Returns false if the tab had to catch up with another instead.

@@ -1,5 +1,7 @@
 import test_tabs { BrowserTab, css, open_tab }
-import ./steps { act_on_leg, entries, gap, headline, import_legs, marks, open_example }
+import ./steps {
+  act_on_leg, enter_declination, entries, gap, headline, import_legs, marks, open_example,
+}
 
 with test_tabs
 
@@ -32,7 +34,7 @@ test "two tabs share the notebook, and neither can undo over the other's work" {
   expect first.value("Bearing, leg 6") == "114"
 }
 
-type Attempt = keep_typing | choose_a_kit | remove_a_leg | accept | undo
+type Attempt = keep_typing | choose_a_kit | enter_a_declination | remove_a_leg | accept | undo
 
 test "a tab that slept through another's typing catches up, and doesn't save over it" {
   set_time_limit(120s)
@@ -43,9 +45,10 @@ test "a tab that slept through another's typing catches up, and doesn't save ove
   var expected = entries(tab, 10)
   expected[7] = "9.19"
 
-  match Attempt.all[each(0..5)] {
+  match Attempt.all[each(0..Attempt.all.size)] {
     :keep_typing => tab.press_in("Length, leg 1", "1")
     :choose_a_kit => tab.click("Rough")
+    :enter_a_declination => enter_declination(tab, "5")
     :remove_a_leg => act_on_leg(tab, 2, "Remove this leg")
     :accept => tab.click("Accept 114 as the bearing of A6 → A7")
     :undo => tab.click("Undo")
@@ -53,6 +56,7 @@ test "a tab that slept through another's typing catches up, and doesn't save ove
 
   expect entries(tab, 10) == expected and tab.is_disabled("Undo")
   expect tab.screen().contains("Another tab had changed this loop")
+  expect tab.value("Declination") == "0"
   tab.click("Rough")
   tab.reload()
   expect entries(tab, 10) == expected and tab.value("Tape error") == "0.25"
@@ -213,6 +217,7 @@ test "no other edit touches a reading, whether it's oddly typed or has been corr
   tab.type("Tape error", "0.1")
   tab.press("enter")
   tab.type("Unit of length", "feet")
+  enter_declination(tab, "-12,2")
   tab.click("Download")
   tab.click("Download CSV")
   expect_corrected_sheet(tab, expected)
@@ -276,6 +281,7 @@ test "a loop that an earlier version saved opens as it was, with no notice" {
     == "A B 2.9 072 2 B C 6.77 082 -10 C D 4.71 172 4 D A 10.51 286 5"
   expect tab.texts(css(".entry del")) == ["7.67"] and tab.value("Name of the loop") == "Sump"
   expect gap(tab) == "0.19 ft" and tab.value("Tape error") == "0.05" and marks(tab, 4) == []
+  expect tab.value("Declination") == "0"
   expect not tab.is_visible(unreadable_notice) and tab.stored(:local, "notebook") == earlier_save
 }
 
@@ -287,6 +293,7 @@ test "however a saved loop is damaged, the page says so once an example takes it
     Text(earlier_save[..100]),
     earlier_save.replace("feet", "fathoms"),
     earlier_save.replace("500", "-500"),
+    earlier_save.replace(`"rows"`, `"declination":180001,"rows"`),
   )
   tab.store(:local, "notebook", earlier_save)
   tab.store(:local, "notebook", damaged)

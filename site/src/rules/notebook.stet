@@ -2,6 +2,7 @@
 import json { Json }
 import unicode
 import ./closure { most_legs }
+import ./declination { Declination }
 import ./instruments { Errors, Kit }
 import ./reading { Field, Unit }
 import ./row { Cell, Row }
@@ -11,6 +12,7 @@ pub data Notebook {
   title: Text = "",
   unit: Unit = :meters,
   errors: Errors = Kit.careful.metric_errors,
+  declination: Declination = 0,
   rows: List<Row> = [],
 }
 
@@ -54,6 +56,7 @@ pub type Change =
   | write_title(Text)
   | set_errors(Errors)
   | set_unit(Unit)
+  | set_declination(Declination)
   | add_leg
   | insert_leg_after(Size)
   | remove_leg(Size)
@@ -82,6 +85,7 @@ pub fn Notebook.apply(edit self, change: Change) {
   // The rest is what was last entered.
   claim @title == if change is :write_title(title) { title } else { old @title }
   claim @unit == if change is :set_unit(unit) { unit } else { old @unit }
+  claim @declination == if change is :set_declination(entered) { entered } else { old @declination }
   claim match change {
     :set_errors(errors) => @errors == errors
     :set_unit(unit) => are_carried_over(@errors, unit, old @errors, old @unit)
@@ -94,6 +98,7 @@ pub fn Notebook.apply(edit self, change: Change) {
     :write_title(title) => @title = title
     :set_errors(errors) => @errors = errors
     :set_unit(unit) => @set_unit(unit)
+    :set_declination(declination) => @declination = declination
     :add_leg => @add_leg()
     :insert_leg_after(index) => @insert_leg_after(index)
     :remove_leg(index) => if index < @rows.size { _ = @rows.remove(index) }

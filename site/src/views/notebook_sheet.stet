@@ -1,6 +1,7 @@
 import ../rules/reading { Unit }
 import ../survey
 import ../words
+import ./declination_field { DeclinationField }
 import ./instrument_errors { InstrumentErrors }
 import ./readings { Readings }
 
@@ -40,6 +41,7 @@ pub view NotebookSheet() {
         {@summary.headline}
       }
     </p>
+    <DeclinationField/>
     <InstrumentErrors/>
   </section>
 }
