@@ -142,6 +142,7 @@ test "whatever has been entered, another loop either keeps it or asks first" {
     ("From, leg 1", "Gate"),
     ("Slope, leg 1", "5"),
     ("Station error", "0.2"),
+    ("Declination", "5"),
   )
   tab.type(field, text)
   tab.focus("Length, leg 1")

@@ -18,9 +18,11 @@ pub data Notebook {
 
 pub Notebook is Json
 
-// The surveyor's instruments are likely to be the same, so their unit and errors are kept.
+// The instruments and the cave are likely to be the same, so what's known of those is kept.
 pub fn Notebook.next_loop(self) -> Notebook {
-  var blank = Notebook { unit: @unit, errors: @errors }
+  claim result.unit == @unit and result.errors == @errors and result.declination == @declination
+
+  var blank = Notebook { unit: @unit, errors: @errors, declination: @declination }
   blank.add_leg()
   blank
 }

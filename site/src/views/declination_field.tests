@@ -1,5 +1,6 @@
 import test_tabs { BrowserTab, css, open_tab }
-import ../steps { enter_declination }
+import ../rules/examples { Example }
+import ../steps { enter_declination, import_legs, open_example }
 
 with test_tabs
 
@@ -70,4 +71,43 @@ test "two tabs share the declination" {
   expect second.value("Declination") == "5"
   enter_declination(second, "-7")
   expect first.value("Declination") == "-7" and first.is_disabled("Undo")
+}
+
+test "an example asks before it replaces a declination, and a unit, errors or new loop keep it" {
+  tab = open_tab("/")
+  open_example(tab, "A clean survey")
+  enter_declination(tab, "5")
+  open_example(tab, "A clean survey")
+  expect tab.has_text(css("dialog"), "one loop at a time, and this one has a declination of 0.")
+  tab.click("Cancel")
+  expect tab.value("Declination") == "5"
+  open_example(tab, "A clean survey")
+  tab.click("Replace")
+  expect tab.value("Declination") == "0"
+
+  enter_declination(tab, "5")
+  tab.type("Unit of length", "feet")
+  tab.click("Rough")
+  tab.click("New loop")
+  expect tab.value("Declination") == "5" and tab.count(css(".entry")) == 5
+}
+
+test "an example's question names all that it would change" {
+  tab = open_tab("/")
+  tab.click("Rough")
+  (declination, ending) = each(("0", "."), ("5", ", and a declination of 0."))
+  enter_declination(tab, declination)
+  open_example(tab, "A wrong sign")
+  expect tab.has_text(css("dialog"), "this one has its own unit and usual errors{ending}")
+}
+
+test "every example has a declination of 0" {
+  expect Example.all.all(example => example.notebook().declination == 0)
+}
+
+test "an import keeps the declination" {
+  tab = open_tab("/")
+  enter_declination(tab, "20")
+  import_legs(tab, ["A B 10 350 30"])
+  expect tab.value("Declination") == "20" and tab.value("Bearing, leg 1") == "350"
 }

@@ -37,17 +37,21 @@ fn replace_with(other: Notebook) -> Bool {
 // Undo can bring a loop back, but not after a reload.
 fn may_replace_with(other: Notebook) -> Bool {
   keeps_errors = other.unit == survey.unit and other.errors == survey.notebook.errors
-  if keeps_errors and not has_own_loop(survey.notebook) { return true }
+  keeps_declination = other.declination == survey.declination
+  if keeps_errors and keeps_declination and not has_own_loop(survey.notebook) { return true }
   await dialog.confirm(
     "Replace what you've entered?",
-    detail: if keeps_errors {
-      "The page keeps one loop at a time."
-    } else {
-      "The page keeps one loop at a time, and this one has its own unit and usual errors."
-    },
+    detail: "The page keeps one loop at a time{what_else_changes(keeps_errors, keeps_declination)}.",
     accept: "Replace",
     is_destructive: true,
   )
+}
+
+table what_else_changes(keeps_errors: Bool, keeps_declination: Bool) -> Str {
+  true  | true  => ""
+  false | true  => ", and this one has its own unit and usual errors"
+  true  | false => ", and this one has a declination of 0"
+  false | false => ", and this one has its own unit and usual errors, and a declination of 0"
 }
 
 fn download_readings() {
