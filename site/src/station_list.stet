@@ -1,6 +1,7 @@
 // The stations of a loop whose gap has been spread, as they're listed and downloaded.
 import csv
 import fields
+import ./rules/declination { Declination, true_legs }
 import ./rules/leg_text { for_a_spreadsheet }
 import ./rules/reading { Unit }
 import ./rules/spread { spread }
@@ -18,10 +19,12 @@ pub data Station {
 pub Station is fields.Fields
 Station is csv.Csv
 
-pub fn stations_of(traverse: Traverse) -> List<Station> {
-  adjusted = spread(traverse.legs)
+// A station's place is to true north. How far it moved is a distance, so that's taken as it was
+// read.
+pub fn stations_of(traverse: Traverse, declination: Declination) -> List<Station> {
+  (turned, as_read) = (spread(true_legs(traverse.legs, declination)), spread(traverse.legs))
   List.filled_by(traverse.legs.size, i => {
-    (place, shift) = (adjusted[i].place, adjusted[i].shift)
+    (place, shift) = (turned[i].place, as_read[i].shift)
     Station {
       name: traverse.stations[i],
       east: shown(place.east / 1000),

@@ -6,6 +6,8 @@ pub const dropped_zero_legs: List<Text> = [
   "A B 2.9 072 2", "B C 7.67 082 -10", "C D 4.71 172 4", "D A 10.51 286 5",
 ]
 
+pub const square: List<Text> = ["A B 10 000 0", "B C 10 090 0", "C D 10 180 0", "D A 10 270 0"]
+
 pub fn headline(tab: BrowserTab) -> Text { tab.texts(css(".verdict h2")).join("") }
 
 pub fn open_example(tab: BrowserTab, label: Str) {

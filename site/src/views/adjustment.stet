@@ -6,7 +6,7 @@ import ../survey
 
 pub view Adjustment() {
   live stations = if survey.diagnosis.verdict is :ordinary(_) {
-    stations_of(survey.diagnosis.traverse)
+    stations_of(survey.diagnosis.traverse, survey.declination)
   } else {
     []
   }

@@ -1,29 +1,32 @@
 import csv
-import test_tabs { css, open_tab }
-import ../steps { entries, open_example }
+import test_tabs { BrowserTab, css, open_tab }
+import ../steps { enter_declination, entries, gap, headline, import_legs, open_example, square }
 
 with test_tabs
+
+fn stations(tab: BrowserTab) -> List<Text> {
+  tab.texts(css(".adjustment tbody :is(td, th)"))
+    .filter(text => text != "")
+    .chunks(5)
+    .map(row => row.join(" "))
+}
 
 test "an ordinary gap is spread over the stations, and not over the readings" {
   tab = open_tab("/")
   expect tab.count(css(".adjustment")) == 0
   open_example(tab, "A clean survey")
-  expect tab.texts(css(".adjustment tbody :is(td, th)"))
-      .filter(text => text != "")
-      .chunks(5)
-      .map(row => row.join(" "))
-    == [
-      "A1 0.00 0.00 0.00 0.00",
-      "A2 6.73 8.91 -1.57 0.02",
-      "A3 4.17 17.34 -4.09 0.03",
-      "A4 13.00 23.99 -5.64 0.05",
-      "A5 24.45 21.97 -10.33 0.07",
-      "A6 27.95 14.51 -14.89 0.08",
-      "A7 37.97 10.05 -13.15 0.10",
-      "A8 33.09 -0.95 -8.53 0.12",
-      "A9 21.08 -4.40 -6.54 0.14",
-      "A10 12.08 -7.86 -2.03 0.15",
-    ]
+  expect stations(tab) == [
+    "A1 0.00 0.00 0.00 0.00",
+    "A2 6.73 8.91 -1.57 0.02",
+    "A3 4.17 17.34 -4.09 0.03",
+    "A4 13.00 23.99 -5.64 0.05",
+    "A5 24.45 21.97 -10.33 0.07",
+    "A6 27.95 14.51 -14.89 0.08",
+    "A7 37.97 10.05 -13.15 0.10",
+    "A8 33.09 -0.95 -8.53 0.12",
+    "A9 21.08 -4.40 -6.54 0.14",
+    "A10 12.08 -7.86 -2.03 0.15",
+  ]
   expect entries(tab, 1) == ["A1", "A2", "11.27", "037", "-08"]
 }
 
@@ -57,4 +60,57 @@ test "each download says that it's UTF-8, so that a spreadsheet keeps its accent
   open_example(tab, "A clean survey")
   tab.click(each("Download", "Download CSV"))
   expect tab.downloads()[0].body.starts_with("\u{feff}")
+}
+
+test "the stations and their download are to true north" {
+  tab = open_tab("/")
+  import_legs(tab, square)
+  enter_declination(tab, "30")
+  expect headline(tab) == "The loop closes" and gap(tab) == "0.00 m"
+  turned: List<Text> = [
+    "A 0.00 0.00 0.00 0.00",
+    "B 5.00 8.66 0.00 0.00",
+    "C 13.66 3.66 0.00 0.00",
+    "D 8.66 -5.00 0.00 0.00",
+  ]
+  expect stations(tab) == turned
+  tab.click("Download CSV")
+  lines = csv.rows(tab.downloads()[0].text(), ',').map(cells => cells.join(" "))
+  expect lines[0] == "name east (m) north (m) up (m) moved (m)" and lines[1..] == turned
+
+  tab.click("Undo")
+  expect stations(tab)[1] == "B 0.00 10.00 0.00 0.00"
+  tab.click("Redo")
+  tab.reload()
+  expect tab.value("Declination") == "30" and stations(tab) == turned
+}
+
+test "a gap is spread round the turned loop" {
+  tab = open_tab("/")
+  import_legs(tab, [Text("A B 10.3 000 0")] + square[1..])
+  enter_declination(tab, "-12,2")
+  expect headline(tab) == "The loop closes"
+  expect stations(tab)[1..]
+    == ["B -2.16 9.99 0.00 0.08", "C 7.63 12.03 0.00 0.15", "D 9.76 2.19 0.00 0.23"]
+}
+
+test "a plumbed leg stays plumb, and a backward one is turned the same way as the rest" {
+  tab = open_tab("/")
+  enter_declination(tab, "20")
+  import_legs(tab, ["A B 10 350 30", "C B 5 000 +90", "C A 8.66 170 0"])
+  expect tab.value("Declination") == "20"
+  expect stations(tab)[1..] == ["B 1.50 8.53 5.00 0.00", "C 1.50 8.53 0.00 0.00"]
+}
+
+test "a refused declination leaves the stations, and a blank one turns them back" {
+  tab = open_tab("/")
+  import_legs(tab, square)
+  for text in ["-180", "180.001", "2 W", "1.2345"] {
+    enter_declination(tab, text)
+    expect stations(tab)[1] == "B 0.00 -10.00 0.00 0.00"
+    expect tab.count(css(".declination [role=alert]")) == if text == "-180" { 0 } else { 1 }
+  }
+
+  enter_declination(tab, "")
+  expect stations(tab)[1] == "B 0.00 10.00 0.00 0.00"
 }
