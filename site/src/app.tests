@@ -1,7 +1,8 @@
 // The figures here were worked out by a separate program.
 import test_tabs { BrowserTab, becomes_true, css, open_tab, role }
 import ./steps {
-  act_on_leg, detail, gap, headline, import_legs, mark_suspect, open_example, to_resurvey,
+  act_on_leg, detail, enter_declination, gap, headline, import_legs, mark_suspect, open_example,
+  square, to_resurvey,
 }
 
 with test_tabs
@@ -54,6 +55,44 @@ test "all of the page can be scrolled clear of the toasts" {
   tab.scroll_by(css(".masthead"), 0.0, 5000.0)
   (main, toasts) = (tab.bounding_box(css("main")), tab.bounding_boxes(css(".toast")))
   expect toasts.size == 3 and not toasts.any(toast => toast.overlaps(main))
+}
+
+// All that the page says of a loop, but for its directions and its stations' places.
+fn findings(tab: BrowserTab) -> List<Text> {
+  tab.texts(css(".verdict, .legend, figcaption span, #side figcaption, .suspects, .resurvey"))
+    + tab.texts(css("#plan figcaption strong")).map(text => Text(text.cut(',').0))
+    + tab.texts(css(".adjustment tbody tr > :nth-last-child(-n + 2)"))
+}
+
+test "a declination changes no distance, verdict or list, even on the edge of being rounded" {
+  set_time_limit(120s)
+  tab = open_tab("/")
+
+  // These gaps are just enlarged 50 times, just rounded up to 0.31, just within the 0.90 that's
+  // expected, and just beyond it.
+  for length in ["10.02", "10.305", "10.904", "10.905"] {
+    enter_declination(tab, "0")
+    import_legs(tab, ["A B {length} 000 0"] + square[1..])
+    expect (headline(tab) == "The loop closes") == (length != "10.905")
+    before = findings(tab)
+    for declination in ["1", "-12.2", "33.333", "179"] {
+      enter_declination(tab, declination)
+      expect findings(tab) == before
+    }
+  }
+}
+
+test "a declination changes neither the readings' download nor that of the readings to resurvey" {
+  tab = open_tab("/")
+  open_example(tab, "A misread compass")
+  for declination in ["0", "-12.2"] {
+    enter_declination(tab, declination)
+    tab.click("Download")
+    tab.click("Download the list")
+  }
+
+  files = tab.downloads().map(file => file.text())
+  expect files.size == 4 and files[..2] == files[2..]
 }
 
 // A level ring of 6 m legs, whose last bearing is reversed.

@@ -1,6 +1,7 @@
 // The value that's drawn over the loop in place of a reading. Nothing here changes a reading.
 import ./rules/best_fits { BestFit }
 import ./rules/closure { Closure }
+import ./rules/declination { true_legs }
 import ./rules/leg { Leg, Offset, positions }
 import ./rules/reading { Field }
 import ./rules/row { Correction, Row }
@@ -64,11 +65,11 @@ live first_trial: Trial? = match survey.diagnosis.verdict {
 // It's the first until a line is picked, and again once that one has gone.
 pub live trial: Trial? = @picked_trial else try @first_trial
 
-// Where the stations would be with the trial's value.
+// Where the stations would be with the trial's value, to true north.
 pub live places: List<Offset> = if @trial is some(shown) {
   var legs = copy survey.diagnosis.traverse.legs
   legs[shown.index] = shown.leg
-  positions(legs)
+  positions(true_legs(legs, survey.declination))
 } else {
   []
 }

@@ -2,7 +2,7 @@
 import storage
 import extra/undo
 import widgets/toasts
-import ./rules/declination { Declination }
+import ./rules/declination { Declination, true_legs }
 import ./rules/diagnosis { diagnose }
 import ./rules/examples { Example }
 import ./rules/instruments { Errors }
@@ -27,7 +27,9 @@ pub live is_full = @notebook.is_full()
 pub live is_corrected = @notebook.rows.any(row => row != row.before_corrections())
 pub live has_marks = @notebook.rows.any(row => row.has_marks())
 pub live diagnosis = diagnose(@notebook.rows, @notebook.errors)
-pub live places = positions(@diagnosis.traverse.legs)
+
+// These are to true north, whereas the diagnosis is all in the compass's own bearings.
+pub live places = positions(true_legs(@diagnosis.traverse.legs, @declination))
 
 // Whether the example stands in for a saved loop that couldn't be read. It doesn't if the slot has
 // a loop anyway: one that it read earlier, or a change that it couldn't save.

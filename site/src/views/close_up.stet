@@ -14,11 +14,13 @@ fn gauge_of(closure: Closure, aspect: Aspect) -> Gauge {
   if aspect == :level { closure.level } else { closure.height }
 }
 
-// The way that the gap runs in the close-up, in degrees clockwise from its top.
-fn heading(closure: Closure, aspect: Aspect) -> F64 {
+// The way that the gap runs in the close-up, in degrees clockwise from its top. That's toward where
+// the drawn loop ends, since a closure's own gap isn't to true north.
+fn heading(aspect: Aspect) -> F64 {
+  end = survey.places[survey.places.size - 1]
   match aspect {
-    :level => F64(closure.gap.east).atan2(F64(closure.gap.north)).to_degrees().floor_mod(360.0)
-    :height => if closure.gap.up < 0 { 180.0 } else { 0.0 }
+    :level => F64(end.east).atan2(F64(end.north)).to_degrees().floor_mod(360.0)
+    :height => if end.up < 0 { 180.0 } else { 0.0 }
   }
 }
 
@@ -27,8 +29,7 @@ fn describe(closure: Closure, aspect: Aspect, unit: Unit) -> Text {
   size = words.distance(gap, unit)
   if gap == 0 { return "No gap" }
   match aspect {
-    :level =>
-      "{size} off, toward {(heading(closure, aspect).round().to_int_clamped() % 360).zero_pad(3)}°"
+    :level => "{size} off, toward {(heading(aspect).round().to_int_clamped() % 360).zero_pad(3)}°"
     :height => if closure.gap.up < 0 { "{size} too low" } else { "{size} too high" }
   }
 }
@@ -65,7 +66,7 @@ view Mark(closure: Closure, aspect: Aspect) {
   <g
     class="mark"
     class.is-within={gauge.is_within()}
-    transform="rotate({heading(closure, aspect).to_fixed(0)})"
+    transform="rotate({heading(aspect).to_fixed(0)})"
   >
     <line y2={-min(reach, furthest_mark)}/>
     if reach <= furthest_mark {

@@ -1,5 +1,5 @@
 import test_tabs { css, open_tab }
-import ../steps { open_example }
+import ../steps { enter_declination, import_legs, open_example, square }
 
 with test_tabs
 
@@ -22,4 +22,12 @@ test "a close-up marks a small gap to scale, and points toward a wide one" {
   expect reach.is_near(-24.0 * 0.46 / 1.40, 0.01)
   expect tab.attribute(css("#side .mark"), "transform") == "rotate(180)"
   expect tab.count(css("#side .mark path")) == 1
+}
+
+test "the gap's direction is to true north" {
+  tab = open_tab("/")
+  import_legs(tab, [Text("A B 10.3 000 0")] + square[1..])
+  enter_declination(tab, "-12,2")
+  expect tab.texts(css("figcaption strong")) == ["0.30 m off, toward 348°", "No gap"]
+  expect tab.attribute(css("#plan .mark"), "transform") == "rotate(348)"
 }

@@ -48,7 +48,7 @@ fn ends(points: [Point]) -> List<Point> { [points[points.size - 1], points[0]] }
 
 view Shifts(picture: Frame) {
   <g class="shifts">
-    for i, (from, to) in enlarged_shifts(survey.diagnosis.traverse.legs) key i {
+    for i, (from, to) in enlarged_shifts(survey.diagnosis.traverse.legs, survey.declination) key i {
       <polyline points={polyline(picture.points_of([from, to]))}/>
     }
   </g>

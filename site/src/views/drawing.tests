@@ -1,7 +1,7 @@
 // These read the drawings back as a surveyor would, by measuring them against their scale bars.
 import test_tabs { BrowserTab, css, open_tab, wait }
 import ../steps {
-  act_on_leg, dropped_zero_legs, gap, headline, import_legs, open_example, pick_best_fit,
+  act_on_leg, dropped_zero_legs, enter_declination, gap, headline, import_legs, open_example, pick_best_fit,
 }
 
 with test_tabs
@@ -210,4 +210,53 @@ test "the key says that the loop is corrected just while a reading is crossed ou
   is_corrected = sequel is :nothing | :reload | :unfinish | :accept_another
   expect tab.count(css(".entry del")) == if is_corrected { 1 } else { 0 }
   expect name_of_the_line(tab) == if is_corrected { "As corrected" } else { "As typed" }
+}
+
+test "an unfinished loop is drawn to true north" {
+  tab = open_tab("/")
+  import_legs(tab, ["A B 10 000 0", "B C 10 090 0"])
+  enter_declination(tab, "90")
+  expect headline(tab) == "Not a loop yet" and tab.texts(css("#plan .north")) == ["N"]
+  expect_line(tab, "#plan", ".typed", [(0.0, 0.0), (10.0, 0.0), (10.0, -10.0)])
+}
+
+// At 90 east, the compass's north is true east, and its east is true south.
+test "the side view faces a true bearing, and the loop's heights stay" {
+  tab = open_tab("/")
+  enter_declination(tab, "90")
+  expect tab.is_visible("Facing 000°")
+  expect_line(tab, "#side", ".typed", cascade.map(place => (place.1, place.2)))
+  tab.type("Facing", "90")
+  expect_line(tab, "#side", ".typed", cascade.map(place => (place.0, place.2)))
+}
+
+test "the gap and a suspect's correction are turned with the loop" {
+  tab = open_tab("/")
+  enter_declination(tab, "90")
+  tab.click(css(".suspects li:nth-child(2) .pick"))
+  wait(1s)
+  expect tab.texts(css(".legend .key-trial")) == ["With 330 for 303"]
+  expect_line(tab, "#plan", ".typed", cascade.map(place => (place.1, -place.0)))
+  expect_line(tab, "#plan", ".typed-gap", [(-4.06, 3.28), (0.0, 0.0)])
+  expect_line(tab, "#plan", ".suspect", [(-11.92, -8.82), (-4.06, 3.28)])
+  expect_line(tab, "#plan", ".trial", [(-11.92, -8.82), (0.57, -1.60)])
+  expect_line(tab, "#side", ".remaining-gap", [(0.57, -0.03), (0.0, 0.0)])
+}
+
+test "a best fit is drawn to true north, but is still a compass reading" {
+  tab = open_tab("/")
+  import_legs(tab, ["A B 10 000 0", "C B 10 310 0", "C D 10 180 0", "D A 10 270 0"])
+  enter_declination(tab, "-90")
+  pick_best_fit(tab, 1)
+  wait(1s)
+  expect tab.texts(css(".legend .key-trial")) == ["With a best fit of 270.0 for 310"]
+  expect_line(tab, "#plan", ".trial", [(-10.0, 0.0), (-10.0, 10.0), (0.0, 10.0), (0.0, 0.0)])
+}
+
+test "the stations' moves are turned with the loop" {
+  tab = open_tab("/")
+  open_example(tab, "A clean survey")
+  enter_declination(tab, "90")
+  expect tab.texts(css(".legend .key-shift")) == ["How each station moves, × 16"]
+  expect_line(tab, "#plan", ".shifts > :last-child", [(-7.86, -11.93), (-7.78, -14.31)])
 }
