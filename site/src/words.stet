@@ -1,5 +1,6 @@
 // The page's figures and its longer sentences.
 import ./rules/closure { most_legs }
+import ./rules/declination { Declination }
 import ./rules/diagnosis { Diagnosis, Inquiry }
 import ./rules/reading { Unit }
 import ./rules/row { Row }
@@ -16,6 +17,13 @@ pub fn plain_number(thousandths: Int) -> Text { "{F64(thousandths) / 1000.0}" }
 
 // Rounds a half away from zero, as the gap's own figures do.
 pub fn to_hundredths(thousandths: Int) -> Int { (thousandths + 5 * thousandths.sign()) / 10 }
+
+// With a declination of 0 there's nothing to say, since it may just not have been entered.
+pub fn true_north(declination: Declination) -> Text? {
+  if declination == 0 { return none }
+  side = if declination > 0 { "east" } else { "west" }
+  "True north, declination {plain_number(declination.abs())}° {side}"
+}
 
 pub data Summary { headline: Text, detail: Text }
 

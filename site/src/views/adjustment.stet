@@ -3,6 +3,7 @@ import icons { Icon }
 import extra/data_table
 import ../station_list { as_csv, stations_of }
 import ../survey
+import ../words
 
 pub view Adjustment() {
   live stations = if survey.diagnosis.verdict is :ordinary(_) {
@@ -32,6 +33,7 @@ pub view Adjustment() {
         "Download CSV"
       </button>
     </header>
+    if words.true_north(survey.declination) is some(note) { <p class="hint true-north">{note}</p> }
     <data_table.Table table={@table} label="Stations" cards={false}/>
   </section>
 }

@@ -1,6 +1,6 @@
 import test_tabs { BrowserTab, css, open_tab }
 import ../rules/examples { Example }
-import ../steps { enter_declination, import_legs, open_example }
+import ../steps { enter_declination, import_legs, open_example, square }
 
 with test_tabs
 
@@ -110,4 +110,54 @@ test "an import keeps the declination" {
   enter_declination(tab, "20")
   import_legs(tab, ["A B 10 350 30"])
   expect tab.value("Declination") == "20" and tab.value("Bearing, leg 1") == "350"
+}
+
+// What's said of north by the view from above, the view from the side and the adjusted stations.
+fn notes(tab: BrowserTab) -> List<Text> {
+  ["#plan", "#side", ".adjustment"].map(part => tab.texts(css("{part} .true-north")).join(""))
+}
+
+test "each drawing and the stations say that they're to true north, unless the declination is 0" {
+  tab = open_tab("/")
+  import_legs(tab, square)
+  expect notes(tab) == ["", "", ""]
+  for (entry, said) in [("-12,2", "12.2° west"), ("0.001", "0.001° east"), ("30", "30° east")] {
+    enter_declination(tab, entry)
+    expect notes(tab) == List.filled(3, Text("True north, declination {said}"))
+    tab.click("Undo")
+    expect not tab.screen().contains("True north")
+  }
+}
+
+test "the drawings say so even if the loop is accused or unfinished" {
+  tab = open_tab("/")
+  tab.type("Length, leg 3", each("11.15", ""))
+  enter_declination(tab, "-180")
+  expect notes(tab)[..2] == List.filled(2, Text("True north, declination 180° west"))
+}
+
+test "the longest declination, its notes and a refusal fit a phone" {
+  tab = open_tab("/")
+  tab.resize(360, 800)
+  open_example(tab, "A clean survey")
+  enter_declination(tab, "-179.999")
+  enter_declination(tab, "2 W")
+  expect not tab.overflows_horizontally("Declination")
+  for part in ["html", ".declination", "#plan", "#side"] {
+    expect not tab.overflows_horizontally(css(part))
+  }
+
+  // The decimal keypad of some phones has no minus.
+  expect tab.attribute("Declination", "inputmode") is none
+}
+
+test "a press on Download CSV can be what enters the declination, since the button doesn't move" {
+  tab = open_tab("/")
+  tab.resize(1280, 1100)
+  import_legs(tab, square)
+  tab.type("Declination", "30")
+  before = tab.bounding_box("Download CSV")
+  tab.click("Download CSV")
+  expect tab.downloads()[0].text().contains("B,5.00,8.66,0.00")
+  expect tab.bounding_box("Download CSV") == before
 }

@@ -43,6 +43,16 @@ label {
 
 input { width: 6rem }
 
+/* This takes no room, since a press that enters the declination would have its button moved away. */
+.true-north {
+  position: absolute;
+  z-index: 1;
+  margin: -0.625rem 1rem 0;
+  background: var(--rock);
+  font-size: 0.8rem;
+  line-height: 1rem;
+}
+
 figcaption {
   display: flex;
   gap: 0.75rem;

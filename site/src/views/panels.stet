@@ -3,6 +3,7 @@ import ../drawing/frame { clearer_facing }
 import ../drawing/shifts { enlargement }
 import ../preview
 import ../survey
+import ../words
 import ./close_up { Aspect, CloseUp }
 import ./drawing { Drawing }
 
@@ -13,6 +14,7 @@ pub view Panels() {
   <div class="panels dark">
     <figure id="plan">
       <header><h2>"From above"</h2></header>
+      <TrueNorth/>
       <Drawing viewpoint={:above} label="The loop from above"/>
       <Caption aspect={:level}/>
     </figure>
@@ -31,11 +33,16 @@ pub view Panels() {
           />
         </label>
       </header>
+      <TrueNorth/>
       <Drawing viewpoint={:side(@facing)} label="The loop from the side"/>
       <Caption aspect={:height}/>
     </figure>
     <Legend/>
   </div>
+}
+
+view TrueNorth() {
+  if words.true_north(survey.declination) is some(note) { <p class="true-north">{note}</p> }
 }
 
 view Caption(aspect: Aspect) {
