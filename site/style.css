@@ -99,4 +99,6 @@ main { display: grid; grid-template-columns: minmax(0, 1fr); gap: 1.5rem 2rem; a
   .readings td { padding-inline: 1px }
   .readings tr > :first-child { width: 1.5rem }
   .readings thead th { padding-inline: 0.25rem }
+  .adjustment table { width: 100%; min-width: 0; table-layout: auto }
+  .adjustment :is(td, th) { padding-inline: 0.25rem }
 }

@@ -114,3 +114,12 @@ test "a refused declination leaves the stations, and a blank one turns them back
   enter_declination(tab, "")
   expect stations(tab)[1] == "B 0.00 10.00 0.00 0.00"
 }
+
+test "all of the stations' columns are in view on a phone" {
+  tab = open_tab("/")
+  tab.resize(360, 800)
+  open_example(tab, "A clean survey")
+  enter_declination(tab, "-12.2")
+  table = tab.bounding_box(css(".adjustment table"))
+  expect table.x >= 0.0 and table.x + table.width <= 360.0
+}
