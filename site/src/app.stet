@@ -5,6 +5,7 @@ import widgets/tooltips
 import ./rules/row
 import ./survey
 import ./views/adjustment { Adjustment }
+import ./views/declination_field
 import ./views/notebook_sheet { NotebookSheet }
 import ./views/panels { Panels }
 import ./views/readings
@@ -37,6 +38,9 @@ claim never uses survey.open except [
   toolbar.open_example,
   toolbar.open_import,
 ]
+
+// The loop is turned only by what's entered in the Declination field.
+claim never uses survey.set_declination except [declination_field.DeclinationField]
 
 // Undo and Redo change readings too, so only their buttons and keys may ask for them.
 claim never uses survey.step_back except [toolbar.HistoryButtons, take_history_step]

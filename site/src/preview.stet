@@ -1,8 +1,8 @@
 // The value that's drawn over the loop in place of a reading. Nothing here changes a reading.
 import ./rules/best_fits { BestFit }
 import ./rules/closure { Closure }
-import ./rules/declination { true_legs }
-import ./rules/leg { Leg, Offset, positions }
+import ./rules/declination { true_positions }
+import ./rules/leg { Leg, Offset }
 import ./rules/reading { Field }
 import ./rules/row { Correction, Row }
 import ./rules/suspects { Suspect }
@@ -69,7 +69,7 @@ pub live trial: Trial? = @picked_trial else try @first_trial
 pub live places: List<Offset> = if @trial is some(shown) {
   var legs = copy survey.diagnosis.traverse.legs
   legs[shown.index] = shown.leg
-  positions(true_legs(legs, survey.declination))
+  true_positions(legs, survey.declination)
 } else {
   []
 }

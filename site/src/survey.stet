@@ -2,11 +2,10 @@
 import storage
 import extra/undo
 import widgets/toasts
-import ./rules/declination { Declination, true_legs }
+import ./rules/declination { Declination, true_positions }
 import ./rules/diagnosis { diagnose }
 import ./rules/examples { Example }
 import ./rules/instruments { Errors }
-import ./rules/leg { positions }
 import ./rules/notebook { Change, Column, Notebook }
 import ./rules/reading { Field, Unit }
 import ./rules/row { Correction }
@@ -29,7 +28,7 @@ pub live has_marks = @notebook.rows.any(row => row.has_marks())
 pub live diagnosis = diagnose(@notebook.rows, @notebook.errors)
 
 // These are to true north, whereas the diagnosis is all in the compass's own bearings.
-pub live places = positions(true_legs(@diagnosis.traverse.legs, @declination))
+pub live places = true_positions(@diagnosis.traverse.legs, @declination)
 
 // Whether the example stands in for a saved loop that couldn't be read. It doesn't if the slot has
 // a loop anyway: one that it read earlier, or a change that it couldn't save.

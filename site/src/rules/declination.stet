@@ -1,12 +1,16 @@
 // Turns a compass's bearings into true ones.
 import unicode
-import ./leg { Leg }
+import ./leg { Leg, Offset, positions }
 import ./reading { Bearing, full_turn, parse_thousandths }
 
 // How far east of true north a compass points, in thousandths of a degree. West is minus.
 pub type Declination = Int where -180_000 <= it <= 180_000
 
 pub fn parse_declination(text: Str) -> Declination? {
+  spec number = if unicode.trim(text) == "" { some(0) } else { parse_thousandths(text) }
+  claim (result is not none) == (number is some(value) and -180_000 <= value <= 180_000)
+  claim if result is some(declination) { number == Int(declination) }
+
   if unicode.trim(text).is_empty() { return 0 }
   Declination.of(try parse_thousandths(text))
 }
@@ -21,5 +25,43 @@ fn true_bearing(bearing: Bearing, declination: Declination) -> Bearing {
 // from these, but distances from the legs as they were read. Each leg is rounded, and turning it
 // could tip a figure that's on the edge.
 pub fn true_legs(legs: [Leg], declination: Declination) -> List<Leg> {
+  // Every leg is turned by the declination, give or take a whole turn, and nothing else changes.
+  claim result.size == legs.size
+  claim every i, leg in legs {
+    result[i] == Leg { ..leg, bearing: result[i].bearing }
+      and (result[i].bearing - leg.bearing - declination) % 360_000 == 0
+  }
+
+  claim if declination == 0 { result == legs }
+
   legs.map(leg => Leg { ..leg, bearing: true_bearing(leg.bearing, declination) })
+}
+
+// Where each station is, to true north.
+pub fn true_positions(legs: [Leg], declination: Declination) -> List<Offset> {
+  positions(true_legs(legs, declination))
+}
+
+// The first station stays put, and none is raised or lowered. With 0, none moves at all. Nothing
+// runs this. It gives the places as they were read and as they're turned, for its claims to
+// compare.
+pub fn turning_changes_no_height(
+  legs: [Leg],
+  declination: Declination,
+) -> (List<Offset>, List<Offset>) {
+  claim result.0 == positions(legs)
+  claim result.1.size == result.0.size and result.1[0] == result.0[0]
+  claim every i, place in result.1 { place.up == result.0[i].up }
+  claim if declination == 0 { result.1 == result.0 }
+
+  (as_read, turned) = (positions(legs), true_positions(legs, declination))
+  for i, leg in true_legs(legs, declination) {
+    invariant every passed in 0..=i { turned[passed].up == as_read[passed].up }
+
+    // The offsets are worked out here so that the proof knows that they return.
+    (before, after) = (legs[i].offset(), leg.offset())
+    prove after.up == before.up
+  }
+
+  (as_read, turned)
 }

@@ -1,5 +1,3 @@
-import ./leg { Offset, positions }
-
 test "a declination is read as a reading is, and a blank one is 0" {
   expect ["30", "-12,2", "+0.125", "−4°", "180", "-180.000"].map(text => parse_declination(text))
     == [30_000, -12_200, 125, -4000, 180_000, -180_000]
@@ -21,7 +19,7 @@ test "a true bearing is brought round into 0 to 360" {
 // in each direction, both as it was read and as it's turned.
 fn expect_turned(legs: [Leg], declination: Declination) {
   angle = (F64(declination) / 1000.0).to_radians()
-  turned = positions(true_legs(legs, declination))
+  turned = true_positions(legs, declination)
   for i, place in positions(legs) {
     (east, north, rounding) = (F64(place.east), F64(place.north), 1.25 * F64(i))
     expect F64(turned[i].east).is_near(east * angle.cos() + north * angle.sin(), rounding)

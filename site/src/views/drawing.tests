@@ -1,7 +1,8 @@
 // These read the drawings back as a surveyor would, by measuring them against their scale bars.
 import test_tabs { BrowserTab, css, open_tab, wait }
 import ../steps {
-  act_on_leg, dropped_zero_legs, enter_declination, gap, headline, import_legs, open_example, pick_best_fit,
+  act_on_leg, dropped_zero_legs, enter_declination, gap, headline, import_legs, open_example,
+  pick_best_fit,
 }
 
 with test_tabs
