@@ -1,4 +1,5 @@
 // The figures here were worked out by a separate program.
+import csv
 import test_tabs { BrowserTab, becomes_true, css, open_tab, role }
 import ./steps {
   act_on_leg, detail, enter_declination, gap, headline, import_legs, mark_suspect, open_example,
@@ -136,6 +137,20 @@ test "the longest loop has its readings to resurvey, whether or not they're mark
     "Bearing of S249 → S250: now 179.28, best fit 359.3, 0.00 m left",
   ]
   expect tab.count(css(".resurvey .marked")) == 1
+}
+
+test "the longest loop is turned, both while it's accused and once it closes" {
+  set_time_limit(120s)
+  tab = open_tab("/")
+  import_ring(tab, 500)
+  enter_declination(tab, "90")
+  expect tab.texts(css("#plan figcaption strong")) == ["12.00 m off, toward 269°"]
+
+  // Half way round, the ring is 6 / tan(0.36°) to the compass's east, and 6 to its north.
+  tab.type("Bearing, leg 500", "359.28")
+  tab.click("Download CSV")
+  lines = csv.rows(tab.downloads()[0].text(), ',').map(cells => cells.join(","))
+  expect lines.size == 501 and lines[251] == "S250,6.00,-954.92,0.00,0.00"
 }
 
 // The simulated browser takes half a minute to open one of 500 menus. It has no layout, so asking
