@@ -39,17 +39,20 @@ To run it you need Stet, and Node 22.15 or later.
 | **Every mistake is tried on every unmarked reading.** | If a loop is accused, then of the guesses about every reading that isn't marked, its suspects are exactly those that close the loop or narrow its gap. If one of them is all that keeps a loop from closing, it's listed as closing it. Each guess is a valid reading with a new value. | That the guesses are just the reversed bearings, wrong signs and swaps, with each length filled out to the loop's decimals. They're compared with plain arithmetic for every bearing, every slope and every length to 200, at up to two decimals, and for samples of the rest. Also the count of those tried. |
 | **Each correction changes exactly one reading.** | Accepting a suspect changes the text of its one reading, and of no other reading or station, and what was typed is kept beside it. If that reading has changed or been marked since, nothing changes. | That each Accept button applies the suspect that it's beside, even if the list changes while it's pressed. |
 | **Each shows the gap that would remain.** | Any suspect can be accepted. The loop is then still judged, has just the gap that was worked out for the suspect, and closes exactly if the suspect said that it would. | That the list and the drawings show that gap. |
-| **Typed readings stay untouched until a correction is accepted.** | Typing changes only its own field, and marking changes no text. Adding or inserting a leg puts in one with no readings, unless there are 500 already. Removing one takes out just that, and the title, unit and errors change no row. The compiler checks that the notebook is saved only by those edits, Accept, Undo, Redo and opening another loop. It also checks that only the Accept button's function can apply a correction, only a field can type, only a leg's menu or a suspect's button can mark, only a leg's menu can remove a leg, only New loop, an example or Import can open a loop, and only their own buttons and keys can undo and redo. | That each control passes on the right leg and text, and that survey.stet makes and saves the edit that it's asked for. Undo and Redo, keeping the browser's own undo out of the fields, importing, reloading, a second tab, and asking before a loop is replaced. |
+| **Typed readings stay untouched until a correction is accepted.** | Typing changes only its own field, and marking changes no text. Adding or inserting a leg puts in one with no readings, unless there are 500 already. Removing one takes out just that, and the title, unit, errors and declination change no row. The compiler checks that the notebook is saved only by those edits, Accept, Undo, Redo and opening another loop. It also checks that only the Accept button's function can apply a correction, only a field can type, only a leg's menu or a suspect's button can mark, only a leg's menu can remove a leg, only New loop, an example or Import can open a loop, and only their own buttons and keys can undo and redo. | That each control passes on the right leg and text, and that survey.stet makes and saves the edit that it's asked for. Undo and Redo, keeping the browser's own undo out of the fields, importing, reloading, a second tab, and asking before a loop is replaced. |
 | **A marked reading is never suspected, and a mark changes nothing else.** | No suspect is in a marked reading. Marking or unmarking leaves every other reading's suspects, the gap, whether the loop closes, and which readings are listed to resurvey. | The count of those tried, the adjusted stations and the downloads. |
 | **A mark stays with its reading.** | Marking changes just the marks that it's asked to, and never marks a blank. Typing clears its own reading's mark exactly if the text changes. No other edit, and no Accept, changes a mark on a leg that's still there. | That each control marks the right reading, and that the table shows it. Saving marks, Undo and Redo, asking before they're replaced, and that another loop starts with none. |
 | **The readings to resurvey are those whose best fit closes the loop.** | An accused loop lists exactly the readings whose worked-out value would close it, each once, with the smallest shown gap first, and ties by leg and then length, bearing, slope. Any other loop lists none. | That the value is the best fit, within its limits and with its decimals. It's compared with a plain search, for generated legs and on loops of up to 500. In simulated 15-leg loops, at least 99% of the misreadings that show are listed. Also the list, the headline, what's drawn and the download. |
 | **A best fit closes the loop, but only if it's typed.** | Any listed best fit, typed in alone, closes the loop with just the gap that was worked out for it. The compiler checks that only the controls above change a reading, and the list of best fits isn't one of them. | That the list and its download show that value and that gap. |
 | **A loop within the expected error is never accused.** | A gap within three standard deviations, both from above and from the side, has no suspects. A loop is accused exactly when one of its two gaps is more than its allowance, to the hundredth. | That the gap is the true one, which is compared with unrounded sums. Working out the standard deviations, which is compared with a simulated tape, compass and clino. |
 | **Choosing a unit converts just a starting point's errors.** | Tape and Station each take a starting point's number in the new unit if they had its number in the old one, and otherwise stay. No angle or reading changes. | The starting points' own numbers, in meters and in feet. |
+| **The declination turns the whole loop about its first station, and changes no distance or height.** | Every leg's bearing is turned by the declination, and nothing else in it changes. The first station stays put and none is raised or lowered, as measured or as adjusted. Each station's listed move stays the same. Entering a declination changes no reading or error, and those are all that the verdict, the gap's size and the two lists are worked out from. | That turning every leg turns the loop as one, and so keeps the level distances between its stations. That's compared with a plain rotation, to about a millionth a leg, for up to 500 legs. Also the drawings, Facing, the gap's direction, the table, its download and the words "True north". |
+| **With a declination of 0, nothing changes.** | The legs, the stations' places and the adjusted stations are exactly those of the bearings as they were read. | What the page shows and downloads, by the tests that it had before there was a declination. |
+| **The declination is what was last entered.** | An entry is taken exactly if it's blank, which is 0, or a number from -180 to 180. No other edit changes it, and a new loop keeps it. The compiler checks that only its field can enter one. | The field and its refusal, saving, Undo and Redo, that Import keeps it, and that an example asks first. |
 | **Import never takes a column in another unit than the one in its heading's brackets.** | Nothing. | All of it, with right and wrong units in each reading's heading, and jumbled brackets. Also that a download is read back only in its own unit. |
 | **A saved loop opens as it was.** | Nothing, though the compiler refuses a change to the notebook's type that would lose what's saved. | That a loop from an earlier version opens unchanged, and that the page says when one can't be read. |
 | **The best suspect is first.** | Those that close the loop come first, and then those that leave less. | That the best is usually the real mistake. In simulated surveys of up to 20 legs, at least 85% of the planted mistakes that show come first. |
-| **A spread loop closes.** | It ends exactly at its first station, which stays put. Each other station moves by its share, by length, of the gap that was judged, to within a millionth. The moves that are worked out for the drawings are all enlarged by one factor. | The table, the file, the drawings and their key. |
+| **A spread loop closes.** | It ends exactly at its first station, which stays put. Each other station moves by its share, by length, of the gap, to within a millionth. That's the gap that was judged, or with a declination, the gap of the turned legs. The moves that are worked out for the drawings are all enlarged by one factor. | The table, the file, the drawings and their key. |
 
 The proofs are about calls that return, so they don't rule out a panic. They take five things as they
 find them: how a number is read from its text, which names are the same station, and three that are
@@ -98,13 +101,15 @@ The brief leaves these open, and this is how they're settled.
 - **The declination** is from -180 to 180 degrees, with east as plus, and is written as a reading is.
   Blank means 0. It counts once Enter is pressed or its field is left, and any other entry is refused.
   It's saved with the loop, and each change is a step for Undo. A loop that was saved without one has 0.
+  A refusal is shown until a good entry is made, or the declination changes in another way.
 - **Places and directions are to true north.** They're worked out from true bearings, each of which is a
   leg's bearing plus the declination, brought round into 0 to 360. That covers both drawings, Facing,
   the gap's direction, and the adjusted stations and their download. While the declination isn't 0,
   each drawing and the table of stations say so. The download doesn't, since its headings stay the same.
 - **The declination changes no distance or height.** So the verdict, the size of each gap, how far a
   station moves and how much that's enlarged are worked out from the bearings as they were read.
-  Turning them first could tip a figure that's on the edge of being rounded up, and even the verdict.
+  That's the same sum, but turning them first could tip a figure that's on the edge of being rounded
+  up, and even the verdict.
 - **Readings stay as the compass gave them,** in the table, the suspects, the best fits and the
   downloads of readings, since those are compared with the notes or with the compass.
 - **A gap is spread** by Bowditch's rule, in proportion to the legs' lengths.
@@ -144,7 +149,8 @@ The brief leaves these open, and this is how they're settled.
 ## The code
 
 Everything is in site/src. rules/ has the survey's rules and their claims, and diagnosis.stet there is
-the place to start. Beside it, promises.stet has the claims that compare two verdicts. drawing/ lays
+the place to start. Beside it, promises.stet has the claims that compare two verdicts, and
+declination.stet turns legs to true north for whatever shows a place or a direction. drawing/ lays
 out the pictures, survey.stet and preview.stet hold the state, and views/ draws it. The claims about
 which controls may change the notebook are in app.stet.
 
