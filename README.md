@@ -33,35 +33,45 @@ To run it you need Stet, and Node 22.15 or later.
 
 ## The rules that it keeps
 
+A loop **closes** if its gap is within the expected error, and is **accused** if it isn't. A **suspect**
+is a correction that would close an accused loop or narrow its gap. A **mark** says that a reading
+matches the notes. A **best fit** is the value of one reading that would leave the smallest gap.
+"What was decided", below, has the details.
+
+These limits apply to every proof in the table:
+
+- **What the page shows and downloads is only tested.** So is that each control acts on the right leg
+  and reading, and so are saving, Undo and Redo, a second tab, and asking before a loop is replaced.
+- **The trigonometry is only tested:** where a leg ends, how much error to expect of it, and each
+  reading's best fit. So are reading a number from its text, and telling which names are the same
+  station. The proofs take those answers as right.
+- **The proofs don't rule out a crash.** They're about the answer, when there is one.
+
 | Rule | Proved | Only tested |
 |-|-|-|
-| **Every loop is judged, and nothing else is.** | Rows get a verdict exactly when they're a loop, as that's defined below: joined up, with good readings, and ending at the first station. Each leg has the three numbers in its row, and counts as backward exactly when it runs against the loop. | What's said about rows that aren't a loop, and how much of them is drawn. |
-| **Every mistake is tried on every unmarked reading.** | If a loop is accused, then of the guesses about every reading that isn't marked, its suspects are exactly those that close the loop or narrow its gap. If one of them is all that keeps a loop from closing, it's listed as closing it. Each guess is a valid reading with a new value. | That the guesses are just the reversed bearings, wrong signs and swaps, with each length filled out to the loop's decimals. They're compared with plain arithmetic for every bearing, every slope and every length to 200, at up to two decimals, and for samples of the rest. Also the count of those tried. |
-| **Each correction changes exactly one reading.** | Accepting a suspect changes the text of its one reading, and of no other reading or station, and what was typed is kept beside it. If that reading has changed or been marked since, nothing changes. | That each Accept button applies the suspect that it's beside, even if the list changes while it's pressed. |
-| **Each shows the gap that would remain.** | Any suspect can be accepted. The loop is then still judged, has just the gap that was worked out for the suspect, and closes exactly if the suspect said that it would. | That the list and the drawings show that gap. |
-| **Typed readings stay untouched until a correction is accepted.** | Typing changes only its own field, and marking changes no text. Adding or inserting a leg puts in one with no readings, unless there are 500 already. Removing one takes out just that, and the title, unit, errors and declination change no row. The compiler checks that the notebook is saved only by those edits, Accept, Undo, Redo and opening another loop. It also checks that only the Accept button's function can apply a correction, only a field can type, only a leg's menu or a suspect's button can mark, only a leg's menu can remove a leg, only New loop, an example or Import can open a loop, and only their own buttons and keys can undo and redo. | That each control passes on the right leg and text, and that survey.stet makes and saves the edit that it's asked for. Undo and Redo, keeping the browser's own undo out of the fields, importing, reloading, a second tab, and asking before a loop is replaced. |
-| **A marked reading is never suspected, and a mark changes nothing else.** | No suspect is in a marked reading. Marking or unmarking leaves every other reading's suspects, the gap, whether the loop closes, and which readings are listed to resurvey. | The count of those tried, the adjusted stations and the downloads. |
-| **A mark stays with its reading.** | Marking changes just the marks that it's asked to, and never marks a blank. Typing clears its own reading's mark exactly if the text changes. No other edit, and no Accept, changes a mark on a leg that's still there. | That each control marks the right reading, and that the table shows it. Saving marks, Undo and Redo, asking before they're replaced, and that another loop starts with none. |
-| **The readings to resurvey are those whose best fit closes the loop.** | An accused loop lists exactly the readings whose worked-out value would close it, each once, with the smallest shown gap first, and ties by leg and then length, bearing, slope. Any other loop lists none. | That the value is the best fit, within its limits and with its decimals. It's compared with a plain search, for generated legs and on loops of up to 500. In simulated 15-leg loops, at least 99% of the misreadings that show are listed. Also the list, the headline, what's drawn and the download. |
-| **A best fit closes the loop, but only if it's typed.** | Any listed best fit, typed in alone, closes the loop with just the gap that was worked out for it. The compiler checks that only the controls above change a reading, and the list of best fits isn't one of them. | That the list and its download show that value and that gap. |
-| **A loop within the expected error is never accused.** | A gap within three standard deviations, both from above and from the side, has no suspects. A loop is accused exactly when one of its two gaps is more than its allowance, to the hundredth. | That the gap is the true one, which is compared with unrounded sums. Working out the standard deviations, which is compared with a simulated tape, compass and clino. |
-| **Choosing a unit converts just a starting point's errors.** | Tape and Station each take a starting point's number in the new unit if they had its number in the old one, and otherwise stay. No angle or reading changes. | The starting points' own numbers, in meters and in feet. |
-| **The declination turns the whole loop about its first station, and changes no distance or height.** | Every leg's bearing is turned by the declination, and nothing else in it changes. The first station stays put and none is raised or lowered, as measured or as adjusted. Each station's listed move stays the same. Entering a declination changes no reading or error, and those are all that the verdict, the gap's size and the two lists are worked out from. | That turning every leg turns the loop as one, and so keeps the level distances between its stations. That's compared with a plain rotation, to about a millionth a leg, for up to 500 legs. Also the drawings, Facing, the gap's direction, the table, its download and the words "True north". |
-| **With a declination of 0, nothing changes.** | The legs, the stations' places and the adjusted stations are exactly those of the bearings as they were read. | What the page shows and downloads, by the tests that it had before there was a declination. |
-| **The declination is what was last entered.** | An entry is taken exactly if it's blank, which is 0, or a number from -180 to 180. No other edit changes it, and a new loop keeps it. The compiler checks that only its field can enter one. | The field and its refusal, saving, Undo and Redo, that Import keeps it, and that an example asks first. |
-| **Import never takes a column in another unit than the one in its heading's brackets.** | Nothing. | All of it, with right and wrong units in each reading's heading, and jumbled brackets. Also that a download is read back only in its own unit. |
-| **A saved loop opens as it was.** | Nothing, though the compiler refuses a change to the notebook's type that would lose what's saved. | That a loop from an earlier version opens unchanged, and that the page says when one can't be read. |
-| **The best suspect is first.** | Those that close the loop come first, and then those that leave less. | That the best is usually the real mistake. In simulated surveys of up to 20 legs, at least 85% of the planted mistakes that show come first. |
-| **A spread loop closes.** | It ends exactly at its first station, which stays put. Each other station moves by its share, by length, of the gap, to within a millionth. That's the gap that was judged, or with a declination, the gap of the turned legs. The moves that are worked out for the drawings are all enlarged by one factor. | The table, the file, the drawings and their key. |
+| **Every loop is judged, and nothing else is.** | The legs get a verdict exactly when they're a loop: 3 to 500 of them, with valid readings, joined end to end, and back at the first station without visiting another twice. Each is judged by the numbers typed for it, in the direction that it was measured. | What's said about legs that aren't a loop yet. |
+| **Every mistake is tried on every unmarked reading.** | Of the corrections that the page thinks of for each unmarked reading, an accused loop lists exactly those that close it or narrow its gap. Each is a valid reading with a new value. | That it thinks of every reversed bearing, wrong sign and swap of digits, and of nothing else. That's compared with plain arithmetic for every angle and every length to 200, at up to two decimals, and for samples of the rest. Also the count of those tried. |
+| **Each correction changes exactly one reading.** | Accepting a suspect changes its one reading, and no other reading or station. What was typed is kept beside it. If that reading has since been changed or marked, nothing changes. | That Accept applies the suspect beside it, even if the list changes while it's pressed. |
+| **Each shows the gap that would remain.** | Any suspect can be accepted. The loop then has just the gap that was worked out for that suspect, and closes exactly if the suspect said that it would. | |
+| **Typed readings stay untouched until a correction is accepted.** | Typing changes only its own field. Adding or inserting a leg puts in a blank one, up to 500, and removing one takes out just that. Marks, the title, the unit, the errors and the declination change no reading. Only the controls meant for it can ask to type, accept, mark, remove a leg, open another loop, undo or redo. | That the edit that's asked for is the one that's made and saved, and that the browser's own undo is kept out of the fields. |
+| **A marked reading is never suspected, and a mark changes nothing else.** | No suspect is in a marked reading. Marking or unmarking one doesn't change the other readings' suspects, the gap, whether the loop closes, or the readings to resurvey. | That it doesn't change the adjusted stations. |
+| **A mark stays with its reading.** | Marking changes just the marks asked for, and never marks a blank. Typing clears a reading's mark exactly if its text changes. Accept and the other edits leave the marks on every leg that's still there. | That another loop starts with no marks. |
+| **The readings to resurvey are those whose best fit closes the loop.** | An accused loop lists exactly those readings, each once, with the smallest gap first. Any other loop lists none. | That the value given really is the best fit, which is compared with a plain search. In simulated 15-leg loops, at least 99% of the misreadings that get a loop accused are listed. |
+| **A best fit closes the loop, but only if it's typed.** | Any listed best fit, typed in alone, closes the loop with just the gap that was worked out for it. The list itself can't change a reading. | |
+| **A loop within the expected error is never accused.** | A gap within three standard deviations, both from above and from the side, has no suspects. A loop is accused exactly when one of those two gaps, to the nearest hundredth, is more than its allowance, which is rounded up to a hundredth. | That the gap and the standard deviations are right. They're compared with unrounded sums, and with a simulated tape, compass and clino. |
+| **Choosing a unit converts just a starting point's errors.** | If the Tape or Station error is that of Laser, Careful or Rough, it becomes that one's number in the new unit. Otherwise it stays. No angle or reading changes. | The starting points' own numbers, in meters and in feet. |
+| **The declination turns the whole loop about its first station, and changes no distance or height.** | A leg's true bearing is its bearing plus the declination, and its length and slope stay. The first station stays put. No station's height changes, as measured or as adjusted, and nor does its Moved. | **That the other stations end up in the right places,** in the drawings and under East and North, and so keep their level distances. That's compared with a plain rotation, for up to 500 legs. Also that the verdict, the gap's size, the suspects and the readings to resurvey stay the same. |
+| **With a declination of 0, nothing changes.** | The legs, the stations' places and the adjusted stations are exactly those of the bearings as they were read. | |
+| **The declination is what was last entered.** | An entry is valid exactly if it's a number from -180 to 180, or blank for 0. Only its own field can enter one. Other edits to the loop leave it alone, and New loop keeps it. | That a refused entry changes nothing, that Import keeps it, and that an example asks before it sets it to 0. |
+| **Import never takes a column in another unit than the one in its heading's brackets.** | Nothing. | All of it, and that a download is read back only in its own unit. REVIEWS.md has a case that breaks this rule: semicolons, with a blank first heading. |
+| **A saved loop opens as it was.** | Nothing, though the compiler refuses a new version whose format would lose what's saved. | That a loop from an earlier version opens unchanged, and that the page says when one can't be read. |
+| **The best suspect is first.** | Those that close the loop come first, and then those that leave a smaller gap. | That the best is usually the real mistake. In simulated surveys of up to 20 legs, at least 85% of the planted mistakes that get a loop accused come first. |
+| **A spread loop closes.** | It ends exactly at its first station, which stays put. Each other station moves by its share of the gap, by length, to within a millionth. The moves are all enlarged by one factor for the drawings. | With a declination, that East and North are those of the spread loop, as above. |
 
-The proofs are about calls that return, so they don't rule out a panic. They take five things as they
-find them: how a number is read from its text, which names are the same station, and three that are
-trigonometry: each leg's offset, its variance and each reading's best fit. Those are only tested.
-
-No claim says what a view draws. Page tests read back the figures, lists and drawings, and compare
-them with answers that were worked out separately. They don't look at colors. On loops of up to 500
-legs, the whole list of suspects is also compared with a plain search that does its own
-arithmetic, and each kind of mistake is planted and found.
+Page tests read back the figures, lists and drawings, and compare them with answers that were worked
+out separately. They don't look at colors. On loops of up to 500 legs, the whole list of suspects is
+also compared with a plain search that does its own arithmetic, and each kind of mistake is planted
+and found.
 
 ## What was decided
 
@@ -79,6 +89,7 @@ The brief leaves these open, and this is how they're settled.
   decimals as the loop's length that has most. Beside 7.67, then, 2.9 may be a slip for 2.09, and 14
   for 10.40. The suggestion is written with that many, after a comma if its own reading has one.
   A zero in front isn't put back, so if 10.58 was miscopied as 01.58 and shown as 1.58, it isn't found.
+  Nor is an angle's last zero, so 040.5 miscopied as 045.0 and shown as 45 isn't found either.
 - **A suspect** is a correction that closes the loop or narrows its gap. If several close it, the page
   says so. If none does, the headline is about the readings to resurvey, and if there are none of
   those either, it says that no single slip explains the gap.
