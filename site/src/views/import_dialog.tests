@@ -1,5 +1,5 @@
 import test_tabs { BrowserTab, css, open_tab, role }
-import ../steps { dropped_zero_legs, entries, gap, headline, import_legs }
+import ../steps { detail, dropped_zero_legs, entries, gap, headline, import_legs, square }
 
 with test_tabs
 
@@ -129,4 +129,42 @@ test "the readings' download names their unit, and imports to the same readings"
   tab.type("Length, leg 1", "3")
   import_legs(tab, [file.text()])
   expect entries(tab, 4) == imported and tab.count(css(".entry")) == 20
+}
+
+fn square_with(separator: Str) -> List<Text> { square.map(leg => leg.replace(" ", separator)) }
+
+test "with semicolons, headings that begin with a blank are refused, and the loop and the text stay" {
+  set_time_limit(120s)
+  tab = open_tab("/")
+  (headings, line) = each(
+    (";;Length (ft);Bearing;Slope", 1),
+    (";;Bearing;Length;Slope", 1),
+    ("From;To;Length;Bearing;Slope\n;;(ft);(deg);(deg)", 2),
+  )
+  lines = [Text(headings)] + square_with(";")
+  import_legs(tab, lines)
+  expect refusal(tab)
+    == "Line {line} looks like headings, but not from, to, length, bearing and slope in that order."
+  expect tab.value("Legs") == lines.join("\n")
+  tab.click("Cancel")
+  expect gap(tab) == "5.22 m" and tab.is_disabled("Undo")
+}
+
+test "with semicolons, an unfinished leg is kept and pointed out" {
+  tab = open_tab("/")
+  import_legs(tab, ["A;B;10;000;0", ";C;;090;0", "C;D;10;180;0", "D;A;10;270;0"])
+  expect tab.count(css(".entry")) == 20 and detail(tab) == "Leg 2 needs a station at each end."
+}
+
+test "comments and blank rows aren't legs" {
+  set_time_limit(120s)
+  tab = open_tab("/")
+  lines = each(
+    [Text("; by the pool")] + square_with(";") + [";;;;"],
+    square_with(",") + [",,,,"],
+    [Text("; wet; cold; tight; muddy")] + square,
+  )
+  import_legs(tab, lines)
+  expect tab.count(css(".entry")) == 20
+  expect headline(tab) == "The loop closes" and gap(tab) == "0.00 m"
 }
