@@ -229,3 +229,85 @@ test "an earlier download, which names no unit, is read in either" (unit: Unit) 
   expect read_rows("\u{feff}from,to,length,bearing,slope\r\nA,B,2.9,072,-10\r\n", unit)
     == [Row("A", "B", "2.9", "072", "-10")]
 }
+
+const sheet_names: List<Text> = [
+  "",
+  "A",
+  " ",
+  "1.1",
+  "Big Room",
+  "From",
+  "To",
+  "Top of the first pitch",
+  "Top of 2 big pitches",
+  "a,b,1,2,3",
+]
+
+const sheet_readings: List<Text> = [
+  "", "10", " ", "12,3", "-05", "down", "10 m", "(ft)", "Length", "Length (ft)", "Bearing", "Slope",
+]
+
+const sheet_headings: List<Text> = ["From", "To", "Length (m)", "Bearing", "Slope"]
+
+// A Bool in `filled` says whether to leave that cell of the headings in.
+type SheetLine = blank | headings(filled: [Bool; 5]) | cells(names: [u8; 2], readings: [u8; 3])
+
+fn cells_of(line: SheetLine) -> List<Text> {
+  match line {
+    :blank => List.filled(5, Text(""))
+    :headings(filled) => List.filled_by(5, i => if filled[i] { sheet_headings[i] } else { "" })
+    :cells(names, readings) => names.map(pick => sheet_names[Int(pick) % sheet_names.size])
+      + readings.map(pick => sheet_readings[Int(pick) % sheet_readings.size])
+  }
+}
+
+// As a spreadsheet would save it, with quotes only where they're needed.
+fn sheet_of(lines: [SheetLine], separator: Str) -> Text {
+  lines
+    .map(line => {
+      cells_of(line)
+        .map(cell => if cell.contains(separator) { "\"{cell}\"" } else { cell })
+        .join(separator)
+    })
+    .join("\n")
+}
+
+test "a sheet gets the same legs or the same refusal, whatever separates its columns" (
+  lines: List<SheetLine>,
+  unit: Unit,
+) {
+  // Most long sheets are refused, so each of its beginnings is tried too.
+  for size in 0..=min(lines.size, 8) {
+    with_commas = sheet_of(lines[..size], ",")
+    for separator in [";", "\t"] {
+      text = sheet_of(lines[..size], separator)
+      expect refusal_of(text, unit) == refusal_of(with_commas, unit)
+      if refusal_of(text, unit) is none {
+        expect read_rows(text, unit) == read_rows(with_commas, unit)
+      }
+    }
+  }
+}
+
+test "after a sheet's first leg, no line is lost or changed unless it's blank" (
+  lines: List<SheetLine>,
+) {
+  separator = each(";", ",", "\t")
+  kept = lines.filter(line => not cells_of(line).has("Length (ft)"))
+  text = "{["A", "B", "1", "2", "3"].join(separator)}\n{sheet_of(kept, separator)}"
+  expected = kept
+    .map(line => cells_of(line).map(cell => Text(cell.trim())))
+    .filter(cells => cells.join("") != "")
+    .map(cells => Row(cells[0], cells[1], cells[2], cells[3], cells[4]))
+  expect read_rows(text, :meters) == [Row("A", "B", "1", "2", "3")] + expected
+}
+
+test "unless semicolons separate the legs' columns, a line that begins with one changes nothing" (
+  line: SheetLine,
+) {
+  comment = [Text("")] + cells_of(line)[1..]
+  above = each("", "from;to;tape;compass;clino\n", ";;;;\n")
+  leg = each("A B 1 2 3", "A B 1 2 3 ;4;5;6;7", "A\tB\t1\t2\t3", "A,B,1,2,3")
+  text = "{comment.join(";")}\n{above}{leg}\n{comment.join(";")}"
+  expect read_rows(text, :meters) == [Row("A", "B", "1", "2", "3")]
+}
