@@ -63,7 +63,8 @@ These limits apply to every proof in the table:
 | **The declination turns the whole loop about its first station, and changes no distance or height.** | A leg's true bearing is its bearing plus the declination, and its length and slope stay. The first station stays put. No station's height changes, as measured or as adjusted, and nor does its Moved. | **That the other stations end up in the right places,** in the drawings and under East and North, and so keep their level distances. That's compared with a plain rotation, for up to 500 legs. Also that the verdict, the gap's size, the suspects and the readings to resurvey stay the same. |
 | **With a declination of 0, nothing changes.** | The legs, the stations' places and the adjusted stations are exactly those of the bearings as they were read. | |
 | **The declination is what was last entered.** | An entry is valid exactly if it's a number from -180 to 180, or blank for 0. Only its own field can enter one. Other edits to the loop leave it alone, and New loop keeps it. | That a refused entry changes nothing, that Import keeps it, and that an example asks before it sets it to 0. |
-| **Import never takes a column in another unit than the one in its heading's brackets.** | Nothing. | All of it, and that a download is read back only in its own unit. REVIEWS.md has a case that breaks this rule: semicolons, with a blank first heading. |
+| **Import never takes a column in another unit than the one in its heading's brackets.** | Nothing. | All of it, and that a download is read back only in its own unit. |
+| **A sheet is read alike with commas, tabs or semicolons.** | Nothing. | All of it, on generated sheets with headings, blank cells and blank rows. |
 | **A saved loop opens as it was.** | Nothing, though the compiler refuses a new version whose format would lose what's saved. | That a loop from an earlier version opens unchanged, and that the page says when one can't be read. |
 | **The best suspect is first.** | Those that close the loop come first, and then those that leave a smaller gap. | That the best is usually the real mistake. In simulated surveys of up to 20 legs, at least 85% of the planted mistakes that get a loop accused come first. |
 | **A spread loop closes.** | It ends exactly at its first station, which stays put. Each other station moves by its share of the gap, by length, to within a millionth. The moves are all enlarged by one factor for the drawings. | With a declination, that East and North are those of the spread loop, as above. |
@@ -136,6 +137,13 @@ The brief leaves these open, and this is how they're settled.
 - **Import** takes five columns: from, to, length, bearing and slope. It skips Survex's comments. It
   refuses its `*` commands, and headings that it doesn't know or that are in another order, since
   ignoring those could change what the numbers mean. Its text is kept until it's used, or a reload.
+- **A sheet of five columns** gets the same legs, or the same refusal, whether commas, tabs or
+  semicolons separate them. A row of five blank cells is skipped. Where semicolons separate the legs'
+  columns, a line of five cells is a row even if it begins with a semicolon. Any other line that begins
+  with one is a comment.
+- **A line that could be either a row or a leg with a comment,** since it has four semicolons, is read
+  as the other legs are. If they're all like that, they're rows, unless one has three numbers as its
+  readings, or a space, just before its first semicolon.
 - **A heading's unit** is whatever a reading's heading has in round or square brackets, in any capitals.
   A length's has to be the page's unit (m, meters or metres, or else ft or feet), and an angle's has to
   be °, deg or degrees. Import refuses anything else, or a bracket that's left open, and converts

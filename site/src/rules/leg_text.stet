@@ -19,18 +19,26 @@ pub type Unreadable =
 // written, and a bad one is left for the notebook to point out. Lengths will be read in `unit`.
 pub fn read_rows(text: Str, unit: Unit) -> List<Row> {
   var rows = List<Row>()
-  for index, line in text.replace("\r\n", "\n").replace("\r", "\n").lines() {
-    trimmed = unicode.trim(line)
-    if trimmed.is_empty() or is_a_comment(trimmed) { continue }
-    if is_a_command(trimmed) { fail Unreadable.survex_command(index + 1) }
-    cells = five_cells(line) else fail Unreadable.not_five_columns(index + 1)
-    are_headings = rows.is_empty() and cells[2..].all(cell => is_a_word(cell))
+  plain = text.replace("\r\n", "\n").replace("\r", "\n")
+  lines = plain.lines()
+  has_semicolons = has_semicolon_columns(lines)
+  for index, line in lines {
+    cells = if has_semicolons and cells_between(line, ';') is some(between) {
+      between
+    } else {
+      if unicode.trim(line).is_empty() or is_a_comment(line) { continue }
+      if is_a_command(line) { fail Unreadable.survex_command(index + 1) }
+      five_cells(line) else fail Unreadable.not_five_columns(index + 1)
+    }
+
+    if are_blank(cells) { continue }
+    are_headings = rows.is_empty() and are_words(cells)
     if are_headings and not are_usual_headings(cells) {
       fail Unreadable.strange_headings(index + 1)
     }
 
     // Headings that have a blank or come further down are kept as a bad leg, but their units count.
-    if cells[2..].all(cell => parse_thousandths(cell) is none) {
+    if numbers_in(cells) == 0 {
       for heading in cells[2..] { check_unit(heading, index + 1, unit) }
     }
 
@@ -43,14 +51,41 @@ pub fn read_rows(text: Str, unit: Unit) -> List<Row> {
   rows
 }
 
-// Where semicolons separate the columns, a leg with no first station begins with one too.
-fn is_a_comment(line: Str) -> Bool {
-  line.starts_with(";") and not (cells_between(line, ';') is some(cells) and has_a_length(cells))
+// A semicolon also begins a Survex comment, so a line with four of them may be read in two ways.
+// The legs settle it. Semicolons separate the columns if a leg can only be read so, or if no leg
+// is plainly written in another way.
+fn has_semicolon_columns(lines: [Str]) -> Bool {
+  var has_other_legs = false
+  for line in lines {
+    if is_a_comment(line) or is_a_command(line) { continue }
+    cells = five_cells(line) else continue
+    if are_blank(cells) or are_words(cells) { continue }
+    between = cells_between(line, ';')
+    if between == cells { return true }
+    if between is none or numbers_in(cells) == 3 or ends_in_a_space(line.cut(';').0) {
+      has_other_legs = true
+    }
+  }
+
+  not has_other_legs
 }
+
+fn is_a_comment(line: Str) -> Bool { unicode.trim(line).starts_with(";") }
 
 // A download has commas, and there a station's name may begin with a star.
 fn is_a_command(line: Str) -> Bool {
-  line.starts_with("*") and cells_between(line.cut(';').0, ',') is none
+  unicode.trim(line).starts_with("*") and cells_between(line.cut(';').0, ',') is none
+}
+
+fn ends_in_a_space(text: Str) -> Bool { text.ends_with(" ") or text.ends_with("\t") }
+
+fn are_blank(cells: [Text]) -> Bool { cells.all(cell => cell.is_empty()) }
+
+// These two look only at the readings' columns.
+fn are_words(cells: [Text]) -> Bool { cells[2..].all(cell => is_a_word(cell)) }
+
+fn numbers_in(cells: [Text]) -> Int {
+  cells[2..].count(cell => parse_thousandths(cell) is not none)
 }
 
 fn has_a_length(cells: [Text]) -> Bool { parse_thousandths(cells[2]) is not none }

@@ -91,7 +91,8 @@ test "whatever is typed in a row is read back from a download" (cells: [List<Pie
   [from, to, length, bearing, slope] =
     cells.map(pieces => Text(comment_of(pieces)[1..].trim())) else panic("there are five")
   rows = [Row("A", "B", "1", "2", "3"), Row(from, to, length, bearing, slope)]
-  expect read_rows(write_rows(rows, :meters), :meters) == rows
+  is_blank = [from, to, length, bearing, slope].all(cell => cell.is_empty())
+  expect read_rows(write_rows(rows, :meters), :meters) == rows[..if is_blank { 1 } else { 2 }]
 }
 
 test "a Survex command isn't a leg, even if it has five words" {
@@ -240,7 +241,7 @@ const sheet_names: List<Text> = [
   "To",
   "Top of the first pitch",
   "Top of 2 big pitches",
-  "a,b,1,2,3",
+  "a,b,1,d,e",
 ]
 
 const sheet_readings: List<Text> = [
@@ -310,4 +311,13 @@ test "unless semicolons separate the legs' columns, a line that begins with one 
   leg = each("A B 1 2 3", "A B 1 2 3 ;4;5;6;7", "A\tB\t1\t2\t3", "A,B,1,2,3")
   text = "{comment.join(";")}\n{above}{leg}\n{comment.join(";")}"
   expect read_rows(text, :meters) == [Row("A", "B", "1", "2", "3")]
+}
+
+test "a line of five words and four semicolons is read as the other legs are, or else by its look" {
+  line = "Top of 2 big pitches;B;;;"
+  expect read_rows(";C;;;\n{line}", :meters)[1].to == "B"
+  expect read_rows("{line}\nB C 1 2 3", :meters)[0].to == "of"
+  expect read_rows("Pit 1 2 3 4;B;;;\nB;C;;;", :meters)[0].to == "B"
+  with_comment = each("A B 1 2 3;wet;5;6;7", "A B 1 - up ;4;5;6;7", "A,B,1,2,3;;;;")
+  expect read_rows(with_comment, :meters)[0].to == "B"
 }
