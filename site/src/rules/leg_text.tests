@@ -321,3 +321,13 @@ test "a line of five words and four semicolons is read as the other legs are, or
   with_comment = each("A B 1 2 3;wet;5;6;7", "A B 1 - up ;4;5;6;7", "A,B,1,2,3;;;;")
   expect read_rows(with_comment, :meters)[0].to == "B"
 }
+
+test "a name may begin with a star, and a cell may have an inch mark, with any separator" {
+  cells = each(
+    ["*A", "B", "10", "000", "0"],
+    ["", "*B", "10", "", ""],
+    ["6\" pipe", "B", "9'6\"", "", ""],
+  )
+  expect read_rows(cells.join(each(",", ";", "\t")), :meters)
+    == [Row(cells[0], cells[1], cells[2], cells[3], cells[4])]
+}
