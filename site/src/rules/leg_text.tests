@@ -242,10 +242,16 @@ const sheet_names: List<Text> = [
   "Top of the first pitch",
   "Top of 2 big pitches",
   "a,b,1,d,e",
+  "*A",
+  "*",
+  "*Big Room",
+  "6\"",
+  "6\" pipe",
 ]
 
 const sheet_readings: List<Text> = [
   "", "10", " ", "12,3", "-05", "down", "10 m", "(ft)", "Length", "Length (ft)", "Bearing", "Slope",
+  "9'6\"",
 ]
 
 const sheet_headings: List<Text> = ["From", "To", "Length (m)", "Bearing", "Slope"]
