@@ -140,7 +140,8 @@ The brief leaves these open, and this is how they're settled.
 - **A sheet of five columns** gets the same legs, or the same refusal, whether commas, tabs or
   semicolons separate them. A row of five blank cells is skipped. Where semicolons separate the legs'
   columns, a line of five cells is a row even if it begins with a semicolon. Any other line that begins
-  with one is a comment.
+  with one is a comment. A name may begin with a star, but a row with tabs is refused if it begins as one
+  of Survex's own commands does, such as `*fix`.
 - **A line that could be either a row or a leg with a comment,** since it has four semicolons, is read
   as the other legs are. If they're all like that, they're rows, unless one has three numbers as its
   readings, or a space, just before its first semicolon.

@@ -72,9 +72,21 @@ fn has_semicolon_columns(lines: [Str]) -> Bool {
 
 fn is_a_comment(line: Str) -> Bool { unicode.trim(line).starts_with(";") }
 
-// A download has commas, and there a station's name may begin with a star.
+const survex_commands: List<Text> = [
+  "alias", "begin", "calibrate", "cartesian", "case", "copyright", "cs", "data", "date",
+  "declination", "default", "end", "entrance", "equate", "export", "fix", "flags", "include",
+  "infer", "instrument", "prefix", "ref", "require", "sd", "set", "solve", "team", "title",
+  "truncate", "units",
+]
+
+// In a sheet, a station's name may begin with a star. But Survex has tabs too, so with those only
+// the word after the star can tell.
 fn is_a_command(line: Str) -> Bool {
-  unicode.trim(line).starts_with("*") and cells_between(line.cut(';').0, ',') is none
+  command = unicode.trim(line).strip_prefix("*") else return false
+  before = line.cut(';').0
+  if cells_between(before, ',') is not none { return false }
+  word = unicode.split_prefix_where(command.trim(), unicode.is_letter).0
+  cells_between(before, '\t') is none or survex_commands.has(word.lower_ascii())
 }
 
 fn ends_in_a_space(text: Str) -> Bool { text.ends_with(" ") or text.ends_with("\t") }
@@ -120,7 +132,9 @@ fn split_in_five(line: Str) -> List<Text>? {
 }
 
 fn cells_between(line: Str, separator: csv.Separator) -> List<Text>? {
-  cells = try (csv.rows(line, separator) catch _ { return none }).first()
+  // A spreadsheet puts an inch mark on the clipboard without quoting its cell.
+  quoted = csv.repair(line, separator, csv.Leniency { quotes: :allow_bare })
+  cells = try (csv.rows(quoted, separator) catch _ { return none }).first()
   if cells.size != 5 { return none }
   cells.map(cell => Text(unicode.trim(csv.unescape_formula(cell))))
 }

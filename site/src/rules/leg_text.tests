@@ -337,3 +337,9 @@ test "a name may begin with a star, and a cell may have an inch mark, with any s
   expect read_rows(cells.join(each(",", ";", "\t")), :meters)
     == [Row(cells[0], cells[1], cells[2], cells[3], cells[4])]
 }
+
+test "a Survex command isn't taken for a row, even if it has five columns" {
+  command =
+    each("*fix\tA\t100\t200\t30", "*\tUNITS\ttape\t1\tfeet", "*units tape feet ; a; b; c; d")
+  expect read_rows("A B 1 2 3\n{command}", :meters) fails :survex_command(2)
+}
