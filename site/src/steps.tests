@@ -86,3 +86,11 @@ pub fn to_resurvey(tab: BrowserTab) -> List<Text> {
 pub fn pick_best_fit(tab: BrowserTab, rank: Int) {
   tab.click(css(".resurvey li:nth-child({rank}) .pick"))
 }
+
+// Each row of the adjusted stations.
+pub fn stations(tab: BrowserTab) -> List<Text> {
+  tab.texts(css(".adjustment tbody :is(td, th)"))
+    .filter(text => text != "")
+    .chunks(5)
+    .map(row => row.join(" "))
+}

@@ -1,15 +1,8 @@
 import csv
-import test_tabs { BrowserTab, css, open_tab }
-import ../steps { enter_declination, entries, gap, headline, import_legs, open_example, square }
+import test_tabs { css, open_tab }
+import ../steps { enter_declination, entries, gap, headline, import_legs, open_example, square, stations }
 
 with test_tabs
-
-fn stations(tab: BrowserTab) -> List<Text> {
-  tab.texts(css(".adjustment tbody :is(td, th)"))
-    .filter(text => text != "")
-    .chunks(5)
-    .map(row => row.join(" "))
-}
 
 test "an ordinary gap is spread over the stations, and not over the readings" {
   tab = open_tab("/")

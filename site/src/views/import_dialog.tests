@@ -1,5 +1,5 @@
 import test_tabs { BrowserTab, css, open_tab, role }
-import ../steps { detail, dropped_zero_legs, entries, gap, headline, import_legs, square }
+import ../steps { detail, dropped_zero_legs, entries, gap, headline, import_legs, square, stations }
 
 with test_tabs
 
@@ -167,4 +167,23 @@ test "comments and blank rows aren't legs" {
   import_legs(tab, lines)
   expect tab.count(css(".entry")) == 20
   expect headline(tab) == "The loop closes" and gap(tab) == "0.00 m"
+}
+
+test "Survex legs that mix spaces and tabs are read rightly, with or without a comment" {
+  tab = open_tab("/")
+  import_legs(tab, [
+    "1 2\t10.00\t045\t+05\t; by the pool",
+    "2\t3\t10.00 135 0\t\t; wet",
+    "3 4\t10.00\t225\t-05",
+    "4 1\t10.00\t315\t0",
+  ])
+  expect headline(tab) == "The loop closes" and gap(tab) == "0.00 m"
+  expect stations(tab)[1..3] == ["2 7.04 7.04 0.87 0.00", "3 14.12 -0.03 0.87 0.00"]
+}
+
+test "five words with four tabs and no comment are a spreadsheet's row" {
+  tab = open_tab("/")
+  import_legs(tab, ["Big Room\tPit 1\t10\t000\t"])
+  expect entries(tab, 1) == ["Big Room", "Pit 1", "10", "000", ""]
+  expect detail(tab) == "Leg 1: The slope is missing."
 }
