@@ -343,3 +343,39 @@ test "a Survex command isn't taken for a row, even if it has five columns" {
     each("*fix\tA\t100\t200\t30", "*\tUNITS\ttape\t1\tfeet", "*units tape feet ; a; b; c; d")
   expect read_rows("A B 1 2 3\n{command}", :meters) fails :survex_command(2)
 }
+
+// `word` picks one that suits its column, and `gap` what comes after it.
+data Spaced { word: u8, gap: u8 }
+
+test "five words and a comment are a Survex leg, however spaces and tabs are mixed" (
+  indent: u8,
+  spaced: [Spaced; 5],
+  comment: List<Piece>,
+) {
+  (names, readings) = (["1", "A", "1.10", "2,1"], ["10.00", "12,3", "-05", "down", "-", "9'6\""])
+  var words = List<Text>(), line = Text(["", "\t", " ", "\t\t"][Int(indent) % 4])
+  for i, part in spaced {
+    pick = Int(part.word)
+    words.push(if i < 2 { names[pick % names.size] } else { readings[pick % readings.size] })
+    line += words[i] + ["\t", " ", "\t\t", " \t"][Int(part.gap) % 4]
+  }
+
+  // A first line that has no numbers would be taken for headings.
+  rows = read_rows("A B 1 2 3\n{line}{comment_of(comment)}", :meters)
+  expect rows[1..] == [Row(words[0], words[1], words[2], words[3], words[4])]
+}
+
+test "a comment needs no space before it, even if it begins with a number" {
+  words = each("A B 1 2 3", "A\tB\t1\t2\t3", "\tA B\t1\t2\t3", "A B\t1\t2\t3")
+  comment = each(";", ";wet", ";12 m deep", ";\twet", ";4;5;6;7", ";4,5,6,7,8")
+  expect read_rows(words + comment, :meters) == [Row("A", "B", "1", "2", "3")]
+}
+
+test "a comment doesn't make Survex's words of a sheet's row" {
+  expect read_rows("A, B, 1, 2, 3 ; wet", :meters) == [Row("A", "B", "1", "2", "3")]
+  separator = each(",", "\t")
+  cells = ["Top of the first pitch; left", "B", "1", "2", "3"]
+  expect read_rows(cells.join(separator), :meters)[0].from == cells[0]
+  headings = ["from", "to", "tape", "compass", "clino; (%)"].join(separator)
+  expect read_rows("{headings}\nA B 1 2 3", :meters) fails :strange_unit(1, _, :slope)
+}
