@@ -65,6 +65,7 @@ These limits apply to every proof in the table:
 | **The declination is what was last entered.** | An entry is valid exactly if it's a number from -180 to 180, or blank for 0. Only its own field can enter one. Other edits to the loop leave it alone, and New loop keeps it. | That a refused entry changes nothing, that Import keeps it, and that an example asks before it sets it to 0. |
 | **Import never takes a column in another unit than the one in its heading's brackets.** | Nothing. | All of it, and that a download is read back only in its own unit. |
 | **A sheet is read alike with commas, tabs or semicolons.** | Nothing. | All of it, on generated sheets with headings, blank cells and blank rows. |
+| **A Survex leg with a comment is read as its five words.** | Nothing. | All of it, with generated gaps, readings and comments. |
 | **A saved loop opens as it was.** | Nothing, though the compiler refuses a new version whose format would lose what's saved. | That a loop from an earlier version opens unchanged, and that the page says when one can't be read. |
 | **The best suspect is first.** | Those that close the loop come first, and then those that leave a smaller gap. | That the best is usually the real mistake. In simulated surveys of up to 20 legs, at least 85% of the planted mistakes that get a loop accused come first. |
 | **A spread loop closes.** | It ends exactly at its first station, which stays put. Each other station moves by its share of the gap, by length, to within a millionth. The moves are all enlarged by one factor for the drawings. | With a declination, that East and North are those of the spread loop, as above. |
@@ -142,9 +143,12 @@ The brief leaves these open, and this is how they're settled.
   columns, a line of five cells is a row even if it begins with a semicolon. Any other line that begins
   with one is a comment. A name may begin with a star, but a row with tabs is refused if it begins as one
   of Survex's own commands does, such as `*fix`.
+- **Five words and then a comment** are a Survex leg, however spaces and tabs are mixed. But a line with
+  just four tabs and no comment can't be told from a spreadsheet's row, so it's split at its tabs, even
+  if it has spaces too. In a row, `5;5` is kept as a slip for 5.5, and begins no comment.
 - **A line that could be either a row or a leg with a comment,** since it has four semicolons, is read
-  as the other legs are. If they're all like that, they're rows, unless one has three numbers as its
-  readings, or a space, just before its first semicolon.
+  as the other legs are. If they're all like that, they're rows, unless one has three numbers or a space
+  just before its first semicolon. A Survex leg that has both is never taken for a row.
 - **A heading's unit** is whatever a reading's heading has in round or square brackets, in any capitals.
   A length's has to be the page's unit (m, meters or metres, or else ft or feet), and an angle's has to
   be °, deg or degrees. Import refuses anything else, or a bracket that's left open, and converts

@@ -23,8 +23,8 @@ pub fn read_rows(text: Str, unit: Unit) -> List<Row> {
   lines = plain.lines()
   has_semicolons = has_semicolon_columns(lines)
   for index, line in lines {
-    cells = if has_semicolons and cells_between(line, ';') is some(between) {
-      between
+    cells = if has_semicolons and semicolon_row(line) is some(row) {
+      row
     } else {
       if unicode.trim(line).is_empty() or is_a_comment(line) { continue }
       if is_a_command(line) { fail Unreadable.survex_command(index + 1) }
@@ -70,6 +70,17 @@ fn has_semicolon_columns(lines: [Str]) -> Bool {
   not has_other_legs
 }
 
+// Even among such rows, a whole Survex leg that's set apart from its comment isn't a station's
+// name.
+fn semicolon_row(line: Str) -> List<Text>? {
+  before = line.cut(';').0
+  if ends_in_a_space(before) and five_words(before) is some(words) and numbers_in(words) == 3 {
+    return none
+  }
+
+  cells_between(line, ';')
+}
+
 fn is_a_comment(line: Str) -> Bool { unicode.trim(line).starts_with(";") }
 
 const survex_commands: List<Text> = [
@@ -103,21 +114,33 @@ fn numbers_in(cells: [Text]) -> Int {
 fn has_a_length(cells: [Text]) -> Bool { parse_thousandths(cells[2]) is not none }
 
 fn five_cells(line: Str) -> List<Text>? {
-  if before_comment(line) is some(leg)
-      and split_in_five(leg) is some(cells)
-      and has_a_length(cells) {
-    return cells
-  }
+  whole = split_in_five(line)
+  (before, some(_)) = line.cut(';') else return whole
+  leg = leg_before_comment(before) else return whole
+  row = whole else return leg
 
-  split_in_five(line)
+  // The semicolon may instead be part of a heading, a mistyped number or a long name.
+  if are_usual_headings(row) { return row }
+  if ends_in_a_space(before) { return leg }
+  is_in_a_name = numbers_in(leg) == 0 and has_a_length(row)
+  if is_in_a_name or has_a_mistyped_number(row) { row } else { leg }
 }
 
-// A semicolon may begin a comment, but not if it's quoted, or is a slip for a decimal mark.
-fn before_comment(line: Str) -> Str? {
-  (before, some(after)) = line.cut(';') else return none
-  is_in_a_number =
-    before.bytes.last()?.is_digit() == true and after.bytes.first()?.is_digit() == true
-  if is_in_a_number or before.has('"') { none } else { before }
+// Whether the first semicolon stands for a decimal mark, as in 5;5.
+fn has_a_mistyped_number(cells: [Text]) -> Bool {
+  slip = cells.first_where(cell => cell.has(';')) else return false
+  not slip.ends_with(";") and parse_thousandths(slip.replace(";", ".")) is not none
+}
+
+// `before` is what a line has before its first semicolon, which may be inside a quoted cell.
+fn leg_before_comment(before: Str) -> List<Text>? {
+  parts = unicode.split_where(before, c => c is ',' | '\t')
+  if parts.any(part => unicode.trim(part).starts_with("\"")) { return none }
+  words = five_words(before) else return split_in_five(before)
+
+  // A sheet may have a space after each comma, and a Survex leg may have decimal commas.
+  cells = cells_between(before, ',') else return words
+  if numbers_in(cells) >= numbers_in(words) { cells } else { words }
 }
 
 // A comma may be a decimal mark, so it's tried after the separators that can't be.
@@ -126,8 +149,12 @@ fn split_in_five(line: Str) -> List<Text>? {
     if cells_between(line, separator) is some(cells) { return cells }
   }
 
-  // This is how Survex has them.
-  words = unicode.trim(line).cut(';').0.words().list()
+  five_words(line.cut(';').0)
+}
+
+// This is how Survex has them.
+fn five_words(text: Str) -> List<Text>? {
+  words = unicode.trim(text).words().list()
   if words.size == 5 { words.map(word => Text(word)) } else { none }
 }
 

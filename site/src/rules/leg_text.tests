@@ -374,8 +374,18 @@ test "a comment needs no space before it, even if it begins with a number" {
 test "a comment doesn't make Survex's words of a sheet's row" {
   expect read_rows("A, B, 1, 2, 3 ; wet", :meters) == [Row("A", "B", "1", "2", "3")]
   separator = each(",", "\t")
-  cells = ["Top of the first pitch; left", "B", "1", "2", "3"]
-  expect read_rows(cells.join(separator), :meters)[0].from == cells[0]
+  cells = each(
+    ["Top of the first pitch; left", "B", "1", "2", "3"],
+    ["Big Room", "Pit 1", "12;3", "2", "3"],
+    ["Big Room", "B", "1", "47;5", "3"],
+  )
+  expect read_rows(cells.join(separator), :meters)
+    == [Row(cells[0], cells[1], cells[2], cells[3], cells[4])]
   headings = ["from", "to", "tape", "compass", "clino; (%)"].join(separator)
   expect read_rows("{headings}\nA B 1 2 3", :meters) fails :strange_unit(1, _, :slope)
+}
+
+test "a Survex leg keeps its comment among rows that have semicolons" {
+  expect read_rows("A;B;1;2;3\nB C 4 5 6 ; wet; cold; tight; muddy", :meters)[1]
+    == Row("B", "C", "4", "5", "6")
 }
