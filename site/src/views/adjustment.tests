@@ -1,6 +1,8 @@
 import csv
 import test_tabs { css, open_tab }
-import ../steps { enter_declination, entries, gap, headline, import_legs, open_example, square, stations }
+import ../steps {
+  enter_declination, entries, gap, headline, import_legs, open_example, square, stations,
+}
 
 with test_tabs
 
@@ -115,4 +117,15 @@ test "all of the stations' columns are in view on a phone" {
   enter_declination(tab, "-12.2")
   table = tab.bounding_box(css(".adjustment table"))
   expect table.x >= 0.0 and table.x + table.width <= 360.0
+}
+
+test "a station's name is downloaded as it was typed, unless it would run as a formula" {
+  tab = open_tab("/")
+  import_legs(tab, ["1.1 1.10 10 000 0", "1.10 01 10 090 0", "01 =A1 10 180 0", "=A1 1.1 10 270 0"])
+  tab.click("Download CSV")
+  expect csv.rows(tab.downloads()[0].text(), ',')[1..].map(cells => cells[..4].join(" "))
+    == ["1.1 0.00 0.00 0.00", "1.10 0.00 10.00 0.00", "01 10.00 10.00 0.00", "'=A1 10.00 0.00 0.00"]
+  tab.click("Download")
+  expect csv.rows(tab.downloads()[1].text(), ',')[1..].map(cells => cells[0])
+    == ["1.1", "1.10", "01", "'=A1"]
 }
