@@ -66,6 +66,7 @@ These limits apply to every proof in the table:
 | **Import never takes a column in another unit than the one in its heading's brackets.** | Nothing. | All of it, and that a download is read back only in its own unit. |
 | **A sheet is read alike with commas, tabs or semicolons.** | Nothing. | All of it, on generated sheets with headings, blank cells and blank rows. |
 | **A Survex leg with a comment is read as its five words.** | Nothing. | All of it, with generated gaps, readings and comments. |
+| **A station has the same name in all three downloads.** | Nothing. | All of it, with generated names. |
 | **A saved loop opens as it was.** | Nothing, though the compiler refuses a new version whose format would lose what's saved. | That a loop from an earlier version opens unchanged, and that the page says when one can't be read. |
 | **The best suspect is first.** | Those that close the loop come first, and then those that leave a smaller gap. | That the best is usually the real mistake. In simulated surveys of up to 20 legs, at least 85% of the planted mistakes that get a loop accused come first. |
 | **A spread loop closes.** | It ends exactly at its first station, which stays put. Each other station moves by its share of the gap, by length, to within a millionth. The moves are all enlarged by one factor for the drawings. | With a declination, that East and North are those of the spread loop, as above. |
@@ -157,6 +158,10 @@ The brief leaves these open, and this is how they're settled.
   unit in a comment, lengths are taken in the page's unit and angles in degrees.
 - **Downloads** name the unit in each heading of a length, as in "length (m)" or "east (ft)". They
   don't carry the instruments' errors, the marks or the declination.
+- **All three downloads write a name as it was typed,** with an apostrophe only where a spreadsheet would
+  run it as a formula, as in `'=A1`. **A spreadsheet may take 1.10 for 1.1,** or 01 for 1, unless that
+  column is opened as text. If a station is typed in two ways, such as a1 and A1, each leg keeps its
+  own, and the stations' download has the one by which the loop first comes to it.
 - **Another loop** replaces this one only after a question, or Import's warning, if a name, a reading
   or a mark would be lost. An example has its own unit and errors, and a declination of 0, so it asks
   before it changes those too. New loop and Import keep all three. A new, imported or example loop

@@ -12,8 +12,8 @@ pub fn as_csv(fits: [BestFit], rows: [Row], unit: Unit) -> Text {
   for fit in fits {
     row = rows[fit.index]
     writer.write_row([
-      row.from.trim(),
-      row.to.trim(),
+      row.from,
+      row.to,
       fit.field.name,
       if fit.field == :length { unit.symbol } else { "deg" },
       row.cell(fit.field).text.trim(),

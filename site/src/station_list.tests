@@ -65,7 +65,7 @@ test "a station has the same name in all three downloads, which is the one that 
   :blunder(inquiry) = diagnose(misread, usual_errors).verdict else panic("3 m is too wide")
 
   readings = csv.rows(write_rows(rows, :meters), ',')
-  stations = csv.rows(as_csv(stations_of(follow(rows), 0), :meters), ',')
+  stations = csv.rows(as_csv(stations_of(follow(rows), 0), rows, :meters), ',')
   resurvey = csv.rows(resurvey_file.as_csv(inquiry.best_fits, misread, :meters), ',')
   written = readings[2][0]
   expect [readings[1][1], stations[2][0], resurvey[1][1], resurvey[3][0]] == List.filled(4, written)

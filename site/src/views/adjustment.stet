@@ -27,7 +27,9 @@ pub view Adjustment() {
       <p>"Each leg takes a share of the gap by its length. Your readings stay as they are."</p>
       <button
         class="small"
-        on.click={Files.download(File([as_csv(@stations, survey.unit)], "stations.csv"))}
+        on.click={Files.download(
+          File([as_csv(@stations, survey.notebook.rows, survey.unit)], "stations.csv")
+        )}
       >
         <Icon name={icons.download}/>
         "Download CSV"
