@@ -1,5 +1,5 @@
-import test_tabs { css, open_tab }
-import ../steps { act_on_leg, detail, entries, gap, headline, type_leg }
+import test_tabs { BoundingBox, BrowserTab, css, open_tab }
+import ../steps { act_on_leg, detail, entries, gap, headline, import_legs, mark_leg, type_leg }
 
 with test_tabs
 
@@ -105,4 +105,28 @@ test "what a crossed-out reading means can be found out without a mouse" {
   expect not tab.is_visible(hint)
   tab.click("Accept 114 as the bearing of A6 → A7")
   expect tab.is_visible(hint)
+}
+
+fn expect_whole_table(tab: BrowserTab) {
+  expect not tab.overflows_horizontally(css(".entry input"))
+  expect not tab.overflows_horizontally(css(".entry"))
+  expect not tab.overflows_horizontally(css("html, .notebook, .readings"))
+
+  // A field's text is on a line across its middle, which is at most 19 pixels high.
+  lines = tab.bounding_boxes(css(".entry input"))
+    .map(field => BoundingBox { ..field, y: field.y + (field.height - 19.0) / 2.0, height: 19.0 })
+  texts = lines
+    + if tab.count(css(".entry del")) > 0 { tab.bounding_boxes(css(".entry del")) } else { [] }
+  expect not tab.bounding_boxes(css(".tick")).any(tick => texts.any(text => text.overlaps(tick)))
+}
+
+test "a laser's readings show whole, and clear of their ticks" {
+  set_time_limit(120s)
+  tab = open_tab("/")
+  import_legs(tab, ["AB12 AB13 110.255 180.725 -12.255", "AB13 AB14 10.25 180.72 -12.25"])
+  mark_leg(tab, 1)
+  for width in [360, 390, 768, 1280] {
+    tab.resize(width, 800)
+    expect_whole_table(tab)
+  }
 }
