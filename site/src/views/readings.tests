@@ -1,4 +1,4 @@
-import test_tabs { BoundingBox, BrowserTab, css, open_tab }
+import test_tabs { BoundingBox, BrowserTab, css, open_blank_tab, open_tab }
 import ../steps { act_on_leg, detail, entries, gap, headline, import_legs, mark_leg, type_leg }
 
 with test_tabs
@@ -126,6 +126,34 @@ test "a laser's readings show whole, and clear of their ticks" {
   import_legs(tab, ["AB12 AB13 110.255 180.725 -12.255", "AB13 AB14 10.25 180.72 -12.25"])
   mark_leg(tab, 1)
   for width in [360, 390, 768, 1280] {
+    tab.resize(width, 800)
+    expect_whole_table(tab)
+  }
+}
+
+test "at any width, seven characters of a reading and four of a name show whole, in any state" {
+  set_time_limit(120s)
+  tab = open_blank_tab()
+  if each(false, true) { tab.add_touch_screen() }
+  tab.visit("/")
+
+  // These names have the widest letters of their scripts. The first and last bearings are wrong.
+  import_legs(tab, [
+    "WWWW שששש 110.255 180.000 +00.000",
+    "שששש 洞窟入口 1000.00 090.00° −00.000",
+    "洞窟入口 ЖЖЖЖ 0110,25 180.000 -00.000",
+    "ЖЖЖЖ WWWW 0001000 207.000 +000000",
+  ])
+  mark_leg(tab, 3)
+  tab.click(css(".suspects li:first-child > button", text: "Accept"))
+  tab.click(css(".suspects li:first-child .pick"))
+  for leg in [2, 4] { mark_leg(tab, leg) }
+  expect tab.count(css(".is-marked del")) == 1 and tab.count(css(".is-suspect")) == 1
+
+  // The layout is tightest just before or after it changes.
+  for width in [
+    360, 375, 390, 414, 480, 481, 500, 520, 540, 560, 640, 768, 1087, 1088, 1280, 1920,
+  ] {
     tab.resize(width, 800)
     expect_whole_table(tab)
   }
