@@ -166,6 +166,8 @@ The brief leaves these open, and this is how they're settled.
   or a mark would be lost. An example has its own unit and errors, and a declination of 0, so it asks
   before it changes those too. New loop and Import keep all three. A new, imported or example loop
   starts with no marks.
+- **The table shows whole** any reading of up to seven characters, and any name of up to four, at any
+  width from 360 pixels. Longer ones may be cut. On a phone, a leg's readings go under its names.
 - **Ctrl+Z** is the page's Undo, even in a field, where it takes back all that was typed there.
 - **One loop is kept** in the browser, and shared by its tabs. Undo's history is lost at a reload, or
   when another tab makes a change. A tab that slept through another's change catches up at its next

@@ -36,10 +36,11 @@ h2 { font-family: var(--font-heading); letter-spacing: 0 }
 .masthead p { margin: 0; color: var(--muted-foreground); font-size: 0.85rem }
 .toolbar { --gap: 0.125rem }
 
-main { display: grid; grid-template-columns: minmax(0, 1fr); gap: 1.5rem 2rem; align-items: start }
+main { display: grid; grid-template-columns: minmax(0, 1fr); gap: 1.5rem; align-items: start }
 
-@media (min-width: 68rem) {
-  main { grid-template-columns: 27rem minmax(0, 1fr) }
+/* The notebook is just wide enough for seven characters in each field, beside a scroll bar. */
+@media (min-width: 70rem) {
+  main { grid-template-columns: 30rem minmax(0, 1fr) }
   .notebook { order: -1 }
   .echo { display: none }
 }
@@ -51,7 +52,7 @@ main { display: grid; grid-template-columns: minmax(0, 1fr); gap: 1.5rem 2rem; a
 .heading p { margin: 0; color: var(--muted-foreground); font-size: 0.85rem }
 
 .notebook {
-  padding: 0.75rem 1rem 1rem;
+  padding: 0.75rem 0.75rem 1rem;
   border: 1px solid var(--border);
   border-radius: 0.75rem;
   background: var(--sheet);
@@ -79,10 +80,23 @@ main { display: grid; grid-template-columns: minmax(0, 1fr); gap: 1.5rem 2rem; a
 /* These restyle extra/data_table. */
 .readings { --row-background: var(--sheet); max-height: 70vh; margin-bottom: 0.75rem }
 .readings table { width: 100%; min-width: 0; table-layout: fixed }
-.readings :is(td, th) { height: auto; padding: 1px 2px; border-color: transparent }
-.readings thead th { padding: 0.375rem 0.5rem }
-.readings tr > :first-child { width: 2rem; padding: 0; color: var(--muted-foreground); font-size: 0.8rem; text-align: start }
-.readings tr > :last-child { width: 2rem; padding: 0 }
+.readings :is(td, th) { height: auto; padding: 0 1px 3px; border-color: transparent }
+.readings thead th { padding: 0.375rem }
+.readings tr > :first-child { width: 1.5rem; padding: 0; color: var(--muted-foreground); font-size: 0.8rem; text-align: start }
+.readings tr > :last-child { width: 1.75rem; padding: 0 }
+
+/* A phone hasn't room for all five on one line, so a leg's readings go under its names. */
+@media (max-width: 33rem) {
+  .readings { scroll-padding-top: 3.5rem }
+  .readings :is(table, thead, tbody) { display: block }
+  .readings thead { position: sticky; top: 0; z-index: 2; background: var(--sheet); box-shadow: 0 1px var(--input) }
+  .readings tr { display: grid; grid-template-columns: 1.5rem repeat(3, minmax(0, 1fr)); align-items: center; padding-block: 0.25rem }
+  .readings tbody tr + tr { border-top: 1px solid var(--border) }
+  .readings table tr > :is(td, th) { width: auto; box-shadow: none }
+  .readings thead th { position: static; padding-block: 0 }
+  .readings tr > :nth-child(4) { grid-column: 2 }
+  .readings tr > :last-child { grid-area: 1 / 4; justify-self: end }
+}
 
 .adjustment { --row-background: var(--paper) }
 .adjustment .heading { align-items: center }
@@ -96,9 +110,6 @@ main { display: grid; grid-template-columns: minmax(0, 1fr); gap: 1.5rem 2rem; a
   .toolbar > button { padding-inline: 0.375rem }
   .toolbar > button:not(.icon) > svg { display: none }
   .notebook { padding-inline: 0.625rem }
-  .readings td { padding-inline: 1px }
-  .readings tr > :first-child { width: 1.5rem }
-  .readings thead th { padding-inline: 0.25rem }
   .adjustment table { width: 100%; min-width: 0; table-layout: auto }
   .adjustment :is(td, th) { padding-inline: 0.25rem }
 }

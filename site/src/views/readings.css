@@ -5,7 +5,7 @@ input {
   min-width: 0;
   height: 2.125rem;
   min-height: 0;
-  padding: 0 0.375rem;
+  padding: 0 0.25rem;
   border-color: transparent;
   background: color-mix(in srgb, var(--paper) 55%, transparent);
   box-shadow: none;
@@ -24,16 +24,16 @@ input[aria-invalid="true"] { border-color: var(--open); color: var(--open) }
   font-weight: 700;
 }
 
-/* The tick sits on the field's corner, since a phone has no room for it beside the reading. */
+/* The tick sits on the field's corner, below the digits, since there's no room for it beside them. */
 .tick {
   position: absolute;
   right: 0;
-  bottom: 0;
+  bottom: -3px;
   display: grid;
   place-items: center;
   width: 0.875rem;
-  height: 0.6875rem;
-  border-radius: 0.25rem 0;
+  height: 0.625rem;
+  border-radius: 0.25rem;
   background: var(--muted-foreground);
   color: var(--sheet);
   pointer-events: none;
@@ -47,7 +47,7 @@ del {
   position: relative;
   display: block;
   width: fit-content;
-  margin: 0.125rem 0.4375rem -0.25rem auto;
+  margin: 0.125rem 0.3125rem -0.25rem auto;
   background: linear-gradient(to top left, #0000 46%, currentColor 48% 52%, #0000 54%);
   text-decoration: none;
   color: var(--open);
@@ -59,5 +59,5 @@ del + input { color: var(--closed); font-weight: 700 }
 
 /* A phone zooms in on any field whose text is smaller than this. */
 @media (pointer: coarse), (max-width: 30rem) {
-  input { padding: 0 0.125rem; font: 16px var(--font-sans); font-variant-numeric: tabular-nums }
+  input { padding: 0 0.125rem; font-size: 16px }
 }

@@ -152,7 +152,7 @@ test "at any width, seven characters of a reading and four of a name show whole,
 
   // The layout is tightest just before or after it changes.
   for width in [
-    360, 375, 390, 414, 480, 481, 500, 520, 540, 560, 640, 768, 1087, 1088, 1280, 1920,
+    360, 375, 390, 414, 480, 481, 500, 528, 529, 560, 640, 768, 1119, 1120, 1280, 1920,
   ] {
     tab.resize(width, 800)
     expect_whole_table(tab)
