@@ -9,8 +9,16 @@ import http from "node:http";
 import os from "node:os";
 import path from "node:path";
 
-// Each loop's last leg runs from its third station to its first.
-const loops = [["א", "ב", "ג"]];
+// Hebrew, Arabic, Arabic digits, Thaana, a Hebrew ligature and Adlam, beside names that run left to
+// right, and names that were pasted with invisible characters that set a direction.
+const names = [
+  "א", "ג", "كهف", "٣", "ދ", "\ufb4f", "\u{1e900}", "A", "1", "1.2", "洞", "א1", "2ג", "Bד", "(ה)",
+  "C\u200f", "\u202eD", "ו\u2067", "\u2069ז",
+];
+
+// Each name is tried at each end of a leg to every other. The leg that's suspected is the last,
+// which runs from the loop's third station to its first.
+const loops = names.flatMap((to) => names.filter((it) => it !== to).map((from) => [to, "ב", from]));
 
 // This runs in the page. It imports a loop, accepts its best suspect, and measures each arrow.
 async function arrowsOf([a, b, c]) {
@@ -75,7 +83,7 @@ const profile = fs.mkdtempSync(path.join(os.tmpdir(), "arrows-"));
 const chromium = spawn(
   process.env.CHROME_PATH ?? process.env.CHROME ?? "chromium",
   ["--headless", "--no-sandbox", "--remote-debugging-pipe", `--user-data-dir=${profile}`],
-  { stdio: ["ignore", "ignore", "ignore", "pipe", "pipe"], timeout: 120_000 },
+  { stdio: ["ignore", "ignore", "ignore", "pipe", "pipe"], timeout: 480_000 },
 );
 const closed = once(chromium, "close");
 
@@ -102,11 +110,11 @@ try {
   const url = `http://127.0.0.1:${server.address().port}/`;
   await send("Page.navigate", { url }, sessionId, "Page.loadEventFired");
 
-  for (const names of loops) {
-    const expression = `(${arrowsOf})(${JSON.stringify(names)})`;
+  for (const loop of loops) {
+    const expression = `(${arrowsOf})(${JSON.stringify(loop)})`;
     const options = { expression, awaitPromise: true, returnByValue: true };
     const { result } = await send("Runtime.evaluate", options, sessionId);
-    const leg = `${names[2]} → ${names[0]}`.replace(/\p{Cf}/gu, "");
+    const leg = `${loop[2]} → ${loop[0]}`.replace(/\p{Cf}/gu, "");
     for (const [place, arrows] of Object.entries(result.value)) {
       assert(arrows[0].text.includes(leg), `${place} doesn't name ${leg}: ${arrows[0].text}`);
       for (const { text, isRight } of arrows) assert(isRight, `${place} is turned: ${text}`);
