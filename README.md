@@ -28,7 +28,7 @@ To run it you need Stet, and Node 22.15 or later.
 
     stet run --watch    # serves it at http://127.0.0.1:8080
     stet prove          # proves the claims
-    stet test           # runs the tests, some of them in Chromium
+    stet test --scripts # runs the tests, some of them in Chromium
     stet release        # writes the site to site/dist
 
 ## The rules that it keeps
@@ -72,7 +72,8 @@ These limits apply to every proof in the table:
 | **A spread loop closes.** | It ends exactly at its first station, which stays put. Each other station moves by its share of the gap, by length, to within a millionth. The moves are all enlarged by one factor for the drawings. | With a declination, that East and North are those of the spread loop, as above. |
 
 Page tests read back the figures, lists and drawings, and compare them with answers that were worked
-out separately. They don't look at colors. On loops of up to 500 legs, the whole list of suspects is
+out separately. They don't look at colors. They measure the table's fields at 16 widths, and
+test/arrows.mjs measures which way each leg's arrow points, between names in several scripts. On loops of up to 500 legs, the whole list of suspects is
 also compared with a plain search that does its own arithmetic, and each kind of mistake is planted
 and found.
 
@@ -168,6 +169,7 @@ The brief leaves these open, and this is how they're settled.
   starts with no marks.
 - **The table shows whole** any reading of up to seven characters, and any name of up to four, at any
   width from 360 pixels. Longer ones may be cut. On a phone, a leg's readings go under its names.
+- **A leg's arrow** points from its From station, on the left, at its To station, in any script.
 - **Ctrl+Z** is the page's Undo, even in a field, where it takes back all that was typed there.
 - **One loop is kept** in the browser, and shared by its tabs. Undo's history is lost at a reload, or
   when another tab makes a change. A tab that slept through another's change catches up at its next

@@ -1,3 +1,4 @@
+import csv
 import test_tabs { BrowserTab, css, open_tab }
 import ../steps { dropped_zero_legs, entries, gap, headline, import_legs, open_example }
 
@@ -171,4 +172,22 @@ test "a decimal that no length has isn't tried" {
   expect gap(tab) == "0.88 m" and headline(tab) == "4 readings are worth resurveying"
   expect tab.count(css(".suspects .closes")) == 0
   expect not tab.texts(css(".suspects ins")).has("2.09")
+}
+
+test "a leg between Hebrew names is suspected like any other, and its names don't change" {
+  tab = open_tab("/")
+  import_legs(tab, ["א ב 10 000 0", "ב ג 10 090 0", "ג א 14.14 045 0"])
+
+  // test/arrows.mjs checks which way the arrow points on the screen.
+  expect headline(tab) == "Suspect the bearing of \u{2066}ג\u{2069} → \u{2066}א\u{2069}"
+  expect tab.texts(css(".suspects li:first-child :is(del, ins, .remaining strong)"))
+    == ["045", "225", "0.00 m left"]
+  tab.click("Download")
+  tab.click("Download the list")
+  tab.click(css(".suspects li:first-child > button", text: "Accept"))
+  tab.click("Download CSV")
+  files = tab.downloads().map(file => csv.rows(file.text(), ','))
+  expect files[0][3][..2] == ["ג", "א"] and files[1][1][..2] == ["ג", "א"]
+  expect files[2][1..].map(cells => cells[0]) == ["א", "ב", "ג"]
+  expect entries(tab, 3)[10..] == ["ג", "א", "14.14", "225", "0"]
 }
