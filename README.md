@@ -73,9 +73,9 @@ These limits apply to every proof in the table:
 
 Page tests read back the figures, lists and drawings, and compare them with answers that were worked
 out separately. They don't look at colors. They measure the table's fields at 16 widths, and
-test/arrows.mjs measures which way each leg's arrow points, between names in several scripts. On loops of up to 500 legs, the whole list of suspects is
-also compared with a plain search that does its own arithmetic, and each kind of mistake is planted
-and found.
+test/arrows.mjs measures which way each leg's arrow points, between names in several scripts. On loops
+of up to 500 legs, the whole list of suspects is also compared with a plain search that does its own
+arithmetic, and each kind of mistake is planted and found.
 
 ## What was decided
 
@@ -147,7 +147,8 @@ The brief leaves these open, and this is how they're settled.
   of Survex's own commands does, such as `*fix`.
 - **Five words and then a comment** are a Survex leg, however spaces and tabs are mixed. But a line with
   just four tabs and no comment can't be told from a spreadsheet's row, so it's split at its tabs, even
-  if it has spaces too. In a row, `5;5` is kept as a slip for 5.5, and begins no comment.
+  if it has spaces too. In a row, `5;5` is kept as a slip for 5.5, and begins no comment. Any other
+  semicolon in a sheet's cell may begin one, unless the cell is in quotes.
 - **A line that could be either a row or a leg with a comment,** since it has four semicolons, is read
   as the other legs are. If they're all like that, they're rows, unless one has three numbers or a space
   just before its first semicolon. A Survex leg that has both is never taken for a row.
