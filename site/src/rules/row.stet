@@ -50,7 +50,8 @@ pub fn Row.has_marks(self) -> Bool { Field.all.any(field => @cell(field).is_mark
 pub fn Row.name(self) -> Text { "{isolated(@from.trim())} → {isolated(@to.trim())}" }
 
 // A browser would swap two names that run right to left, but not turn the arrow between them. So
-// such a name goes inside a pair of Unicode's invisible isolates, which any of its own would unpair.
+// such a name goes inside a pair of Unicode's invisible isolates, which any of its own would
+// unpair.
 fn isolated(name: Str) -> Text {
   if unicode.split_prefix_where(name, c => not can_reorder(c)).1.is_empty() { return name }
   plain = unicode.split_where(name, c => c is '\u{2066}'..='\u{2069}').join("")
