@@ -171,7 +171,8 @@ The brief leaves these open, and this is how they're settled.
 - **The table shows whole** any reading of up to seven characters, and any name of up to four, at any
   width from 360 pixels. Longer ones may be cut. On a phone, a leg's readings go under its names.
 - **A leg's arrow** points from its From station, on the left, at its To station, in any script.
-- **Ctrl+Z** is the page's Undo, even in a field, where it takes back all that was typed there.
+- **Ctrl+Z** is the page's Undo, even in the table or the title, where it takes back all that was typed
+  in that field.
 - **One loop is kept** in the browser, and shared by its tabs. Undo's history is lost at a reload, or
   when another tab makes a change. A tab that slept through another's change catches up at its next
   edit, says so, and leaves that edit unmade. A browser has no lock on this storage, so if two tabs
@@ -179,6 +180,19 @@ The brief leaves these open, and this is how they're settled.
   minute of saves.
 - **A saved loop that can't be read** gives way to an example, and the page says so until the next
   change. A tab that already has the loop open keeps it.
+
+## Known limits
+
+- Ctrl+Z doesn't take back what's being typed in Declination or a usual error. It works once that has
+  been entered.
+- A click on Laser, Careful or Rough is lost if it makes the declination's refusal come or go, since
+  the button moves while it's pressed. Click it again.
+- Import knows a heading by its beginning alone, so "bearing backsight" is taken as an ordinary bearing.
+- A row with tabs and more than five cells is closed up if just five are filled, as Survex's aligned
+  columns are. So a sheet with columns for backsights can have those taken as foresights.
+- A file to import has to be UTF-8.
+- The next change overwrites a saved loop that couldn't be read, and the page doesn't warn of that.
+- From and To copied the wrong way round isn't among the mistakes that are tried.
 
 ## The code
 
