@@ -1,9 +1,8 @@
 // The figures here were worked out by a separate program.
-import csv
 import test_tabs { BrowserTab, becomes_true, css, open_tab, role }
 import ./steps {
-  act_on_leg, detail, enter_declination, gap, headline, import_legs, mark_suspect, open_example,
-  square, to_resurvey,
+  act_on_leg, detail, download, download_lines, enter_declination, gap, headline, import_legs,
+  mark_suspect, open_example, square_with, to_resurvey,
 }
 
 with test_tabs
@@ -59,7 +58,7 @@ test "all of the page can be scrolled clear of the toasts" {
 }
 
 // All that the page says of a loop, but for its directions and its stations' places.
-fn findings(tab: BrowserTab) -> List<Text> {
+fn all_but_directions(tab: BrowserTab) -> List<Text> {
   tab.texts(css(".verdict, .legend, figcaption span, #side figcaption, .suspects, .resurvey"))
     + tab.texts(css("#plan figcaption strong")).map(text => Text(text.cut(',').0))
     + tab.texts(css(".adjustment tbody tr > :nth-last-child(-n + 2)"))
@@ -73,12 +72,12 @@ test "a declination changes no distance, verdict or list, even on the edge of be
   // expected, and just beyond it.
   for length in ["10.02", "10.305", "10.904", "10.905"] {
     enter_declination(tab, "0")
-    import_legs(tab, ["A B {length} 000 0"] + square[1..])
+    import_legs(tab, square_with(["A B {length} 000 0"]))
     expect (headline(tab) == "The loop closes") == (length != "10.905")
-    before = findings(tab)
+    before = all_but_directions(tab)
     for declination in ["1", "-12.2", "33.333", "179"] {
       enter_declination(tab, declination)
-      expect findings(tab) == before
+      expect all_but_directions(tab) == before
     }
   }
 }
@@ -86,14 +85,10 @@ test "a declination changes no distance, verdict or list, even on the edge of be
 test "a declination changes neither the readings' download nor that of the readings to resurvey" {
   tab = open_tab("/")
   open_example(tab, "A misread compass")
-  for declination in ["0", "-12.2"] {
-    enter_declination(tab, declination)
-    tab.click("Download")
-    tab.click("Download the list")
-  }
-
-  files = tab.downloads().map(file => file.text())
-  expect files.size == 4 and files[..2] == files[2..]
+  buttons = ["Download", "Download the list"]
+  before = buttons.map(button => download(tab, button).text())
+  enter_declination(tab, "-12.2")
+  expect buttons.map(button => download(tab, button).text()) == before
 }
 
 // A level ring of 6 m legs, whose last bearing is reversed.
@@ -148,9 +143,8 @@ test "the longest loop is turned, both while it's accused and once it closes" {
 
   // Half way round, the ring is 6 / tan(0.36°) to the compass's east, and 6 to its north.
   tab.type("Bearing, leg 500", "359.28")
-  tab.click("Download CSV")
-  lines = csv.rows(tab.downloads()[0].text(), ',').map(cells => cells.join(","))
-  expect lines.size == 501 and lines[251] == "S250,6.00,-954.92,0.00,0.00"
+  lines = download_lines(tab, "Download CSV")
+  expect lines.size == 501 and lines[251] == "S250|6.00|-954.92|0.00|0.00"
 }
 
 // The simulated browser takes half a minute to open one of 500 menus. It has no layout, so asking
@@ -198,17 +192,15 @@ test "far down a long loop, an edit changes just the leg that it's made in" {
   set_time_limit(120s)
   tab = open_tab("/")
   import_ring(tab, 120)
-  tab.click("Download")
-  var expected = tab.downloads()[0].text().lines().map(line => Text(line))
+  var expected = download_lines(tab, "Download")
 
   tab.type("Length, leg 118", "7")
-  expected[118] = "S117,S118,7,351.00,0"
+  expected[118] = "S117|S118|7|351.00|0"
   act_on_leg(tab, 115, "Remove this leg")
   expected.remove(115)
   act_on_leg(tab, 110, "Insert a leg below")
-  expected.insert(111, "S110,,,,")
-  tab.click("Download")
-  expect tab.downloads()[1].text().lines().map(line => Text(line)) == expected
+  expected.insert(111, "S110||||")
+  expect download_lines(tab, "Download") == expected
 }
 
 test "a leg that's added to a long loop is scrolled to" {

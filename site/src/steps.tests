@@ -1,5 +1,6 @@
 // Steps and questions that the page tests share.
-import test_tabs { BrowserTab, css, role }
+import csv
+import test_tabs { BrowserTab, TestFile, css, role }
 
 // The first length is really 2.09. It was miscopied as 2.90, and a spreadsheet dropped the zero.
 pub const dropped_zero_legs: List<Text> = [
@@ -7,6 +8,9 @@ pub const dropped_zero_legs: List<Text> = [
 ]
 
 pub const square: List<Text> = ["A B 10 000 0", "B C 10 090 0", "C D 10 180 0", "D A 10 270 0"]
+
+// The square, with these in place of its first legs.
+pub fn square_with(first_legs: [Text]) -> List<Text> { first_legs + square[first_legs.size..] }
 
 pub fn headline(tab: BrowserTab) -> Text { tab.texts(css(".verdict h2")).join("") }
 
@@ -46,6 +50,31 @@ pub fn import_legs(tab: BrowserTab, lines: [Text]) {
 pub fn enter_declination(tab: BrowserTab, text: Str) {
   tab.type("Declination", text)
   tab.press("enter")
+}
+
+pub fn enter_error(tab: BrowserTab, instrument: Str, text: Str) {
+  tab.type("{instrument} error", text)
+  tab.press("enter")
+}
+
+// Presses a download's button, which has to give just one file.
+pub fn download(tab: BrowserTab, button: Str) -> TestFile {
+  earlier = tab.downloads().size
+  tab.click(button)
+  [file] = tab.downloads()[earlier..] else panic("{button} should give one file")
+  file
+}
+
+// The cells of each line of a download, beginning with its headings.
+pub fn download_cells(tab: BrowserTab, button: Str) -> List<List<Text>> {
+  file = download(tab, button)
+  expect file.body.starts_with("\u{feff}")
+  csv.rows(file.text(), ',')
+}
+
+// The same, with a bar between the cells, since a cell may have a comma.
+pub fn download_lines(tab: BrowserTab, button: Str) -> List<Text> {
+  download_cells(tab, button).map(cells => cells.join("|"))
 }
 
 pub fn mark_leg(tab: BrowserTab, leg: Int) {

@@ -1,6 +1,7 @@
 import test_tabs { BrowserTab, css, open_tab }
 import ./steps {
-  act_on_leg, enter_declination, entries, gap, headline, import_legs, marks, open_example,
+  act_on_leg, enter_declination, enter_error, entries, gap, headline, import_legs, marks,
+  open_example,
 }
 
 with test_tabs
@@ -124,8 +125,7 @@ test "even a single typed reading isn't replaced by an example without asking" {
 
 test "an example doesn't replace the surveyor's errors without asking" {
   tab = open_tab("/")
-  tab.type("Compass error", "3")
-  tab.press("enter")
+  enter_error(tab, "Compass", "3")
   open_example(tab, "A wrong sign")
   expect tab.count(css("dialog")) == 1
   tab.click("Cancel")
@@ -215,8 +215,7 @@ test "no other edit touches a reading, whether it's oddly typed or has been corr
 
   tab.type("Name of the loop", "Sump Bypass")
   tab.click("Rough")
-  tab.type("Tape error", "0.1")
-  tab.press("enter")
+  enter_error(tab, "Tape", "0.1")
   tab.type("Unit of length", "feet")
   enter_declination(tab, "-12,2")
   tab.click("Download")

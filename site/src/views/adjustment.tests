@@ -1,7 +1,7 @@
-import csv
 import test_tabs { css, open_tab }
 import ../steps {
-  enter_declination, entries, gap, headline, import_legs, open_example, square, stations,
+  download, download_cells, download_lines, enter_declination, enter_error, entries, gap, headline,
+  import_legs, open_example, square, square_with, stations,
 }
 
 with test_tabs
@@ -29,32 +29,28 @@ test "the stations can be downloaded" {
   tab = open_tab("/")
   open_example(tab, "A clean survey")
   (unit, headings) = each(
-    ("meters", "name,east (m),north (m),up (m),moved (m)"),
-    ("feet", "name,east (ft),north (ft),up (ft),moved (ft)"),
+    ("meters", "name|east (m)|north (m)|up (m)|moved (m)"),
+    ("feet", "name|east (ft)|north (ft)|up (ft)|moved (ft)"),
   )
   tab.type("Unit of length", unit)
-  tab.click("Download CSV")
-  lines = csv.rows(tab.downloads()[0].text(), ',').map(cells => cells.join(","))
+  lines = download_lines(tab, "Download CSV")
   expect lines.size == 11 and lines[0] == headings
-  expect lines[7] == "A7,37.97,10.05,-13.15,0.10"
+  expect lines[7] == "A7|37.97|10.05|-13.15|0.10"
 }
 
 test "a wide gap that's expected is spread in every direction" {
   tab = open_tab("/")
-  tab.type("Compass error", "3")
-  tab.press("enter")
+  enter_error(tab, "Compass", "3")
 
   // A10 is 100.85 m round the 115.42 m, so it takes back 87% of 3.283 west, 4.063 south and 0.032
   // down.
-  cells = tab.texts(css(".adjustment tbody :is(td, th)")).filter(text => text != "")
-  expect cells[45..] == ["A10", "11.69", "-8.37", "-2.03", "4.56"]
+  expect stations(tab)[9..] == ["A10 11.69 -8.37 -2.03 4.56"]
 }
 
 test "each download says that it's UTF-8, so that a spreadsheet keeps its accents and degree signs" {
   tab = open_tab("/")
   open_example(tab, "A clean survey")
-  tab.click(each("Download", "Download CSV"))
-  expect tab.downloads()[0].body.starts_with("\u{feff}")
+  expect download(tab, each("Download", "Download CSV")).body.starts_with("\u{feff}")
 }
 
 test "the stations and their download are to true north" {
@@ -69,8 +65,7 @@ test "the stations and their download are to true north" {
     "D 8.66 -5.00 0.00 0.00",
   ]
   expect stations(tab) == turned
-  tab.click("Download CSV")
-  lines = csv.rows(tab.downloads()[0].text(), ',').map(cells => cells.join(" "))
+  lines = download_cells(tab, "Download CSV").map(cells => cells.join(" "))
   expect lines[0] == "name east (m) north (m) up (m) moved (m)" and lines[1..] == turned
 
   tab.click("Undo")
@@ -82,7 +77,7 @@ test "the stations and their download are to true north" {
 
 test "a gap is spread round the turned loop" {
   tab = open_tab("/")
-  import_legs(tab, [Text("A B 10.3 000 0")] + square[1..])
+  import_legs(tab, square_with(["A B 10.3 000 0"]))
   enter_declination(tab, "-12,2")
   expect headline(tab) == "The loop closes"
   expect stations(tab)[1..]
@@ -122,10 +117,8 @@ test "all of the stations' columns are in view on a phone" {
 test "a station's name is downloaded as it was typed, unless it would run as a formula" {
   tab = open_tab("/")
   import_legs(tab, ["1.1 1.10 10 000 0", "1.10 01 10 090 0", "01 =A1 10 180 0", "=A1 1.1 10 270 0"])
-  tab.click("Download CSV")
-  expect csv.rows(tab.downloads()[0].text(), ',')[1..].map(cells => cells[..4].join(" "))
+  expect download_cells(tab, "Download CSV")[1..].map(cells => cells[..4].join(" "))
     == ["1.1 0.00 0.00 0.00", "1.10 0.00 10.00 0.00", "01 10.00 10.00 0.00", "'=A1 10.00 0.00 0.00"]
-  tab.click("Download")
-  expect csv.rows(tab.downloads()[1].text(), ',')[1..].map(cells => cells[0])
+  expect download_cells(tab, "Download")[1..].map(cells => cells[0])
     == ["1.1", "1.10", "01", "'=A1"]
 }

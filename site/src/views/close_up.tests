@@ -1,5 +1,5 @@
 import test_tabs { css, open_tab }
-import ../steps { enter_declination, import_legs, open_example, square }
+import ../steps { enter_declination, import_legs, open_example, square_with }
 
 with test_tabs
 
@@ -26,7 +26,7 @@ test "a close-up marks a small gap to scale, and points toward a wide one" {
 
 test "the gap's direction is to true north" {
   tab = open_tab("/")
-  import_legs(tab, [Text("A B 10.3 000 0")] + square[1..])
+  import_legs(tab, square_with(["A B 10.3 000 0"]))
   enter_declination(tab, "-12,2")
   expect tab.texts(css("figcaption strong")) == ["0.30 m off, toward 348°", "No gap"]
   expect tab.attribute(css("#plan .mark"), "transform") == "rotate(348)"

@@ -1,6 +1,6 @@
 import test_tabs { BrowserTab, css, open_tab }
 import ../rules/examples { Example }
-import ../steps { enter_declination, import_legs, open_example, square }
+import ../steps { download, enter_declination, import_legs, open_example, square }
 
 with test_tabs
 
@@ -157,7 +157,6 @@ test "a press on Download CSV can be what enters the declination, since the butt
   import_legs(tab, square)
   tab.type("Declination", "30")
   before = tab.bounding_box("Download CSV")
-  tab.click("Download CSV")
-  expect tab.downloads()[0].text().contains("B,5.00,8.66,0.00")
+  expect download(tab, "Download CSV").text().contains("B,5.00,8.66,0.00")
   expect tab.bounding_box("Download CSV") == before
 }

@@ -2,7 +2,7 @@
 import test_tabs { BrowserTab, css, open_tab, wait }
 import ../steps {
   act_on_leg, dropped_zero_legs, enter_declination, gap, headline, import_legs, open_example,
-  pick_best_fit,
+  pick_best_fit, square_with,
 }
 
 with test_tabs
@@ -81,7 +81,7 @@ test "picking a suspect draws its correction, and changes nothing" {
 
 test "picking a best fit draws it as a suspect is drawn, and the key says what it is" {
   tab = open_tab("/")
-  import_legs(tab, ["A B 10 000 0", "C B 10 310 0", "C D 10 180 0", "D A 10 270 0"])
+  import_legs(tab, square_with(["A B 10 000 0", "C B 10 310 0"]))
 
   // Shot from C, 310 puts C 7.66 east of B and 6.43 south.
   pick_best_fit(tab, 2)
@@ -246,7 +246,7 @@ test "the gap and a suspect's correction are turned with the loop" {
 
 test "a best fit is drawn to true north, but is still a compass reading" {
   tab = open_tab("/")
-  import_legs(tab, ["A B 10 000 0", "C B 10 310 0", "C D 10 180 0", "D A 10 270 0"])
+  import_legs(tab, square_with(["A B 10 000 0", "C B 10 310 0"]))
   enter_declination(tab, "-90")
   pick_best_fit(tab, 1)
   wait(1s)

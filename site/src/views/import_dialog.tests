@@ -1,5 +1,7 @@
 import test_tabs { BrowserTab, css, open_tab, role }
-import ../steps { detail, dropped_zero_legs, entries, gap, headline, import_legs, square, stations }
+import ../steps {
+  detail, download, dropped_zero_legs, entries, gap, headline, import_legs, square, stations,
+}
 
 with test_tabs
 
@@ -30,8 +32,7 @@ test "corrected readings can be downloaded, and opened again" {
   tab = open_tab("/")
   tab.click("Accept 114 as the bearing of A6 → A7")
   corrected = entries(tab, 10)
-  tab.click("Download")
-  tab.add_file("loop.csv", "text/csv", tab.downloads()[0].body)
+  tab.add_file("loop.csv", "text/csv", download(tab, "Download").body)
   tab.click("New loop")
   tab.click("Import")
   tab.type(css("input[type=file]"), "loop.csv")
@@ -122,8 +123,7 @@ test "the readings' download names their unit, and imports to the same readings"
   tab.type("Unit of length", unit)
   import_legs(tab, dropped_zero_legs)
   imported = entries(tab, 4)
-  tab.click("Download")
-  file = tab.downloads()[0]
+  file = download(tab, "Download")
   expect file.body.starts_with("\u{feff}{headings}\r\n")
 
   tab.type("Length, leg 1", "3")
@@ -131,7 +131,9 @@ test "the readings' download names their unit, and imports to the same readings"
   expect entries(tab, 4) == imported and tab.count(css(".entry")) == 20
 }
 
-fn square_with(separator: Str) -> List<Text> { square.map(leg => leg.replace(" ", separator)) }
+fn square_separated_by(separator: Str) -> List<Text> {
+  square.map(leg => leg.replace(" ", separator))
+}
 
 test "with semicolons, headings that begin with a blank are refused, and the loop and the text stay" {
   set_time_limit(120s)
@@ -141,7 +143,7 @@ test "with semicolons, headings that begin with a blank are refused, and the loo
     (";;Bearing;Length;Slope", 1),
     ("From;To;Length;Bearing;Slope\n;;(ft);(deg);(deg)", 2),
   )
-  lines = [Text(headings)] + square_with(";")
+  lines = [Text(headings)] + square_separated_by(";")
   import_legs(tab, lines)
   expect refusal(tab)
     == "Line {line} looks like headings, but not from, to, length, bearing and slope in that order."
@@ -160,8 +162,8 @@ test "comments and blank rows aren't legs" {
   set_time_limit(120s)
   tab = open_tab("/")
   lines = each(
-    [Text("; by the pool")] + square_with(";") + [";;;;"],
-    square_with(",") + [",,,,"],
+    [Text("; by the pool")] + square_separated_by(";") + [";;;;"],
+    square_separated_by(",") + [",,,,"],
     [Text("; wet; cold; tight; muddy")] + square,
   )
   import_legs(tab, lines)

@@ -1,5 +1,5 @@
 import test_tabs { BrowserTab, css, open_tab }
-import ../steps { gap, headline, import_legs }
+import ../steps { enter_error, gap, headline, import_legs, square_with }
 
 with test_tabs
 
@@ -11,8 +11,7 @@ fn expected(tab: BrowserTab) -> List<Text> { tab.texts(css("figcaption span")) }
 
 test "a gap is no longer a blunder if the instruments could explain it" {
   tab = open_tab("/")
-  tab.type("Compass error", "3")
-  tab.press("enter")
+  enter_error(tab, "Compass", "3")
   expect headline(tab) == "The loop closes" and tab.count(css(".suspects")) == 0
   expect expected(tab) == ["Within the 5.60 m expected", "Within the 0.98 m expected"]
   tab.click("Undo")
@@ -22,8 +21,7 @@ test "a gap is no longer a blunder if the instruments could explain it" {
 test "each field sets its own error" {
   tab = open_tab("/")
   for (name, text) in [("Tape", "0.1"), ("Compass", "0,2"), ("Clino", "0.3"), ("Station", "0.4")] {
-    tab.type("{name} error", text)
-    tab.press("enter")
+    enter_error(tab, name, text)
   }
 
   expect errors(tab) == ["0.1", "0.2", "0.3", "0.4"]
@@ -41,8 +39,7 @@ test "a kind of survey sets all four" {
 
 test "an error that can't be right is turned down, with the reason" {
   tab = open_tab("/")
-  tab.type("Clino error", each("", "-1", "10.5", "a bit"))
-  tab.press("enter")
+  enter_error(tab, "Clino", each("", "-1", "10.5", "a bit"))
   expect errors(tab) == ["0.05", "0.75", "0.5", "0.05"]
   expect tab.has_text(css(".instruments"), "The clino error has to be a number from 0 to 10")
 }
@@ -54,23 +51,20 @@ test "feet change what the lengths mean, and convert a kit's errors but nothing 
   expect errors(tab) == ["0.16", "0.75", "0.5", "0.16"]
   expect not tab.screen().contains(" m ") and tab.texts(css("#plan .scale-bar")) == ["5 ft"]
 
-  tab.type("Tape error", "0.1")
-  tab.press("enter")
+  enter_error(tab, "Tape", "0.1")
   tab.type("Unit of length", "meters")
   expect errors(tab) == ["0.1", "0.75", "0.5", "0.05"]
 }
 
 test "a typed error doesn't keep the others from being converted, and get a good loop accused" {
   tab = open_tab("/")
-  tab.type("Compass error", "0.5")
-  tab.press("enter")
+  enter_error(tab, "Compass", "0.5")
   tab.type("Unit of length", "feet")
-  import_legs(tab, ["A B 10.9 000 0", "B C 10 090 0", "C D 10 180 0", "D A 10 270 0"])
+  import_legs(tab, square_with(["A B 10.9 000 0"]))
   expect headline(tab) == "The loop closes" and gap(tab) == "0.90 ft"
   expect errors(tab) == ["0.16", "0.5", "0.5", "0.16"]
 
-  tab.type("Tape error", "0.1")
-  tab.press("enter")
+  enter_error(tab, "Tape", "0.1")
   tab.type("Unit of length", "meters")
   expect errors(tab) == ["0.1", "0.5", "0.5", "0.05"]
 }

@@ -1,8 +1,8 @@
 // Marking the readings that match the notes, through the whole page.
 import test_tabs { BrowserTab, css, open_blank_tab, open_tab, role, wait }
 import ../steps {
-  act_on_leg, detail, dropped_zero_legs, entries, gap, headline, import_legs, mark_leg,
-  mark_suspect, marks, open_example, toggle_mark,
+  act_on_leg, detail, download, dropped_zero_legs, entries, gap, headline, import_legs, mark_leg,
+  mark_suspect, marks, open_example, square_with, toggle_mark,
 }
 
 with test_tabs
@@ -130,19 +130,18 @@ test "any other loop asks or warns before it replaces a mark, and starts with no
 }
 
 // All that's said of a loop that closes, and both of its downloads.
-fn findings(tab: BrowserTab) -> List<Text> {
-  for button in ["Download", "Download CSV"] { tab.click(button) }
-  files = tab.downloads()
-  tab.texts(css(".findings")) + files[files.size - 2..].map(file => file.text())
+fn all_shown_and_downloaded(tab: BrowserTab) -> List<Text> {
+  files = ["Download", "Download CSV"].map(button => download(tab, button).text())
+  tab.texts(css(".findings")) + files
 }
 
 test "marks change nothing about a loop that closes" {
   tab = open_tab("/")
-  import_legs(tab, ["A B 10.3 000 0", "B C 10 090 0", "C D 10 180 0", "D A 10 270 0"])
+  import_legs(tab, square_with(["A B 10.3 000 0"]))
   expect headline(tab) == "The loop closes" and gap(tab) == "0.30 m"
-  unmarked = findings(tab)
+  unmarked = all_shown_and_downloaded(tab)
   for leg in 1..=4 { mark_leg(tab, leg) }
-  expect marks(tab, 4).size == 12 and findings(tab) == unmarked
+  expect marks(tab, 4).size == 12 and all_shown_and_downloaded(tab) == unmarked
 }
 
 test "two tabs share their marks, and one that slept doesn't mark a reading that it hasn't seen" {

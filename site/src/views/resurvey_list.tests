@@ -1,8 +1,7 @@
-import csv
 import test_tabs { BrowserTab, css, open_tab }
 import ../steps {
-  detail, dropped_zero_legs, entries, gap, headline, import_legs, mark_leg, mark_suspect,
-  open_example, pick_best_fit, to_resurvey,
+  detail, download_lines, dropped_zero_legs, entries, gap, headline, import_legs, mark_leg,
+  mark_suspect, open_example, pick_best_fit, square_with, to_resurvey,
 }
 
 with test_tabs
@@ -55,7 +54,7 @@ test "a marked reading is still listed, and shown as marked" {
 
 test "an empty list says so, and an unfinished loop has none" {
   tab = open_tab("/")
-  import_legs(tab, ["A B 13 000 0", "B C 10 090 20", "C D 10 180 0", "D A 10 270 0"])
+  import_legs(tab, square_with(["A B 13 000 0", "B C 10 090 20"]))
   nothing_found = "No reading to resurvey was found, since no best fit closes the loop."
   expect gap(tab) == "4.59 m" and headline(tab) == "No single slip explains it"
   expect tab.is_visible(nothing_found) and to_resurvey(tab) == []
@@ -75,7 +74,7 @@ test "an empty list says so, and an unfinished loop has none" {
 
 test "only one line of the two lists is picked, even where both give a reading the same value" {
   tab = open_tab("/")
-  import_legs(tab, ["A B 10 000 0", "B C 10 270.0 0", "C D 10 180 0", "D A 10 270 0"])
+  import_legs(tab, square_with(["A B 10 000 0", "B C 10 270.0 0"]))
   expect tab.texts(css(".suspects ins"))[0] == "090.0" and picked(tab) == ["Reversed bearing"]
   pick_best_fit(tab, 1)
   expect picked(tab) == ["Bearing of B → C"]
@@ -145,18 +144,11 @@ test "with nothing to resurvey, the best suspect is drawn though it doesn't clos
   expect to_resurvey(tab) == [] and tab.count(css(".suspects li:first-child.is-previewed")) == 1
 }
 
-fn download_list(tab: BrowserTab) -> List<Text> {
-  tab.click("Download the list")
-  file = tab.downloads().last() else panic("the list is downloaded")
-  expect file.body.starts_with("\u{feff}")
-  csv.rows(file.text(), ',').map(cells => cells.join("|"))
-}
-
 test "the download has each leg as it was shot" {
   tab = open_tab("/")
-  import_legs(tab, ["A B 10 000 0", "C B 10 310 0", "C D 10 180 0", "D A 10 270 0"])
+  import_legs(tab, square_with(["A B 10 000 0", "C B 10 310 0"]))
   expect gap(tab) == "6.84 m" and headline(tab) == "2 readings are worth resurveying"
-  expect download_list(tab) == [
+  expect download_lines(tab, "Download the list") == [
     "from|to|reading|unit|now|best fit|gap left (m)",
     "C|B|bearing|deg|310|270.0|0.00",
     "D|A|bearing|deg|270|310.0|0.00",
@@ -168,7 +160,7 @@ test "the download has the whole list, in the page's unit, however much of it is
   (unit, symbol) = each(("meters", "m"), ("feet", "ft"))
   tab.type("Unit of length", unit)
   import_long_passage(tab)
-  lines = download_list(tab)
+  lines = download_lines(tab, "Download the list")
   expect lines.size == 15 and lines[0].ends_with("|gap left ({symbol})")
   expect lines[1] == "S0|S1|length|{symbol}|14|11.00|0.00"
 
@@ -180,7 +172,7 @@ test "a decimal comma and a minus sign come through the download" {
   tab = open_tab("/")
   import_legs(tab, ["A B 8 090 -70", "B C 6.1 090 0", "C A 10 270 +53"])
   tab.type("Slope, leg 1", " -70,5")
-  expect download_list(tab)[1..] == ["A|B|slope|deg|-70,5|-90.0|0.08"]
+  expect download_lines(tab, "Download the list")[1..] == ["A|B|slope|deg|-70,5|-90.0|0.08"]
 }
 
 test "the misread compass is first to resurvey, and the list fits a phone" {

@@ -1,6 +1,7 @@
-import csv
 import test_tabs { BrowserTab, css, open_tab }
-import ../steps { dropped_zero_legs, entries, gap, headline, import_legs, open_example }
+import ../steps {
+  download_cells, dropped_zero_legs, entries, gap, headline, import_legs, open_example,
+}
 
 with test_tabs
 
@@ -182,12 +183,9 @@ test "a leg between Hebrew names is suspected like any other, and its names don'
   expect headline(tab) == "Suspect the bearing of \u{2066}ג\u{2069} → \u{2066}א\u{2069}"
   expect tab.texts(css(".suspects li:first-child :is(del, ins, .remaining strong)"))
     == ["045", "225", "0.00 m left"]
-  tab.click("Download")
-  tab.click("Download the list")
+  expect download_cells(tab, "Download")[3][..2] == ["ג", "א"]
+  expect download_cells(tab, "Download the list")[1][..2] == ["ג", "א"]
   tab.click(css(".suspects li:first-child > button", text: "Accept"))
-  tab.click("Download CSV")
-  files = tab.downloads().map(file => csv.rows(file.text(), ','))
-  expect files[0][3][..2] == ["ג", "א"] and files[1][1][..2] == ["ג", "א"]
-  expect files[2][1..].map(cells => cells[0]) == ["א", "ב", "ג"]
+  expect download_cells(tab, "Download CSV")[1..].map(cells => cells[0]) == ["א", "ב", "ג"]
   expect entries(tab, 3)[10..] == ["ג", "א", "14.14", "225", "0"]
 }
