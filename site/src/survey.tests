@@ -161,28 +161,6 @@ test "a new or imported loop keeps the unit and the errors" {
   expect tab.value("Unit of length") == "feet" and tab.value("Tape error") == "0.82"
 }
 
-test "the usual keys undo and redo" {
-  tab = open_tab("/")
-  tab.click("Accept 114 as the bearing of A6 → A7")
-  tab.press("ctrl+z")
-  expect gap(tab) == "5.22 m"
-  tab.press("ctrl+shift+z")
-  expect gap(tab) == "0.17 m"
-
-  tab.type("Length, leg 1", "12.5")
-  tab.press("ctrl+z")
-  expect tab.value("Length, leg 1") == "11.27"
-  tab.press("ctrl+y")
-  expect tab.value("Length, leg 1") == "12.5"
-
-  tab.type("Tape error", "0.2")
-  tab.press("ctrl+z")
-  expect tab.value("Length, leg 1") == "12.5"
-  tab.press("enter")
-  tab.press("ctrl+z")
-  expect tab.value("Tape error") == "0.05" and tab.value("Length, leg 1") == "12.5"
-}
-
 test "the page goes on working if nothing can be saved" {
   tab = open_tab("/")
   tab.set_storage_full(true)

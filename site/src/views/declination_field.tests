@@ -1,6 +1,8 @@
 import test_tabs { BrowserTab, css, open_tab }
 import ../rules/examples { Example }
-import ../steps { download, enter_declination, import_legs, open_example, square }
+import ../steps {
+  download, enter_declination, headline, import_legs, open_example, square, square_with,
+}
 
 with test_tabs
 
@@ -159,4 +161,38 @@ test "a press on Download CSV can be what enters the declination, since the butt
   before = tab.bounding_box("Download CSV")
   expect download(tab, "Download CSV").text().contains("B,5.00,8.66,0.00")
   expect tab.bounding_box("Download CSV") == before
+}
+
+// All that the page says of a loop, but for its directions and its stations' places.
+fn all_but_directions(tab: BrowserTab) -> List<Text> {
+  tab.texts(css(".verdict, .legend, figcaption span, #side figcaption, .suspects, .resurvey"))
+    + tab.texts(css("#plan figcaption strong")).map(text => Text(text.cut(',').0))
+    + tab.texts(css(".adjustment tbody tr > :nth-last-child(-n + 2)"))
+}
+
+test "a declination changes no distance, verdict or list, even on the edge of being rounded" {
+  set_time_limit(120s)
+  tab = open_tab("/")
+
+  // These gaps are just enlarged 50 times, just rounded up to 0.31, just within the 0.90 that's
+  // expected, and just beyond it.
+  for length in ["10.02", "10.305", "10.904", "10.905"] {
+    enter_declination(tab, "0")
+    import_legs(tab, square_with(["A B {length} 000 0"]))
+    expect (headline(tab) == "The loop closes") == (length != "10.905")
+    before = all_but_directions(tab)
+    for declination in ["1", "-12.2", "33.333", "179"] {
+      enter_declination(tab, declination)
+      expect all_but_directions(tab) == before
+    }
+  }
+}
+
+test "a declination changes neither the readings' download nor that of the readings to resurvey" {
+  tab = open_tab("/")
+  open_example(tab, "A misread compass")
+  buttons = ["Download", "Download the list"]
+  before = buttons.map(button => download(tab, button).text())
+  enter_declination(tab, "-12.2")
+  expect buttons.map(button => download(tab, button).text()) == before
 }

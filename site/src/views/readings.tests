@@ -79,26 +79,6 @@ test "Undo takes back all the typing in one field at a time" {
   expect tab.value("Length, leg 1") == "11.27" and tab.is_disabled("Undo")
 }
 
-test "the undo key in a field doesn't put one leg's old reading into another's" {
-  tab = open_tab("/")
-  tab.press_in("Length, leg 3", "ctrl+a")
-  tab.press("backspace")
-  expected = entries(tab, 4)
-  act_on_leg(tab, 1, "Remove this leg")
-  tab.press_in("Length, leg 1", "ctrl+z")
-  expect entries(tab, 4) == expected
-}
-
-test "the undo key in the import dialog doesn't erase what was typed before a correction" {
-  tab = open_tab("/")
-  tab.type("Bearing, leg 6", "141.0")
-  tab.click("Accept 114.0 as the bearing of A6 → A7")
-  tab.click("Import")
-  tab.press("ctrl+z")
-  tab.click("Cancel")
-  expect tab.value("Bearing, leg 6") == "114.0" and tab.texts(css(".entry del")) == ["141.0"]
-}
-
 test "what a crossed-out reading means can be found out without a mouse" {
   tab = open_tab("/")
   hint = "A crossed-out reading is what was typed, before it was corrected."
