@@ -1,7 +1,9 @@
 import random
 import ./closure { closure_of }
 import ./diagnosis { Diagnosis, diagnose }
-import ./helpers { honest_survey, usual_errors }
+import ./helpers {
+  PlainOffset, honest_survey, plain_end, plain_offset, plain_sum, readings_of, usual_errors,
+}
 import ./instruments { Kit }
 import ./leg_text { read_rows }
 import ./notebook { Notebook }
@@ -47,30 +49,17 @@ test "a loop that closes, is unfinished or has two wrong readings has none to re
   expect listed("A B 13 000 0 / B C 10 090 20 / C D 10 180 0 / D A 10 270 0") == ""
 }
 
-// The model below does its own geometry, and searches where the page calculates.
-type Point = (F64, F64, F64)
-
-// The readings are in thousandths, and so is the answer.
-fn plain_offset(readings: [Int], is_backward: Bool) -> Point {
-  along = F64(if is_backward { -readings[0] } else { readings[0] })
-  (heading, tilt) =
-    ((F64(readings[1]) / 1000.0).to_radians(), (F64(readings[2]) / 1000.0).to_radians())
-  (along * tilt.cos() * heading.sin(), along * tilt.cos() * heading.cos(), along * tilt.sin())
-}
-
-fn readings_of(leg: Leg) -> [Int; 3] { [leg.length, leg.bearing, leg.slope] }
-
-// `rest` is where all the other legs lead.
-fn plain_gap(rest: Point, leg: Leg, field: Field, value: Int) -> F64 {
+// The model below does its own geometry, and searches where the page calculates. `rest` is where
+// all the other legs lead.
+fn plain_gap(rest: PlainOffset, leg: Leg, field: Field, value: Int) -> F64 {
   var readings = readings_of(leg)
   readings[Int(field)] = value
-  (east, north, up) = plain_offset(readings, leg.is_backward)
-  (rest.0 + east).hypot(rest.1 + north).hypot(rest.2 + up)
+  plain_sum([rest, plain_offset(readings, leg.is_backward)]).length()
 }
 
 // Tries every angle. It tries every whole length, and then every hundredth on each side of the
 // best.
-fn searched_value(rest: Point, leg: Leg, field: Field) -> Int {
+fn searched_value(rest: PlainOffset, leg: Leg, field: Field) -> Int {
   match field {
     :length => {
       rough = best_of(rest, leg, field, 0, 2_000_000, 1000)
@@ -81,7 +70,7 @@ fn searched_value(rest: Point, leg: Leg, field: Field) -> Int {
   }
 }
 
-fn best_of(rest: Point, leg: Leg, field: Field, low: Int, high: Int, step: Int) -> Int {
+fn best_of(rest: PlainOffset, leg: Leg, field: Field, low: Int, high: Int, step: Int) -> Int {
   var best = (plain_gap(rest, leg, field, low), low)
   for i in 1..=(high - low) / step {
     gap = plain_gap(rest, leg, field, low + i * step)
@@ -92,8 +81,7 @@ fn best_of(rest: Point, leg: Leg, field: Field, low: Int, high: Int, step: Int) 
 }
 
 test "no value leaves less than a best fit, for any leg and gap" (leg: Leg, others: [Leg; 2]) {
-  offsets = others.map(other => plain_offset(readings_of(other), other.is_backward))
-  rest = (offsets.sum(it => it.0), offsets.sum(it => it.1), offsets.sum(it => it.2))
+  rest = plain_end(others)
   gap = totals_of([leg, others[0], others[1]], usual_errors).gap
   for field in Field.all {
     fit = Written(field, best_value(leg, field, gap))
@@ -136,12 +124,10 @@ test "the readings to resurvey are those that a plain search finds, on loops of 
   set_time_limit(120s)
   diagnosis = accused_loop(each(100, 200, 300), each(3, 15, 130, 500))
   legs = diagnosis.traverse.legs
-  offsets = legs.map(leg => plain_offset(readings_of(leg), leg.is_backward))
 
   var found = List<(Int, Int, Int, Int)>()
   for index, leg in legs {
-    others = offsets[..index] + offsets[index + 1..]
-    rest = (others.sum(it => it.0), others.sum(it => it.1), others.sum(it => it.2))
+    rest = plain_end(legs[..index] + legs[index + 1..])
     for field in Field.all {
       value = searched_value(rest, leg, field)
       var fitted = copy legs

@@ -1,3 +1,5 @@
+import ./helpers { plain_end }
+
 fn closure_with(gap: Offset) -> Closure {
   // These are standard deviations of 0.2 and 0.1.
   Totals { gap, level_variance: 40_000, height_variance: 10_000 }.closure()
@@ -34,28 +36,14 @@ test "the largest loop with the worst instruments doesn't overflow" {
 
 type Count = Int where 1 <= it <= 166
 
-// The gap in hundredths, from above and from the side, with nothing rounded on the way.
-fn unrounded_gap(legs: [Leg]) -> (F64, F64) {
-  var east = 0.0, north = 0.0, up = 0.0
-  for leg in legs {
-    along = F64(leg.length) / if leg.is_backward { -10.0 } else { 10.0 }
-    (heading, tilt) =
-      ((F64(leg.bearing) / 1000.0).to_radians(), (F64(leg.slope) / 1000.0).to_radians())
-    east += along * tilt.cos() * heading.sin()
-    north += along * tilt.cos() * heading.cos()
-    up += along * tilt.sin()
-  }
-
-  (east.hypot(north), up.abs())
-}
-
 // Whatever is lost in working out one leg is lost again in each that's like it.
 test "the figures are those of the unrounded readings, even for long runs of one leg" (
   runs: [(Leg, Count); 3],
   errors: Errors,
 ) {
   legs = runs.flat_map(((leg, count)) => List.filled(count, leg))
-  (level, height) = unrounded_gap(legs)
+  gap = plain_end(legs)
+  (level, height) = (gap.east.hypot(gap.north) / 10.0, gap.up.abs() / 10.0)
   closure = closure_of(legs, errors)
 
   // The allowance is rounded up, so with figures this near, no loop that's within it is accused.

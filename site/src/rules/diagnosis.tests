@@ -1,5 +1,5 @@
 import random
-import ./helpers { honest_survey, triangle, usual_errors }
+import ./helpers { PlainOffset, honest_survey, plain_offset, plain_sum, triangle, usual_errors }
 import ./mistakes { Mistake }
 import ./reading { Field }
 import ./row { Cell, Correction, accept }
@@ -136,24 +136,21 @@ test "each kind of mistake is found in each reading, far along the longest loop"
   expect noticed.size == 5
 }
 
-// Where a leg of `honest_survey` leads, in hundredths east, north and up, with any cure made.
-fn plain_offset(rows: [Row], index: Int, cure: Cure?) -> [F64; 3] {
-  [length, bearing, slope] = Field.all.map(field => {
+// Where a leg of `honest_survey` leads, with any cure made.
+fn offset_of_row(rows: [Row], index: Int, cure: Cure?) -> PlainOffset {
+  readings = Field.all.map(field => {
     if cure is some(it) and it.field == field {
       it.slip.value
     } else {
       reading_at(rows, index, field).value
     }
-  }) else panic("a leg has three readings")
+  })
 
-  along = F64(if rows[index].from == "S{index}" { length } else { -length }) / 10.0
-  (heading, tilt) = ((F64(bearing) / 1000.0).to_radians(), (F64(slope) / 1000.0).to_radians())
-  [along * tilt.cos() * heading.sin(), along * tilt.cos() * heading.cos(), along * tilt.sin()]
+  plain_offset(readings, rows[index].from != "S{index}")
 }
 
-fn plain_gap(offsets: [[F64; 3]]) -> F64 {
-  offsets.sum(it => it[0]).hypot(offsets.sum(it => it[1])).hypot(offsets.sum(it => it[2]))
-}
+// In hundredths, as the page shows it.
+fn plain_gap(offsets: [PlainOffset]) -> F64 { plain_sum(offsets).length() / 10.0 }
 
 test "the suspects are those that a plain search finds, on loops of any size" {
   set_time_limit(120s)
@@ -163,7 +160,7 @@ test "the suspects are those that a plain search finds, on loops of any size" {
   rows[0].length.text = "99.99"
   :blunder(inquiry) = diagnose(rows, usual_errors).verdict else panic("the gap is wide")
   listed = Map.of(inquiry.suspects, suspect => (cure_of(suspect), suspect.remaining.distance))
-  offsets = List.filled_by(rows.size, index => plain_offset(rows, index, none))
+  offsets = List.filled_by(rows.size, index => offset_of_row(rows, index, none))
   gap = plain_gap(offsets)
 
   // The page rounds each leg to a millionth, and then the gap to a hundredth.
@@ -176,7 +173,7 @@ test "the suspects are those that a plain search finds, on loops of any size" {
       for slip in slips_of(reading_at(rows, index, field)) {
         cure = Cure { index, field, slip }
         var cured = copy offsets
-        cured[index] = plain_offset(rows, index, cure)
+        cured[index] = offset_of_row(rows, index, cure)
         tried += 1
         if listed.get(cure) is some(shown) {
           found += 1

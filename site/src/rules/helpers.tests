@@ -1,9 +1,43 @@
-// Makes up loops, and surveys them. None of this uses the page's own geometry.
+// Makes up loops, surveys them and works out where they lead. None of this uses the page's own
+// geometry.
 import random
 import ./instruments { Errors }
+import ./leg { Leg }
 import ./row { Row }
 
 pub const usual_errors = Errors { tape: 50, compass: 500, clino: 500, station: 0 }
+
+// A place or a move in thousandths, with nothing rounded.
+pub data PlainOffset { east: F64, north: F64, up: F64 }
+
+// Where a leg leads. `readings` are its length, bearing and slope, in thousandths.
+pub fn plain_offset(readings: [Int], is_backward: Bool) -> PlainOffset {
+  along = F64(if is_backward { -readings[0] } else { readings[0] })
+  heading = (F64(readings[1]) / 1000.0).to_radians()
+  tilt = (F64(readings[2]) / 1000.0).to_radians()
+  PlainOffset {
+    east: along * tilt.cos() * heading.sin(),
+    north: along * tilt.cos() * heading.cos(),
+    up: along * tilt.sin(),
+  }
+}
+
+pub fn readings_of(leg: Leg) -> [Int; 3] { [leg.length, leg.bearing, leg.slope] }
+
+pub fn plain_sum(offsets: [PlainOffset]) -> PlainOffset {
+  PlainOffset {
+    east: offsets.sum(it => it.east),
+    north: offsets.sum(it => it.north),
+    up: offsets.sum(it => it.up),
+  }
+}
+
+// Where the legs lead, one after another.
+pub fn plain_end(legs: [Leg]) -> PlainOffset {
+  plain_sum(legs.map(leg => plain_offset(readings_of(leg), leg.is_backward)))
+}
+
+pub fn PlainOffset.length(self) -> F64 { @east.hypot(@north).hypot(@up) }
 
 // Level legs of 30 north, 40 east and 50 back to the start.
 pub fn triangle() -> List<Row> {
