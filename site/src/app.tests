@@ -1,7 +1,25 @@
 // What holds of the page as a whole. Each part has its tests beside it.
 import test_tabs { css, open_tab }
+import ./steps { download, gap, headline, import_legs }
 
 with test_tabs
+
+test "a slip is found and accepted, with a download at each stage" {
+  tab = open_tab("/")
+  import_legs(tab, ["A B 10 000 0", "B C 10 090 0", "C A 14.14 045 0"])
+  expect headline(tab) == "Suspect the bearing of C → A" and gap(tab) == "28.28 m"
+  readings = download(tab, "Download")
+  expect readings.name == "readings.csv" and readings.text().ends_with("\r\nC,A,14.14,045,0\r\n")
+  list = download(tab, "Download the list")
+  expect list.name == "resurvey.csv"
+    and list.text().lines()[1..] == ["C,A,bearing,deg,045,225.0,0.00"]
+
+  tab.click("Accept 225 as the bearing of C → A")
+  expect headline(tab) == "The loop closes" and gap(tab) == "0.00 m"
+  adjusted = download(tab, "Download CSV")
+  expect adjusted.name == "stations.csv"
+  expect adjusted.text().ends_with("\r\nC,10.00,10.00,0.00,0.00\r\n")
+}
 
 test "the page fits a phone, with no reading cut short" {
   tab = open_tab("/")

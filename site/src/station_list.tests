@@ -73,3 +73,16 @@ test "a station has the same name in all three downloads, which is the one that 
   if not name.bytes.any(byte => "=@+-'".bytes.has(byte)) { expect written == name }
   if name.bytes[0] is '=' | '@' { expect written.starts_with("'") }
 }
+
+test "a station is downloaded as the loop first comes to it, whichever way its legs were measured" {
+  var rows = [
+    Row(" a", "b ", "10", "000", "0"), Row("B", " c ", "10", "090", "0"),
+    Row("C", "d  ", "10", "180", "0"), Row("D", "A", "10", "270", "0"),
+  ]
+  for edit row in rows {
+    if each(false, true) { row = Row { ..row, from: row.to, to: row.from } }
+  }
+
+  stations = csv.rows(as_csv(stations_of(follow(rows), 0), rows, :meters), ',')
+  expect stations[1..].map(cells => cells[0]) == [" a", "b ", " c ", "d  "]
+}

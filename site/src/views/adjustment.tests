@@ -122,3 +122,12 @@ test "a station's name is downloaded as it was typed, unless it would run as a f
   expect download_cells(tab, "Download")[1..].map(cells => cells[0])
     == ["1.1", "1.10", "01", "'=A1"]
 }
+
+test "each leg keeps its spelling of a name, and the stations' download has the first" {
+  tab = open_tab("/")
+  import_legs(tab, ["a1 B 10 000 0", "b C 10 090 0", "C D 10 180 0", "D A1 10 270 0"])
+  expect headline(tab) == "The loop closes"
+  expect download_cells(tab, "Download CSV")[1..].map(cells => cells[0]) == ["a1", "B", "C", "D"]
+  expect download_cells(tab, "Download")[1..].map(cells => cells[..2].join(" "))
+    == ["a1 B", "b C", "C D", "D A1"]
+}

@@ -1,6 +1,7 @@
 import test_tabs { BrowserTab, css, open_tab, role }
 import ../steps {
-  detail, download, dropped_zero_legs, entries, gap, headline, import_legs, square, stations,
+  detail, download, dropped_zero_legs, entries, gap, headline, import_legs, square, square_with,
+  stations,
 }
 
 with test_tabs
@@ -188,4 +189,44 @@ test "five words with four tabs and no comment are a spreadsheet's row" {
   import_legs(tab, ["Big Room\tPit 1\t10\t000\t"])
   expect entries(tab, 1) == ["Big Room", "Pit 1", "10", "000", ""]
   expect detail(tab) == "Leg 1: The slope is missing."
+}
+
+test "a row of six cells with one blank is closed up if it has tabs, and is otherwise refused" {
+  tab = open_tab("/")
+  separator = each("\t", ",", ";")
+  lines = square_with(["A B 10 000 0", "B C 10  090 0"])
+  import_legs(tab, lines.map(line => line.replace(" ", separator)))
+  if separator == "\t" {
+    expect headline(tab) == "The loop closes" and gap(tab) == "0.00 m"
+  } else {
+    expect refusal(tab) == "Line 2 isn't a leg. It should have just those five columns."
+  }
+}
+
+test "a heading may have another usual name, and is known by its beginning alone" {
+  tab = open_tab("/")
+  import_legs(tab, [Text("start,end,distance,azimuth,inclination")] + square_separated_by(","))
+  expect headline(tab) == "The loop closes" and gap(tab) == "0.00 m"
+  import_legs(tab, ["from,to,length,bearing backsight,slope backsight", "A,B,10,180,-20"])
+  expect entries(tab, 1) == ["A", "B", "10", "180", "-20"]
+}
+
+test "text with no legs, or with a Survex command, is refused with the reason" {
+  tab = open_tab("/")
+  import_legs(tab, ["; only a note"])
+  expect refusal(tab) == "There are no legs here yet."
+  tab.type("Legs", "A B 10 000 0\n*units tape feet")
+  tab.click("Use these legs")
+  expect refusal(tab)
+    == "Line 2 is a Survex command, which could change what the numbers mean. Paste just the legs."
+}
+
+test "a file that isn't UTF-8 is refused, and what was typed stays" {
+  tab = open_tab("/")
+  tab.add_file("latin.txt", "text/plain", [65, 246, 10])
+  tab.click("Import")
+  tab.type("Legs", "A B 10 000 0")
+  tab.type(css("input[type=file]"), "latin.txt")
+  expect refusal(tab) == "That file couldn't be read as text."
+  expect tab.value("Legs") == "A B 10 000 0"
 }

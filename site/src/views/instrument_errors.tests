@@ -1,5 +1,5 @@
 import test_tabs { BrowserTab, css, open_tab }
-import ../steps { enter_error, gap, headline, import_legs, square_with }
+import ../steps { enter_declination, enter_error, gap, headline, import_legs, square_with }
 
 with test_tabs
 
@@ -42,6 +42,20 @@ test "an error that can't be right is turned down, with the reason" {
   enter_error(tab, "Clino", each("", "-1", "10.5", "a bit"))
   expect errors(tab) == ["0.05", "0.75", "0.5", "0.05"]
   expect tab.has_text(css(".instruments"), "The clino error has to be a number from 0 to 10")
+}
+
+test "an error's refusal and the declination's show at once, and a kit clears only the error's" {
+  tab = open_tab("/")
+  enter_error(tab, "Clino", "10.5")
+  enter_declination(tab, "200")
+  refusals: List<Text> = [
+    "The declination has to be a number from -180 to 180, with up to three decimals, so it wasn't changed.",
+    "The clino error has to be a number from 0 to 10, so it wasn't changed.",
+  ]
+  expect tab.texts(css(".notebook [role=alert]")) == refusals
+  tab.click("Rough")
+  expect tab.texts(css(".notebook [role=alert]")) == refusals[..1]
+  expect tab.value("Clino error") == "1.5" and tab.value("Declination") == "0"
 }
 
 test "feet change what the lengths mean, and convert a kit's errors but nothing that was typed" {

@@ -1,6 +1,6 @@
 // The figures here were worked out by a separate program.
 import test_tabs { css, open_tab }
-import ../steps { headline, open_example }
+import ../steps { detail, gap, headline, import_legs, open_example, to_resurvey }
 
 with test_tabs
 
@@ -27,4 +27,12 @@ test "each example gets its own verdict" {
   open_example(tab, "A clean survey")
   expect headline(tab) == "The loop closes"
   expect tab.texts(css(".figure > *")) == ["0.17 m", "gap in 115.42 m, or 0.15%"]
+}
+
+test "From and To copied the wrong way round isn't tried" {
+  tab = open_tab("/")
+  import_legs(tab, ["B A 10 000 +10", "B C 10 090 0", "C D 10 180 -10", "D A 10 270 0"])
+  expect headline(tab) == "No single slip explains it" and gap(tab) == "20.00 m"
+  expect detail(tab).contains("Of 15 corrections tried") and to_resurvey(tab) == []
+  expect tab.texts(css(".suspects .remaining strong"))[0] == "3.47 m left"
 }
