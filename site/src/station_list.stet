@@ -1,11 +1,6 @@
 // The stations of a loop whose gap has been spread, as they're listed and downloaded.
-import csv
 import fields
-import unicode
 import ./rules/declination { Declination, true_legs }
-import ./rules/leg_text { for_a_spreadsheet }
-import ./rules/reading { Unit }
-import ./rules/row { Row }
 import ./rules/spread { spread }
 import ./rules/traverse { Traverse }
 import ./words { Hundredths, to_hundredths }
@@ -19,7 +14,6 @@ pub data Station {
 }
 
 pub Station is fields.Fields
-Station is csv.Csv
 
 // East and north are true. A station's height and its move come from the legs as they were read.
 pub fn stations_of(traverse: Traverse, declination: Declination) -> List<Station> {
@@ -48,27 +42,3 @@ pub fn stations_of(traverse: Traverse, declination: Declination) -> List<Station
 }
 
 fn shown(thousandths: Int) -> Hundredths { Hundredths.units(to_hundredths(thousandths)) }
-
-pub fn as_csv(stations: [Station], rows: [Row], unit: Unit) -> Text {
-  // Unless the names' column is :general, as in the other downloads, 1.1 gets an apostrophe.
-  var writer = csv.Writer.for_people(',', [:general])
-  names = csv.column_names<Station>()
-  writer.write_row(names.map(name => if name == "name" { name } else { "{name} ({unit.symbol})" }))
-  writer.use_header(names)
-  for station in stations {
-    named = Station { ..station, name: as_typed(station.name, rows) }
-    writer.write_record(named) catch e { panic("a station is only a name and some numbers: {e}") }
-  }
-
-  for_a_spreadsheet(writer.take_text())
-}
-
-// A station's name has lost any spaces that were typed round it, which the other downloads keep.
-fn as_typed(name: Str, rows: [Row]) -> Text {
-  for row in rows {
-    if unicode.trim(row.from) == name { return row.from }
-    if unicode.trim(row.to) == name { return row.to }
-  }
-
-  panic("every station is named in a row")
-}

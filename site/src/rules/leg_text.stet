@@ -1,4 +1,4 @@
-// Legs as lines of text, for pasting in and for downloading.
+// Legs as lines of text, for pasting in.
 import csv
 import unicode
 import ./closure { most_legs }
@@ -217,16 +217,3 @@ fn names_in_brackets(heading: Str) -> List<Text> {
     if part.cut(')') is (name, some(_)) { unicode.name_key(name) } else { "" }
   })
 }
-
-pub fn write_rows(rows: [Row], unit: Unit) -> Text {
-  var writer = csv.Writer.for_people(',')
-  writer.write_row(["from", "to", "length ({unit.symbol})", "bearing", "slope"])
-  for row in rows {
-    writer.write_row([row.from, row.to, row.length.text, row.bearing.text, row.slope.text])
-  }
-
-  for_a_spreadsheet(writer.take_text())
-}
-
-// Without a byte-order mark, Excel garbles accents and degree signs.
-pub fn for_a_spreadsheet(text: Str) -> Text { "\u{feff}{text}" }

@@ -1,3 +1,4 @@
+import ../downloads { readings_csv }
 import ./examples { Example }
 
 test "legs are read from a spreadsheet, a CSV file or Survex's data lines" {
@@ -27,7 +28,7 @@ test "text that can't be trusted is refused, with its line" {
 test "what's downloaded can be read again" (example: Example) {
   rows = example.notebook().rows
     + [Row("=Main, \"wet\"", "a;b", "1,5", "", "+05"), Row("", "12 , 12 wet ,;", "", "", "")]
-  expect read_rows(write_rows(rows, :meters), :meters) == rows
+  expect read_rows(readings_csv(rows, :meters), :meters) == rows
 }
 
 test "no text makes the reader panic" (text: Text) {
@@ -92,7 +93,7 @@ test "whatever is typed in a row is read back from a download" (cells: [List<Pie
     cells.map(pieces => Text(comment_of(pieces)[1..].trim())) else panic("there are five")
   rows = [Row("A", "B", "1", "2", "3"), Row(from, to, length, bearing, slope)]
   is_blank = [from, to, length, bearing, slope].all(cell => cell.is_empty())
-  expect read_rows(write_rows(rows, :meters), :meters) == rows[..if is_blank { 1 } else { 2 }]
+  expect read_rows(readings_csv(rows, :meters), :meters) == rows[..if is_blank { 1 } else { 2 }]
 }
 
 test "a Survex command isn't a leg, even if it has five words" {
@@ -218,7 +219,7 @@ test "headings that are separated by spaces can have units too" {
 
 test "a download is read back in its own unit, and in no other" (written_in: Unit, unit: Unit) {
   rows = Example.clean.notebook().rows
-  text = write_rows(rows, written_in)
+  text = readings_csv(rows, written_in)
   if unit == written_in {
     expect read_rows(text, unit) == rows
   } else {

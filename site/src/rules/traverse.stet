@@ -75,12 +75,18 @@ pub spec fn are_read_from(legs: [Leg], rows: [Row]) -> Bool {
 }
 
 // The names at the two ends of a row, in the order that the loop comes to them.
+pub fn typed_ends_of(rows: [Row], index: Size) -> (Str, Str) {
+  (from, to) = (rows[index].from[..], rows[index].to[..])
+  if is_backward(rows, index) { (to, from) } else { (from, to) }
+}
+
+// The same, without any spaces that were typed round them.
 pub fn ends_of(rows: [Row], index: Size) -> (Text, Text) {
   claim key(result.0) == start_key(rows, index)
   claim key(result.1) == end_key(rows, index)
 
-  (from, to) = (unicode.trim(rows[index].from), unicode.trim(rows[index].to))
-  if is_backward(rows, index) { (to, from) } else { (from, to) }
+  (start, end) = typed_ends_of(rows, index)
+  (unicode.trim(start), unicode.trim(end))
 }
 
 spec fn key(name: Str) -> [u8] { unicode.name_key(name) }

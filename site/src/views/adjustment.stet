@@ -1,7 +1,8 @@
 import browser
 import icons { Icon }
 import extra/data_table
-import ../station_list { as_csv, stations_of }
+import ../downloads { stations_csv }
+import ../station_list { Station, stations_of }
 import ../survey
 import ../words
 
@@ -25,12 +26,7 @@ pub view Adjustment() {
     <header class="heading">
       <h2>"Adjusted stations"</h2>
       <p>"Each leg takes a share of the gap by its length. Your readings stay as they are."</p>
-      <button
-        class="small"
-        on.click={Files.download(
-          File([as_csv(@stations, survey.notebook.rows, survey.unit)], "stations.csv")
-        )}
-      >
+      <button class="small" on.click={download_stations(@stations)}>
         <Icon name={icons.download}/>
         "Download CSV"
       </button>
@@ -38,4 +34,8 @@ pub view Adjustment() {
     if words.true_north(survey.declination) is some(note) { <p class="hint true-north">{note}</p> }
     <data_table.Table table={@table} label="Stations" cards={false}/>
   </section>
+}
+
+fn download_stations(stations: [Station]) {
+  Files.download(File([stations_csv(stations, survey.notebook.rows, survey.unit)], "stations.csv"))
 }

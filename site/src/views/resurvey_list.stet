@@ -1,7 +1,7 @@
 import browser
 import icons { Icon }
+import ../downloads { resurvey_csv }
 import ../preview
-import ../resurvey_file { as_csv }
 import ../rules/best_fits { BestFit }
 import ../survey
 import ./trial_list { TrialList, TrialRow }
@@ -41,7 +41,7 @@ pub view ResurveyList(fits: List<BestFit>) {
 }
 
 fn download(fits: [BestFit]) {
-  Files.download(File([as_csv(fits, survey.notebook.rows, survey.unit)], "resurvey.csv"))
+  Files.download(File([resurvey_csv(fits, survey.notebook.rows, survey.unit)], "resurvey.csv"))
 }
 
 view BestFitRow(fit: BestFit, rank: Int) {

@@ -2,9 +2,9 @@ import browser
 import icons { Icon }
 import widgets/dialog
 import widgets/menus
+import ../downloads { readings_csv }
 import ../preview
 import ../rules/examples { Example, has_own_loop }
-import ../rules/leg_text { write_rows }
 import ../rules/notebook { Notebook }
 import ../rules/row { Row }
 import ../survey
@@ -55,7 +55,7 @@ table what_else_changes(keeps_errors: Bool, keeps_declination: Bool) -> Str {
 }
 
 fn download_readings() {
-  Files.download(File([write_rows(survey.notebook.rows, survey.unit)], "readings.csv"))
+  Files.download(File([readings_csv(survey.notebook.rows, survey.unit)], "readings.csv"))
 }
 
 pub view Toolbar() {
