@@ -1,11 +1,11 @@
 import random
+import ../importing/leg_text { read_rows }
 import ./closure { closure_of }
 import ./diagnosis { Diagnosis, diagnose }
 import ./helpers {
   PlainOffset, honest_survey, plain_end, plain_offset, plain_sum, readings_of, usual_errors,
 }
 import ./instruments { Kit }
-import ./leg_text { read_rows }
 import ./notebook { Notebook }
 import ./slips { Written }
 

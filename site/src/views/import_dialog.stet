@@ -1,7 +1,8 @@
 import uploads
 import widgets/dialog
+import ../importing/leg_text { read_rows }
+import ../importing/unreadable { Unreadable }
 import ../rules/closure { most_legs }
-import ../rules/leg_text { Unreadable, read_rows }
 import ../rules/row { Row }
 import ../survey
 

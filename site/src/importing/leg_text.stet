@@ -1,19 +1,12 @@
 // Legs as lines of text, for pasting in.
 import csv
 import unicode
-import ./closure { most_legs }
-import ./reading { Field, Unit, parse_thousandths }
-import ./row { Row }
-
-// A Size is a line's number, from 1, and a Text is a heading.
-pub type Unreadable =
-  | not_five_columns(Size)
-  | survex_command(Size)
-  | strange_headings(Size)
-  | other_unit(Size, Text, Unit)
-  | strange_unit(Size, Text, Field)
-  | no_legs
-  | too_many_legs
+import ../rules/closure { most_legs }
+import ../rules/reading { Unit, parse_thousandths }
+import ../rules/row { Row }
+import ./cells { are_blank, are_words, cells_between, five_words, has_a_length, numbers_in }
+import ./headings { are_usual_headings, check_unit }
+import ./unreadable { Unreadable }
 
 // Each line has from, to, length, bearing and slope. The readings are taken just as they're
 // written, and a bad one is left for the notebook to point out. Lengths will be read in `unit`.
@@ -102,17 +95,6 @@ fn is_a_command(line: Str) -> Bool {
 
 fn ends_in_a_space(text: Str) -> Bool { text.ends_with(" ") or text.ends_with("\t") }
 
-fn are_blank(cells: [Text]) -> Bool { cells.all(cell => cell.is_empty()) }
-
-// These two look only at the readings' columns.
-fn are_words(cells: [Text]) -> Bool { cells[2..].all(cell => is_a_word(cell)) }
-
-fn numbers_in(cells: [Text]) -> Int {
-  cells[2..].count(cell => parse_thousandths(cell) is not none)
-}
-
-fn has_a_length(cells: [Text]) -> Bool { parse_thousandths(cells[2]) is not none }
-
 fn five_cells(line: Str) -> List<Text>? {
   whole = split_in_five(line)
   (before, some(_)) = line.cut(';') else return whole
@@ -150,70 +132,4 @@ fn split_in_five(line: Str) -> List<Text>? {
   }
 
   five_words(line.cut(';').0)
-}
-
-// This is how Survex has them.
-fn five_words(text: Str) -> List<Text>? {
-  words = unicode.trim(text).words().list()
-  if words.size == 5 { words.map(word => Text(word)) } else { none }
-}
-
-fn cells_between(line: Str, separator: csv.Separator) -> List<Text>? {
-  // A spreadsheet puts an inch mark on the clipboard without quoting its cell.
-  quoted = csv.repair(line, separator, csv.Leniency { quotes: :allow_bare })
-  cells = try (csv.rows(quoted, separator) catch _ { return none }).first()
-  if cells.size != 5 { return none }
-  cells.map(cell => Text(unicode.trim(csv.unescape_formula(cell))))
-}
-
-fn is_a_word(cell: Str) -> Bool { not cell.is_empty() and parse_thousandths(cell) is none }
-
-// Columns in another order would be taken for blunders, so headings have to show that they aren't.
-fn are_usual_headings(cells: [Text]) -> Bool {
-  is_called(cells[0], ["from", "start"])
-    and is_called(cells[1], ["to", "end"])
-    and field_called(cells[2]) == :length
-    and field_called(cells[3]) == :bearing
-    and field_called(cells[4]) == :slope
-}
-
-fn field_called(heading: Str) -> Field? {
-  if is_called(heading, ["len", "tape", "dist"]) { return :length }
-  if is_called(heading, ["bear", "comp", "azi"]) { return :bearing }
-  if is_called(heading, ["slope", "clino", "inc", "grad"]) { return :slope }
-  none
-}
-
-fn is_called(heading: Str, beginnings: [Str]) -> Bool {
-  beginnings.any(beginning => heading.lower_ascii().starts_with(beginning))
-}
-
-// Fails unless all that a reading's heading has in brackets is the unit that it would be read in.
-fn check_unit(heading: Str, line: Size, unit: Unit) {
-  field = field_called(heading) else return
-  names = names_in_brackets(heading)
-  if field == :length {
-    if names.all(name => unit_called(name) == unit) { return }
-    if unit_called(names[0]) is some(other) and names.all(name => unit_called(name) == other) {
-      fail Unreadable.other_unit(line, heading, other)
-    }
-  } else if names.all(name => name is "°" | "deg" | "degrees") {
-    return
-  }
-
-  fail Unreadable.strange_unit(line, heading, field)
-}
-
-table unit_called(name: Str) -> Unit? {
-  "m" or "meters" or "metres" => :meters
-  "ft" or "feet"              => :feet
-  else                        => none
-}
-
-// Full-width brackets count too. One that's left open gives an empty name, which is no unit's.
-fn names_in_brackets(heading: Str) -> List<Text> {
-  plain = unicode.nfkc(heading).replace("[", "(").replace("]", ")")
-  plain.split('(').list()[1..].map(part => {
-    if part.cut(')') is (name, some(_)) { unicode.name_key(name) } else { "" }
-  })
 }

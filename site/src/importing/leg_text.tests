@@ -1,5 +1,6 @@
 import ../downloads { readings_csv }
-import ./examples { Example }
+import ../rules/examples { Example }
+import ../rules/reading { Field }
 
 test "legs are read from a spreadsheet, a CSV file or Survex's data lines" {
   text = each(
