@@ -1,4 +1,7 @@
+import ./importing/samples { Piece, text_of }
+import ./importing/leg_text { read_rows }
 import ./rules/diagnosis { diagnose }
+import ./rules/examples { Example }
 import ./rules/helpers { usual_errors }
 import ./rules/traverse { follow }
 import ./station_list { stations_of }
@@ -46,4 +49,33 @@ test "a station is downloaded as the loop first comes to it, whichever way its l
 
   stations = csv.rows(stations_csv(stations_of(follow(rows), 0), rows, :meters), ',')
   expect stations[1..].map(cells => cells[0]) == [" a", "b ", " c ", "d  "]
+}
+
+test "what's downloaded can be read again" (example: Example) {
+  rows = example.notebook().rows
+    + [Row("=Main, \"wet\"", "a;b", "1,5", "", "+05"), Row("", "12 , 12 wet ,;", "", "", "")]
+  expect read_rows(readings_csv(rows, :meters), :meters) == rows
+}
+
+test "whatever is typed in a row is read back from a download" (cells: [List<Piece>; 5]) {
+  [from, to, length, bearing, slope] =
+    cells.map(pieces => Text(text_of(pieces).trim())) else panic("there are five")
+  rows = [Row("A", "B", "1", "2", "3"), Row(from, to, length, bearing, slope)]
+  is_blank = [from, to, length, bearing, slope].all(cell => cell.is_empty())
+  expect read_rows(readings_csv(rows, :meters), :meters) == rows[..if is_blank { 1 } else { 2 }]
+}
+
+test "a download is read back in its own unit, and in no other" (written_in: Unit, unit: Unit) {
+  rows = Example.clean.notebook().rows
+  text = readings_csv(rows, written_in)
+  if unit == written_in {
+    expect read_rows(text, unit) == rows
+  } else {
+    expect read_rows(text, unit) fails :other_unit(1, _, _)
+  }
+}
+
+test "an earlier download, which names no unit, is read in either" (unit: Unit) {
+  expect read_rows("\u{feff}from,to,length,bearing,slope\r\nA,B,2.9,072,-10\r\n", unit)
+    == [Row("A", "B", "2.9", "072", "-10")]
 }

@@ -50,7 +50,8 @@ pub fn Line.content(self, has_semicolon_columns: Bool) -> Content {
 }
 
 // Whether rule 1 applies to these lines, which is settled by reading each without it. Semicolons
-// separate the columns if a leg can only be read so, or if no leg is plainly written in another way.
+// separate the columns if a leg can only be read so, or if no leg is plainly written in another
+// way.
 pub fn have_semicolon_columns(lines: [Line]) -> Bool {
   var has_other_legs = false
   for line in lines {
