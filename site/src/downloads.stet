@@ -1,11 +1,10 @@
 // The three CSV files that can be downloaded.
 import csv
 import ./rules/best_fits { BestFit }
-import ./rules/reading { Unit }
+import ./rules/reading { Hundredths, Unit }
 import ./rules/row { Row }
 import ./rules/traverse { typed_ends_of }
 import ./station_list { Station }
-import ./words { Hundredths }
 
 // Every cell is written as it's given, with an apostrophe only where a spreadsheet would run it as
 // a formula. Names come straight from the rows, so each is as it was typed in all three files.

@@ -1,9 +1,10 @@
 // The stations of a loop whose gap has been spread, as they're listed and downloaded.
 import fields
 import ./rules/declination { Declination, true_legs }
+import ./rules/reading { Hundredths }
 import ./rules/spread { spread }
 import ./rules/traverse { Traverse }
-import ./words { Hundredths, to_hundredths }
+import ./words { to_hundredths }
 
 pub data Station {
   name: Text,

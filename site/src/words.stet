@@ -1,12 +1,11 @@
-// The page's figures and its longer sentences.
+// The page's figures, its names for legs and its longer sentences.
+import unicode
 import ./rules/closure { most_legs }
 import ./rules/declination { Declination }
 import ./rules/diagnosis { Diagnosis, Inquiry }
-import ./rules/reading { Unit }
+import ./rules/reading { Hundredths, Unit }
 import ./rules/row { Row }
 import ./rules/traverse { Hitch, fewest_legs }
-
-pub type Hundredths = Decimal(2)
 
 pub fn distance(hundredths: Int, unit: Unit) -> Text {
   "{Hundredths.units(hundredths).text()} {unit.symbol}"
@@ -23,6 +22,25 @@ pub fn true_north(declination: Declination) -> Text? {
   if declination == 0 { return none }
   side = if declination > 0 { "east" } else { "west" }
   "True north, declination {plain_number(declination.abs())}° {side}"
+}
+
+// This is for the screen only, since it may have characters that weren't typed.
+pub fn leg_name(row: Row) -> Text { "{isolated(row.from.trim())} → {isolated(row.to.trim())}" }
+
+// A browser would swap two names that run right to left, but not turn the arrow between them. So
+// such a name goes inside a pair of Unicode's invisible isolates, which any of its own would
+// unpair.
+fn isolated(name: Str) -> Text {
+  if unicode.split_prefix_where(name, c => not can_reorder(c)).1.is_empty() { return name }
+  plain = unicode.split_where(name, c => c is '\u{2066}'..='\u{2069}').join("")
+  "\u{2066}{plain}\u{2069}"
+}
+
+// The blocks that Unicode keeps for right-to-left scripts, and its characters that set a direction.
+fn can_reorder(c: Char) -> Bool {
+  c is '\u{590}'..='\u{8ff}' | '\u{fb1d}'..='\u{fdff}' | '\u{fe70}'..='\u{fefe}'
+    or c is '\u{10800}'..='\u{10fff}' | '\u{1e800}'..='\u{1efff}'
+    or c is '\u{200f}' | '\u{202a}'..='\u{202e}' | '\u{2066}'..='\u{2069}'
 }
 
 pub data Summary { headline: Text, detail: Text }
@@ -53,7 +71,7 @@ fn accusation(inquiry: Inquiry, rows: [Row]) -> Summary {
         detail: "{opening} none closes the loop. There may be two slips, a missing leg or a misread instrument.",
       }
       [only] => Summary {
-        headline: "Resurvey the {only.field.name} of {rows[only.index].name()}",
+        headline: "Resurvey the {only.field.name} of {leg_name(rows[only.index])}",
         detail: "{opening} none closes the loop. This reading may have been misread, so measure it again.",
       }
       else => Summary {
@@ -62,7 +80,7 @@ fn accusation(inquiry: Inquiry, rows: [Row]) -> Summary {
       }
     }
     [only] => Summary {
-      headline: "Suspect the {only.correction.field.name} of {rows[only.correction.index].name()}",
+      headline: "Suspect the {only.correction.field.name} of {leg_name(rows[only.correction.index])}",
       detail: "{opening} just one closes the loop: {only.correction.text} in place of {only.correction.was.trim()}. {to_resurvey}.",
     }
     else => Summary {

@@ -3,11 +3,10 @@
 import ./closure { Closure, Totals, closure_of, totals_of }
 import ./instruments { Errors }
 import ./leg { Leg, Offset, radians }
-import ./reading { Field, longest_leg }
+import ./reading { Field, Hundredths, longest_leg }
 import ./row { Cell, Row }
 import ./traverse { are_read_from, is_backward, read_leg }
 
-type Hundredths = Decimal(2)
 type Tenths = Decimal(1)
 
 // `text` is the best fit for one reading of the row at `index`, `leg` is the leg with it, and

@@ -3,6 +3,9 @@
 
 type Thousandths = Decimal(3)
 
+// A distance that the page has worked out is written with two decimals.
+pub type Hundredths = Decimal(2)
+
 // The deepest known pitch is a little under 2,000 feet.
 pub const longest_leg = 2_000_000
 pub const full_turn = 360_000

@@ -46,25 +46,6 @@ pub fn Row.with_cell(self, field: Field, take cell: Cell) -> Row {
 
 pub fn Row.has_marks(self) -> Bool { Field.all.any(field => @cell(field).is_marked) }
 
-// This is for the screen only, since it may have characters that weren't typed.
-pub fn Row.name(self) -> Text { "{isolated(@from.trim())} → {isolated(@to.trim())}" }
-
-// A browser would swap two names that run right to left, but not turn the arrow between them. So
-// such a name goes inside a pair of Unicode's invisible isolates, which any of its own would
-// unpair.
-fn isolated(name: Str) -> Text {
-  if unicode.split_prefix_where(name, c => not can_reorder(c)).1.is_empty() { return name }
-  plain = unicode.split_where(name, c => c is '\u{2066}'..='\u{2069}').join("")
-  "\u{2066}{plain}\u{2069}"
-}
-
-// The blocks that Unicode keeps for right-to-left scripts, and its characters that set a direction.
-fn can_reorder(c: Char) -> Bool {
-  c is '\u{590}'..='\u{8ff}' | '\u{fb1d}'..='\u{fdff}' | '\u{fe70}'..='\u{fefe}'
-    or c is '\u{10800}'..='\u{10fff}' | '\u{1e800}'..='\u{1efff}'
-    or c is '\u{200f}' | '\u{202a}'..='\u{202e}' | '\u{2066}'..='\u{2069}'
-}
-
 // Says to change one reading of the row at `index`, from `was` to `text`.
 pub data Correction { index: Size, field: Field, was: Text, text: Text }
 

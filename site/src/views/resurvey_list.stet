@@ -4,6 +4,7 @@ import ../downloads { resurvey_csv }
 import ../preview
 import ../rules/best_fits { BestFit }
 import ../survey
+import ../words
 import ./trial_list { TrialList, TrialRow }
 
 const short_list = 10
@@ -51,7 +52,7 @@ view BestFitRow(fit: BestFit, rank: Int) {
   <TrialRow trial={trial} rank={rank}>
     view label() {
       <span class="what">
-        <strong>"{fit.field.label} of {row.name()}"</strong>
+        <strong>"{fit.field.label} of {words.leg_name(row)}"</strong>
         <small>
           "leg {fit.index + 1}"
           if row.cell(fit.field).is_marked {

@@ -5,6 +5,7 @@ import ../rules/diagnosis { Inquiry }
 import ../rules/row { Correction }
 import ../rules/suspects { Suspect }
 import ../survey
+import ../words
 import ./trial_list { TrialList, TrialRow }
 
 pub view SuspectList(inquiry: Inquiry) {
@@ -48,7 +49,7 @@ pub view SuspectList(inquiry: Inquiry) {
 view SuspectRow(suspect: Suspect, rank: Int) {
   correction = suspect.correction
   row = survey.notebook.rows.get(correction.index) else return
-  reading = "{correction.field.name} of {row.name()}"
+  reading = "{correction.field.name} of {words.leg_name(row)}"
   trial = preview.of_suspect(suspect)
 
   <TrialRow trial={trial} rank={rank}>
