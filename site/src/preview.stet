@@ -10,11 +10,11 @@ import ./survey
 
 // Tells a line of either list from the others, however they're ranked. A best fit moves as other
 // readings are typed, so its line is known by the reading that it's for.
-pub type Line = suspect(Correction) | best_fit(Size, Field, was: Text)
+pub type TrialId = suspect(Correction) | best_fit(Size, Field, was: Text)
 
 // What a line draws: the loop with `text` in place of one reading, which makes that leg `leg`.
 pub data Trial {
-  line: Line,
+  id: TrialId,
   index: Size,
   field: Field,
   was: Text,
@@ -26,7 +26,7 @@ pub data Trial {
 pub fn of_suspect(suspect: Suspect) -> Trial {
   Correction { index, field, was, text } = suspect.correction
   Trial {
-    line: :suspect(suspect.correction),
+    id: :suspect(suspect.correction),
     index,
     field,
     was,
@@ -39,10 +39,10 @@ pub fn of_suspect(suspect: Suspect) -> Trial {
 pub fn of_best_fit(fit: BestFit, rows: [Row]) -> Trial {
   BestFit { index, field, text, leg, remaining } = fit
   was = rows[index].cell(field).text
-  Trial { line: :best_fit(index, field, was), index, field, was, text, leg, remaining }
+  Trial { id: :best_fit(index, field, was), index, field, was, text, leg, remaining }
 }
 
-var picked: Line? = none
+var picked: TrialId? = none
 
 live picked_trial: Trial? = match try @picked {
   :suspect(correction) =>
@@ -74,5 +74,5 @@ pub live places: List<Offset> = if @trial is some(shown) {
   []
 }
 
-pub fn pick(line: Line) { @picked = line }
+pub fn pick(id: TrialId) { @picked = id }
 pub fn forget_pick() { @picked = none }

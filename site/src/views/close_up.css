@@ -4,10 +4,10 @@ svg { flex: none; width: 3.75rem; height: 3.75rem }
 .zone { fill: #5fd9ae24; stroke: #5fd9ae88; stroke-width: 1.5 }
 .start { fill: #fff }
 
-.mark { fill: currentColor }
-.mark line { stroke: currentColor; stroke-width: 2.5 }
+.loop-end { fill: currentColor }
+.loop-end line { stroke: currentColor; stroke-width: 2.5 }
 
-.mark, strong { color: var(--open) }
+.loop-end, strong { color: var(--open) }
 .is-within { color: var(--closed) }
 
 div { display: grid; font-size: 0.875rem }

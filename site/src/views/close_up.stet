@@ -1,5 +1,5 @@
 // An ordinary gap is too small to see in a drawing of the whole loop, so each has a close-up of its
-// first station, with the expected error marked round it.
+// first station, with the expected error drawn round it.
 import ../rules/closure { Closure, Gauge }
 import ../rules/reading { Unit }
 import ../survey
@@ -8,7 +8,7 @@ import ../words
 pub type Aspect = level | height
 
 const zone_radius = 24.0
-const furthest_mark = 41.0
+const furthest_dot = 41.0
 
 fn gauge_of(closure: Closure, aspect: Aspect) -> Gauge {
   if aspect == :level { closure.level } else { closure.height }
@@ -46,7 +46,7 @@ pub view CloseUp(closure: Closure, aspect: Aspect) {
         d="M-42.7 -24H42.7A49 49 0 0 1 42.7 24H-42.7A49 49 0 0 1 -42.7 -24"
       />
     }
-    <Mark closure={closure} aspect={aspect}/>
+    <LoopEnd closure={closure} aspect={aspect}/>
     <circle class="start" r="2.5"/>
   </svg>
   <div>
@@ -59,17 +59,17 @@ pub view CloseUp(closure: Closure, aspect: Aspect) {
 }
 
 // A dot where the readings end, or an arrow toward that if it's outside the close-up.
-view Mark(closure: Closure, aspect: Aspect) {
+view LoopEnd(closure: Closure, aspect: Aspect) {
   gauge = gauge_of(closure, aspect)
   reach = zone_radius * F64(gauge.gap) / F64(gauge.allowed)
 
   <g
-    class="mark"
+    class="loop-end"
     class.is-within={gauge.is_within()}
     transform="rotate({heading(aspect).to_fixed(0)})"
   >
-    <line y2={-min(reach, furthest_mark)}/>
-    if reach <= furthest_mark {
+    <line y2={-min(reach, furthest_dot)}/>
+    if reach <= furthest_dot {
       <circle cy={-reach} r="4.5"/>
     } else {
       <path d="M0 -47 6 -36H-6Z"/>

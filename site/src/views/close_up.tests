@@ -14,14 +14,14 @@ test "each view says how its part of the gap compares with the expected error" {
     == ["12.43 m too high", "Beyond the 1.14 m expected"]
 }
 
-test "a close-up marks a small gap to scale, and points toward a wide one" {
+test "a close-up draws a small gap to scale, and points toward a wide one" {
   tab = open_tab("/")
   open_example(tab, "A wrong sign")
-  expect tab.attribute(css("#plan .mark"), "transform") == "rotate(236)"
-  reach = tab.attribute(css("#plan .mark circle"), "cy")?.to_float() else panic("there's a dot")
+  expect tab.attribute(css("#plan .loop-end"), "transform") == "rotate(236)"
+  reach = tab.attribute(css("#plan .loop-end circle"), "cy")?.to_float() else panic("there's a dot")
   expect reach.is_near(-24.0 * 0.46 / 1.40, 0.01)
-  expect tab.attribute(css("#side .mark"), "transform") == "rotate(180)"
-  expect tab.count(css("#side .mark path")) == 1
+  expect tab.attribute(css("#side .loop-end"), "transform") == "rotate(180)"
+  expect tab.count(css("#side .loop-end path")) == 1
 }
 
 test "the gap's direction is to true north" {
@@ -29,5 +29,5 @@ test "the gap's direction is to true north" {
   import_legs(tab, square_with(["A B 10.3 000 0"]))
   enter_declination(tab, "-12,2")
   expect tab.texts(css("figcaption strong")) == ["0.30 m off, toward 348°", "No gap"]
-  expect tab.attribute(css("#plan .mark"), "transform") == "rotate(348)"
+  expect tab.attribute(css("#plan .loop-end"), "transform") == "rotate(348)"
 }

@@ -61,7 +61,7 @@ view TrialLines(trial: Trial, typed: List<Point>, corrected: List<Point>) {
   var progress = 0.0
 
   task swing {
-    restart on trial.line
+    restart on trial.id
 
     @progress = if Window.matches_media("(prefers-reduced-motion: reduce)") { 1.0 } else { 0.0 }
     start = await Window.next_frame()

@@ -62,7 +62,7 @@ view Legend() {
     </li>
     if survey.diagnosis.verdict is :blunder(_) { <li class="key-gap">"The gap"</li> }
     if preview.trial is some(trial) {
-      (leg, value) = match trial.line {
+      (leg, value) = match trial.id {
         :suspect(_) => ("Suspect leg", "With")
         :best_fit(_, _, _) => ("Leg to resurvey", "With a best fit of")
       }

@@ -10,8 +10,8 @@ import ../rules/row { Row }
 import ../survey
 
 // The cells read their text from the notebook, so the table needs only each row's number.
-data Line { leg: Size }
-Line is fields.Fields
+data LegNumber { leg: Size }
+LegNumber is fields.Fields
 
 fn table_columns() -> List<data_table.Column> {
   [data_table.column("leg", "Leg", sortable: false)]
@@ -27,8 +27,8 @@ fn table_columns() -> List<data_table.Column> {
 }
 
 pub view Readings() {
-  live lines = List.filled_by(survey.notebook.rows.size, index => Line { leg: index + 1 })
-  live table = data_table.table(@lines, line => "{line.leg}", table_columns(), is_paged: false)
+  live numbers = List.filled_by(survey.notebook.rows.size, index => LegNumber { leg: index + 1 })
+  live table = data_table.table(@numbers, it => "{it.leg}", table_columns(), is_paged: false)
 
   <data_table.Table
     table={@table}
@@ -60,14 +60,14 @@ pub view Readings() {
   </button>
 }
 
-view LegCell(line: Line, field: Text) {
-  index = line.leg - 1
+view LegCell(number: LegNumber, field: Text) {
+  index = number.leg - 1
   row = survey.notebook.rows.get(index) else return
 
   if columns.first_where(column => column.label() == field) is some(column) {
     <Entry index={index} row={row} column={column}/>
   } else if field == "leg" {
-    "{line.leg}"
+    "{number.leg}"
   } else {
     <LegMenu index={index}/>
   }

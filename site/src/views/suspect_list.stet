@@ -70,7 +70,7 @@ view SuspectRow(suspect: Suspect, rank: Int) {
       "Matches notes"
     </button>
     <button
-      class.primary={preview.trial?.line == trial.line and suspect.closes_the_loop()}
+      class.primary={preview.trial?.id == trial.id and suspect.closes_the_loop()}
       aria-label="Accept {correction.text} as the {reading}"
       on.click={accept(suspect, reading, event)}
     >

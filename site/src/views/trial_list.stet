@@ -9,7 +9,7 @@ pub view TrialList(children: view()) {
 
 // `label` has a `.what` and a `.change`, and the children are the line's other buttons.
 pub view TrialRow(trial: Trial, rank: Int, label: view(), children: view() = view() {}) {
-  is_previewed = preview.trial?.line == trial.line
+  is_previewed = preview.trial?.id == trial.id
   closes = trial.remaining.is_ordinary()
 
   <li class.is-previewed={is_previewed} class.closes={closes}>
@@ -29,6 +29,6 @@ pub view TrialRow(trial: Trial, rank: Int, label: view(), children: view() = vie
 
 // The drawings may have been scrolled out of sight. A slope shows best from the side.
 fn show(trial: Trial) {
-  preview.pick(trial.line)
+  preview.pick(trial.id)
   Window.scroll_into_view(if trial.field == :slope { "side" } else { "plan" })
 }
