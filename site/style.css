@@ -77,6 +77,10 @@ main { display: grid; grid-template-columns: minmax(0, 1fr); gap: 1.5rem; align-
 
 .hint.echo { margin-top: 0.75rem; color: inherit }
 
+/* The declination and the usual errors, at the foot of the notebook. */
+.settings { margin-top: 1rem; padding-top: 0.875rem; border-top: 1px solid var(--border) }
+.settings .hint { margin: 0.625rem 0 0 }
+
 /* These restyle extra/data_table. */
 .readings { --row-background: var(--sheet); max-height: 70vh; margin-bottom: 0.75rem }
 .readings table { width: 100%; min-width: 0; table-layout: fixed }

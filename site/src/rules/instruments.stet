@@ -1,9 +1,11 @@
 // The instruments' usual errors, and how much doubt they leave about where a leg ends.
 import ./leg { Leg, radians }
-import ./reading { Unit }
+import ./reading { Unit, parse_thousandths }
 
 // One standard deviation, in thousandths of a degree or of the unit of length.
 pub type UsualError = Int where 0 <= it <= 10_000
+
+pub fn parse_usual_error(text: Str) -> UsualError? { UsualError.of(try parse_thousandths(text)) }
 
 // `station` is how far an instrument may be held from the station's mark.
 pub data Errors { tape: UsualError, compass: UsualError, clino: UsualError, station: UsualError }

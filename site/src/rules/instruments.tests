@@ -2,6 +2,16 @@ import random
 
 const errors = Errors { tape: 50, compass: 1000, clino: 500, station: 30 }
 
+test parse_usual_error {
+  "0"      => 0
+  "0,25"   => 250
+  "10"     => 10_000
+  "10.001" => none
+  "-0.001" => none
+  "0.0005" => none
+  ""       => none
+}
+
 test "a level leg's height depends on the clino, and its place on the tape and compass" {
   // 50² + (10,000 × 1°)² + ⅔ × 30² is 33,561.7, and (10,000 × 0.5°)² + ⅓ × 30² is 7,915.4.
   expect errors.variance_of(Leg { length: 10_000, bearing: 77_000, slope: 0 })

@@ -1,10 +1,9 @@
 import ../rules/declination { parse_declination }
 import ../survey
-import ../words
+import ./number_field { NumberField, Refusal }
 
 pub view DeclinationField() {
   var is_refused = false
-  live shown = words.plain_number(survey.declination)
 
   // Once Undo or another loop has changed the declination, a refusal is old news.
   task forget_refusal {
@@ -19,28 +18,22 @@ pub view DeclinationField() {
     if entered is some(declination) { survey.set_declination(declination) }
   }
 
-  <section class="declination">
+  <section class="settings declination">
     <label>
       "Declination"
-      <span class="input">
-        // A phone's decimal keypad may have no minus, so this has the whole keyboard. As with an
-        // error, what's typed isn't a step for Undo's keys until it's entered.
-        <input
-          aria-label="Declination"
-          aria-describedby="declination-hint"
-          autocomplete="off"
-          spellcheck="false"
-          value={@shown}
-          on.keydown={if value != @shown { event.stop_propagation() }}
-          on.change={enter(value)}
-        />
-        <span>"°"</span>
-      </span>
+      // A phone's decimal keypad may have no minus, so this has the whole keyboard.
+      <NumberField
+        thousandths={survey.declination}
+        unit="°"
+        aria-label="Declination"
+        aria-describedby="declination-hint"
+        autocomplete="off"
+        spellcheck="false"
+        on.entry={enter(value)}
+      />
     </label>
     if @is_refused {
-      <p class="hint danger" role="alert">
-        "The declination has to be a number from -180 to 180, with up to three decimals, so it wasn't changed."
-      </p>
+      <Refusal rule="The declination has to be a number from -180 to 180, with up to three decimals"/>
     }
     <p class="hint" id="declination-hint">
       "East is plus and west is minus. Type the bearings as the compass gave them."
