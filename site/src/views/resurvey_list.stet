@@ -10,9 +10,6 @@ import ./trial_list { TrialList, TrialRow }
 const short_list = 10
 
 pub view ResurveyList(fits: List<BestFit>) {
-  var shows_all = false
-  live shown = if @shows_all { fits.size } else { min(short_list, fits.size) }
-
   <section class="resurvey" aria-label="Readings to resurvey">
     <header class="heading">
       <h2>"Readings to resurvey"</h2>
@@ -28,16 +25,18 @@ pub view ResurveyList(fits: List<BestFit>) {
     if fits.is_empty() {
       <p class="empty">"No reading to resurvey was found, since no best fit closes the loop."</p>
     }
-    <TrialList>
-      for i, fit in fits[..@shown] key (fit.index, fit.field) {
-        <BestFitRow fit={fit} rank={i + 1}/>
+    <TrialList
+      size={fits.size}
+      short_size={short_list}
+      more="Show all {fits.size} to resurvey"
+      fewer="Show the first {short_list}"
+    >
+      view lines(shown) {
+        for i, fit in fits[..shown] key (fit.index, fit.field) {
+          <BestFitRow fit={fit} rank={i + 1}/>
+        }
       }
     </TrialList>
-    if fits.size > short_list {
-      <button class="ghost small" on.click={@shows_all = not @shows_all}>
-        if @shows_all { "Show the first {short_list}" } else { "Show all {fits.size} to resurvey" }
-      </button>
-    }
   </section>
 }
 

@@ -196,3 +196,15 @@ test "the list that the headline is about comes first" {
   expect tab.texts(css(".findings .heading h2")) == ["Readings to resurvey", "Suspects"]
   expect tab.is_focused(css(".suspects"))
 }
+
+test "each list is shown in full by its own button, and follows the loop while it is" {
+  tab = open_tab("/")
+  import_long_passage(tab)
+  suspects = tab.count(css(".suspects li"))
+  tab.click("Show all 14 to resurvey")
+  expect tab.count(css(".suspects li")) == suspects
+  import_legs(tab, square_with(["A B 13 000 0"]))
+  expect tab.count(css(".resurvey li")) == 4 and not tab.is_visible("Show the first 10")
+  import_long_passage(tab)
+  expect tab.count(css(".resurvey li")) == 14
+}

@@ -9,15 +9,8 @@ import ../words
 import ./trial_list { TrialList, TrialRow }
 
 pub view SuspectList(inquiry: Inquiry) {
-  var shows_all = false
-
   // The list is lengthened, within reason, to take in those that close the loop.
   live short_list = inquiry.suspects.count(it => it.closes_the_loop()).clamp(4, 10)
-  live shown = if @shows_all {
-    inquiry.suspects.size
-  } else {
-    min(@short_list, inquiry.suspects.size)
-  }
 
   // The list takes the focus from a suspect that's marked, and so goes.
   <section class="suspects" aria-label="Suspects" tabindex="-1">
@@ -32,17 +25,19 @@ pub view SuspectList(inquiry: Inquiry) {
         " makes this gap any smaller."
       </p>
     }
-    <TrialList>
-      // A button stays with its suspect, since the list can be ranked again while it is held down.
-      for i, suspect in inquiry.suspects[..@shown] key suspect.correction {
-        <SuspectRow suspect={suspect} rank={i + 1}/>
+    <TrialList
+      size={inquiry.suspects.size}
+      short_size={@short_list}
+      more="Show all {inquiry.suspects.size} that would help"
+      fewer="Show fewer"
+    >
+      view lines(shown) {
+        // A button stays with its suspect, since the list can be ranked again while it's held down.
+        for i, suspect in inquiry.suspects[..shown] key suspect.correction {
+          <SuspectRow suspect={suspect} rank={i + 1}/>
+        }
       }
     </TrialList>
-    if inquiry.suspects.size > @short_list {
-      <button class="ghost small" on.click={@shows_all = not @shows_all}>
-        if @shows_all { "Show fewer" } else { "Show all {inquiry.suspects.size} that would help" }
-      </button>
-    }
   </section>
 }
 

@@ -3,8 +3,19 @@ import ../preview { Trial }
 import ../survey
 import ../words
 
-pub view TrialList(children: view()) {
-  <ol>children()</ol>
+// Of its `size` lines, it shows the first `short_size` until the rest are asked for. `lines` draws
+// as many as it's told to, and `more` and `fewer` are what the button says.
+pub view TrialList(size: Int, short_size: Int, more: Str, fewer: Str, lines: view(Int)) {
+  var shows_all = false
+
+  <ol>
+    lines(if @shows_all { size } else { min(short_size, size) })
+  </ol>
+  if size > short_size {
+    <button class="ghost small" on.click={@shows_all = not @shows_all}>
+      {if @shows_all { fewer } else { more }}
+    </button>
+  }
 }
 
 // `label` has a `.what` and a `.change`, and the children are the line's other buttons.
