@@ -1,11 +1,13 @@
 // Finds the readings that are worth measuring again: those that could close the loop on their own,
 // if the instrument was misread.
-import ./closure { Closure, Totals, closure_of, totals_of }
+import ./closure { Closure, Totals, totals_of }
 import ./instruments { Errors }
 import ./leg { Leg, Offset, radians }
 import ./reading { Field, Hundredths, longest_leg }
 import ./row { Cell, Row }
-import ./traverse { are_read_from, is_backward, read_leg }
+import ./traverse { read_leg }
+
+part proofs/best_fits
 
 type Tenths = Decimal(1)
 
@@ -89,54 +91,4 @@ pub fn closing_fits(rows: [Row], legs: [Leg], errors: Errors) -> List<BestFit> {
   }
 
   fits.sorted_by(fit => (fit.remaining.distance, fit.index, Int(fit.field)))
-}
-
-// Counts through the readings, three to a leg.
-spec fn BestFit.place(self) -> Int { 3 * @index + Int(@field) }
-
-// Whether `fits` are those of the first `count` readings that close the loop, each once.
-spec fn has_the_first(
-  fits: [BestFit],
-  count: Int,
-  rows: [Row],
-  legs: [Leg],
-  errors: Errors,
-) -> Bool {
-  (every later in 0..fits.size {
-    every earlier in 0..later { fits[earlier].place() < fits[later].place() }
-  })
-    and every fit: BestFit {
-      fits.has(fit)
-        == (fit.place() < count
-          and fit.is_honest(rows, legs, errors)
-          and fit.remaining.is_ordinary())
-    }
-}
-
-// Whether the best fit's reading has changed to its text, and no other text has changed.
-pub spec fn BestFit.is_typed_into(self, after: [Row], before: [Row]) -> Bool {
-  after.size == before.size and every i, row in before {
-    after[i].from == row.from and after[i].to == row.to and every field: Field {
-      after[i].cell(field).text
-        == if i == @index and field == @field { @text } else { row.cell(field).text }
-    }
-  }
-}
-
-// The gap that's shown beside a best fit is the gap that's measured once it has been typed in.
-pub proof fn leaves_what_was_shown(
-  fit: BestFit,
-  errors: Errors,
-  rows: [Row],
-  legs: [Leg],
-  new_rows: [Row],
-  new_legs: [Leg],
-) {
-  require are_read_from(legs, rows) and fit.is_honest(rows, legs, errors)
-  require fit.is_typed_into(new_rows, rows) and are_read_from(new_legs, new_rows)
-  claim if closure_of(new_legs, errors) returns measured { measured == fit.remaining }
-
-  // No leg has turned round, and only the one reads differently.
-  prove every i in 0..rows.size { is_backward(new_rows, i) == is_backward(rows, i) }
-  prove new_legs == legs.with_item_at(fit.index, fit.leg)
 }

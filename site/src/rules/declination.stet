@@ -41,27 +41,3 @@ pub fn true_legs(legs: [Leg], declination: Declination) -> List<Leg> {
 pub fn true_positions(legs: [Leg], declination: Declination) -> List<Offset> {
   positions(true_legs(legs, declination))
 }
-
-// The first station stays put, and none is raised or lowered. With 0, none moves at all. Nothing
-// runs this. It gives the places as they were read and as they're turned, for its claims to
-// compare.
-pub fn turning_changes_no_height(
-  legs: [Leg],
-  declination: Declination,
-) -> (List<Offset>, List<Offset>) {
-  claim result.0 == positions(legs)
-  claim result.1.size == result.0.size and result.1[0] == result.0[0]
-  claim every i, place in result.1 { place.up == result.0[i].up }
-  claim if declination == 0 { result.1 == result.0 }
-
-  (as_read, turned) = (positions(legs), true_positions(legs, declination))
-  for i, leg in true_legs(legs, declination) {
-    invariant every passed in 0..=i { turned[passed].up == as_read[passed].up }
-
-    // The offsets are worked out here so that the proof knows that they return.
-    (before, after) = (legs[i].offset(), leg.offset())
-    prove after.up == before.up
-  }
-
-  (as_read, turned)
-}

@@ -1,11 +1,11 @@
 // Tries each copying mistake on each leg, and ranks those that would help.
-import ./closure { Closure, Totals, closure_of, totals_of }
+import ./closure { Closure, Totals, totals_of }
 import ./instruments { Errors }
 import ./leg { Leg }
 import ./mistakes { Guess, Mistake, guesses, most_decimals }
 import ./reading { Field }
-import ./row { Correction, Row, differs_only_by }
-import ./traverse { are_read_from, is_backward, read_leg }
+import ./row { Correction, Row }
+import ./traverse { read_leg }
 
 // `leg` is the corrected leg, and `remaining` is the closure that the loop would then have.
 pub data Suspect { mistake: Mistake, correction: Correction, leg: Leg, remaining: Closure }
@@ -110,25 +110,4 @@ pub fn rank(tried: [Suspect], as_typed: Closure) -> List<Suspect> {
   tried
     .filter(suspect => suspect.helps(as_typed))
     .sorted_by(suspect => (not suspect.closes_the_loop(), suspect.remaining.distance))
-}
-
-// The gap that's shown beside a suspect is the gap that's measured once it has been accepted.
-pub proof fn keeps_its_promise(
-  suspect: Suspect,
-  errors: Errors,
-  rows: [Row],
-  legs: [Leg],
-  new_rows: [Row],
-  new_legs: [Leg],
-) {
-  require are_read_from(legs, rows) and suspect.is_honest(rows, legs, errors)
-  require differs_only_by(new_rows, rows, suspect.correction) and are_read_from(new_legs, new_rows)
-  claim if closure_of(new_legs, errors) returns measured { measured == suspect.remaining }
-
-  // No station's name has changed, so no leg has turned round, and only the one leg reads
-  // differently.
-  index = suspect.correction.index
-  prove every i in 0..rows.size { is_backward(new_rows, i) == is_backward(rows, i) }
-  prove every i in 0..rows.size { i == index or new_legs[i] == legs[i] }
-  prove new_legs == legs.with_item_at(index, suspect.leg)
 }

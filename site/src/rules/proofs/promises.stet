@@ -1,17 +1,19 @@
-// What a surveyor can count on from one verdict to the next, stated from the rows to the verdict.
-import ./best_fits { BestFit, leaves_what_was_shown }
-import ./diagnosis { Diagnosis, diagnose }
-import ./instruments { Errors }
-import ./leg { Leg }
-import ./mistakes { Mistake, most_decimals }
-import ./notebook { Notebook }
-import ./reading { Field }
-import ./row { Correction, Row, accept, differs_only_by }
-import ./suspects { Suspect, keeps_its_promise, undoes }
-import ./traverse { are_read_from, is_backward, is_loop_through, read_leg }
+// What a surveyor can count on from one loop to the next. Nothing runs these. Some are ordinary
+// functions only since a claim can't make an edit, or go through a loop.
+import ../best_fits { BestFit }
+import ../declination { Declination, true_legs, true_positions }
+import ../diagnosis { Diagnosis, diagnose }
+import ../instruments { Errors }
+import ../leg { Leg, Offset, positions }
+import ../mistakes { Mistake, most_decimals }
+import ../notebook { Notebook }
+import ../reading { Field }
+import ../row { Correction, Row, accept, differs_only_by }
+import ../suspects { Suspect, undoes }
+import ../traverse { are_read_from, is_backward, is_loop_through, read_leg }
+import ./one_reading { is_typed_into, keeps_its_promise, leaves_what_was_shown }
 
 // Any suspect can be accepted, and then the loop is still judged, and has the gap that was shown.
-// Nothing runs this. It's code only since a claim can't call `accept`, which edits its argument.
 pub fn accepting_leaves_what_was_shown(rows: [Row], errors: Errors, rank: Size) -> Bool {
   claim result
 
@@ -50,19 +52,18 @@ pub proof fn finds_the_slip(
   claim any suspect in seen.suspects() { suspect.correction == cure and suspect.closes_the_loop() }
 
   // The true loop differs in one leg, so the cure makes an honest suspect, and none is missed.
-  (legs, true_legs) = (seen.traverse.legs, truth.traverse.legs)
+  (legs, right_legs) = (seen.traverse.legs, truth.traverse.legs)
   :ordinary(remaining) = truth.verdict else return
   prove every i in 0..rows.size { is_backward(true_rows, i) == is_backward(rows, i) }
-  prove every i in 0..rows.size { i == cure.index or true_legs[i] == legs[i] }
-  suspect = Suspect { mistake, correction: cure, leg: true_legs[cure.index], remaining }
-  prove true_legs == legs.with_item_at(cure.index, suspect.leg)
+  prove every i in 0..rows.size { i == cure.index or right_legs[i] == legs[i] }
+  suspect = Suspect { mistake, correction: cure, leg: right_legs[cure.index], remaining }
+  prove right_legs == legs.with_item_at(cure.index, suspect.leg)
   prove read_leg(rows[cure.index].corrected(cure), legs[cure.index].is_backward) == suspect.leg
   prove suspect.is_honest(rows, legs, errors)
   prove seen.suspects().has(suspect)
 }
 
-// Any listed best fit, typed in alone, closes the loop with just the gap that was shown. Nothing
-// runs this either.
+// Any listed best fit, typed in alone, closes the loop with just the gap that was shown.
 pub fn typing_a_best_fit_closes_the_loop(notebook: Notebook, rank: Size) -> Bool {
   claim result
 
@@ -74,7 +75,7 @@ pub fn typing_a_best_fit_closes_the_loop(notebook: Notebook, rank: Size) -> Bool
 
   // The stations are the same and the new reading is a good one, so it's still a loop.
   prove fit.is_honest(notebook.rows, before.traverse.legs, notebook.errors)
-  prove fit.is_typed_into(typed.rows, notebook.rows)
+  prove is_typed_into(fit, typed.rows, notebook.rows)
   prove read_leg(typed.rows[fit.index], before.traverse.legs[fit.index].is_backward) == fit.leg
   prove is_loop_through(typed.rows, before.traverse.stations)
   prove after.verdict is not :unfinished(_)
@@ -159,4 +160,27 @@ proof fn same_text_is_judged_alike(
 
   // A marked length still counts toward the decimals, so the guesses are the same.
   prove most_decimals(new_rows) == most_decimals(rows)
+}
+
+// A declination leaves the first station, and raises or lowers none. With 0, none moves at all.
+// This gives the places as they were read and as they're turned, for its claims to compare.
+pub fn turning_changes_no_height(
+  legs: [Leg],
+  declination: Declination,
+) -> (List<Offset>, List<Offset>) {
+  claim result.0 == positions(legs)
+  claim result.1.size == result.0.size and result.1[0] == result.0[0]
+  claim every i, place in result.1 { place.up == result.0[i].up }
+  claim if declination == 0 { result.1 == result.0 }
+
+  (as_read, turned) = (positions(legs), true_positions(legs, declination))
+  for i, leg in true_legs(legs, declination) {
+    invariant every passed in 0..=i { turned[passed].up == as_read[passed].up }
+
+    // The offsets are worked out here so that the proof knows that they return.
+    (before, after) = (legs[i].offset(), leg.offset())
+    prove after.up == before.up
+  }
+
+  (as_read, turned)
 }
