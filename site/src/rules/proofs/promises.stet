@@ -10,8 +10,11 @@ import ../notebook { Notebook }
 import ../reading { Field }
 import ../row { Correction, Row, accept, differs_only_by }
 import ../suspects { Suspect, undoes }
-import ../traverse { are_read_from, is_backward, is_loop_through, read_leg }
-import ./one_reading { is_typed_into, keeps_its_promise, leaves_what_was_shown }
+import ../traverse { are_read_from, is_loop_through, read_leg }
+import ./one_reading {
+  changes_just_one_leg, has_one_new_reading, is_still_a_loop, keeps_its_promise,
+  leaves_what_was_shown,
+}
 
 // Any suspect can be accepted, and then the loop is still judged, and has the gap that was shown.
 pub fn accepting_leaves_what_was_shown(rows: [Row], errors: Errors, rank: Size) -> Bool {
@@ -23,7 +26,9 @@ pub fn accepting_leaves_what_was_shown(rows: [Row], errors: Errors, rank: Size) 
   if not accept(edit new_rows, suspect.correction) { return false }
   after = diagnose(new_rows, errors)
 
-  // The stations are the same and the new reading is a good one, so it's still a loop.
+  spec cure = suspect.correction
+  prove suspect.is_honest(rows, before.traverse.legs, errors)
+  proof is_still_a_loop(rows, before.traverse.stations, new_rows, cure.index, cure.field, cure.text)
   prove is_loop_through(new_rows, before.traverse.stations)
   prove after.verdict is not :unfinished(_)
   proof keeps_its_promise(
@@ -54,10 +59,8 @@ pub proof fn finds_the_slip(
   // The true loop differs in one leg, so the cure makes an honest suspect, and none is missed.
   (legs, right_legs) = (seen.traverse.legs, truth.traverse.legs)
   :ordinary(remaining) = truth.verdict else return
-  prove every i in 0..rows.size { is_backward(true_rows, i) == is_backward(rows, i) }
-  prove every i in 0..rows.size { i == cure.index or right_legs[i] == legs[i] }
+  changes_just_one_leg(rows, legs, true_rows, right_legs, cure.index, cure.field, cure.text)
   suspect = Suspect { mistake, correction: cure, leg: right_legs[cure.index], remaining }
-  prove right_legs == legs.with_item_at(cure.index, suspect.leg)
   prove read_leg(rows[cure.index].corrected(cure), legs[cure.index].is_backward) == suspect.leg
   prove suspect.is_honest(rows, legs, errors)
   prove seen.suspects().has(suspect)
@@ -73,10 +76,11 @@ pub fn typing_a_best_fit_closes_the_loop(notebook: Notebook, rank: Size) -> Bool
   typed.apply(:write(fit.index, :reading(fit.field), fit.text))
   after = diagnose(typed.rows, typed.errors)
 
-  // The stations are the same and the new reading is a good one, so it's still a loop.
   prove fit.is_honest(notebook.rows, before.traverse.legs, notebook.errors)
-  prove is_typed_into(fit, typed.rows, notebook.rows)
-  prove read_leg(typed.rows[fit.index], before.traverse.legs[fit.index].is_backward) == fit.leg
+  prove has_one_new_reading(typed.rows, notebook.rows, fit.index, fit.field, fit.text)
+  proof is_still_a_loop(
+    notebook.rows, before.traverse.stations, typed.rows, fit.index, fit.field, fit.text,
+  )
   prove is_loop_through(typed.rows, before.traverse.stations)
   prove after.verdict is not :unfinished(_)
   proof leaves_what_was_shown(
