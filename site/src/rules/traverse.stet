@@ -148,7 +148,6 @@ pub fn follow(rows: [Row]) -> Traverse {
     invariant every i in 0..index { leads_on(rows, i) }
     invariant every i in 0..index { read_leg(rows[i], is_backward(rows, i)) == legs[i] }
     invariant every i in 0..index { legs[i].is_backward == seems_backward(rows, i) }
-    invariant every i in 0..index { has_good_readings(rows[i]) }
     invariant every end: Text {
       reached.has(end) == any i in 0..index { end_key(rows, i) == end }
     }

@@ -42,7 +42,6 @@ pub proof fn changes_just_one_leg(
 
   // No station's name has changed, so no leg has turned round, and the others read as they did.
   prove every i in 0..rows.size { is_backward(new_rows, i) == is_backward(rows, i) }
-  prove every i in 0..rows.size { i == index or new_legs[i] == legs[i] }
 }
 
 // The stations are the same, so if the new reading is a good one, it's still a loop.

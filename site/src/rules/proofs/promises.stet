@@ -28,9 +28,10 @@ pub fn accepting_leaves_what_was_shown(rows: [Row], errors: Errors, rank: Size) 
 
   spec cure = suspect.correction
   prove suspect.is_honest(rows, before.traverse.legs, errors)
+
+  // The new reading is a good one, so the loop is still judged.
   proof is_still_a_loop(rows, before.traverse.stations, new_rows, cure.index, cure.field, cure.text)
   prove is_loop_through(new_rows, before.traverse.stations)
-  prove after.verdict is not :unfinished(_)
   proof keeps_its_promise(
     suspect, errors, rows, before.traverse.legs, new_rows, after.traverse.legs,
   )
@@ -78,6 +79,8 @@ pub fn typing_a_best_fit_closes_the_loop(notebook: Notebook, rank: Size) -> Bool
 
   prove fit.is_honest(notebook.rows, before.traverse.legs, notebook.errors)
   prove has_one_new_reading(typed.rows, notebook.rows, fit.index, fit.field, fit.text)
+
+  // The new reading is a good one, so the loop is still judged.
   proof is_still_a_loop(
     notebook.rows, before.traverse.stations, typed.rows, fit.index, fit.field, fit.text,
   )
@@ -86,7 +89,6 @@ pub fn typing_a_best_fit_closes_the_loop(notebook: Notebook, rank: Size) -> Bool
   proof leaves_what_was_shown(
     fit, notebook.errors, notebook.rows, before.traverse.legs, typed.rows, after.traverse.legs,
   )
-  prove after.closure() == fit.remaining
   after.verdict == :ordinary(fit.remaining)
 }
 

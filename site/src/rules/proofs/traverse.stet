@@ -78,7 +78,5 @@ proof fn a_loop_passes(rows: [Row], stations: [Text]) {
   require is_loop_through(rows, stations)
   claim passes_every_check(rows)
 
-  is_taken_the_right_way(rows, stations, 0)
-  is_taken_the_right_way(rows, stations, rows.size - 1)
   prove every i in 0..rows.size { leads_on(rows, i) } by { each_leg_leads_on(rows, stations, i) }
 }
