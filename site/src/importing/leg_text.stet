@@ -12,10 +12,10 @@ import ./unreadable { Unreadable }
 pub fn read_rows(text: Str, unit: Unit) -> List<Row> {
   var rows = List<Row>()
   plain = text.replace("\r\n", "\n").replace("\r", "\n")
-  lines = plain.lines().map(line => Line(line))
+  lines = plain.lines()
   has_semicolon_columns = have_semicolon_columns(lines)
   for index, line in lines {
-    cells = match line.content(has_semicolon_columns) {
+    cells = match Line(line).content(has_semicolon_columns) {
       :nothing => continue
       :command => fail Unreadable.survex_command(index + 1)
       :not_five_columns => fail Unreadable.not_five_columns(index + 1)

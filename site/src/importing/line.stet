@@ -52,12 +52,13 @@ pub fn Line.content(self, has_semicolon_columns: Bool) -> Content {
 // Whether rule 1 applies to these lines, which is settled by reading each without it. Semicolons
 // separate the columns if a leg can only be read so, or if no leg is plainly written in another
 // way.
-pub fn have_semicolon_columns(lines: [Line]) -> Bool {
+pub fn have_semicolon_columns(lines: [Str]) -> Bool {
   var has_other_legs = false
-  for line in lines {
+  for text in lines {
+    line = Line(text)
     :cells(cells) = line.content(false) else continue
     if are_blank(cells) or are_words(cells) { continue }
-    between = cells_between(line.text, ';')
+    between = cells_between(text, ';')
     if between == cells { return true }
     if between is none or numbers_in(cells) == 3 or line.has_space_before_semicolon() {
       has_other_legs = true
