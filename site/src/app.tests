@@ -4,10 +4,12 @@ import ./steps { download, gap, headline, import_legs }
 
 with test_tabs
 
-test "a slip is found and accepted, with a download at each stage" {
+test "README.md's example runs as shown, with a download at each stage" {
   tab = open_tab("/")
   import_legs(tab, ["A B 10 000 0", "B C 10 090 0", "C A 14.14 045 0"])
   expect headline(tab) == "Suspect the bearing of C → A" and gap(tab) == "28.28 m"
+  expect tab.texts(css(".suspects .is-previewed :is(.what strong, del, ins)"))
+    == ["Reversed bearing", "045", "225"]
   readings = download(tab, "Download")
   expect readings.name == "readings.csv" and readings.text().ends_with("\r\nC,A,14.14,045,0\r\n")
   list = download(tab, "Download the list")
@@ -16,9 +18,15 @@ test "a slip is found and accepted, with a download at each stage" {
 
   tab.click("Accept 225 as the bearing of C → A")
   expect headline(tab) == "The loop closes" and gap(tab) == "0.00 m"
+  expect tab.texts(css(".entry del")) == ["045"]
   adjusted = download(tab, "Download CSV")
   expect adjusted.name == "stations.csv"
-  expect adjusted.text().ends_with("\r\nC,10.00,10.00,0.00,0.00\r\n")
+  expect adjusted.text().lines() == [
+    "name,east (m),north (m),up (m),moved (m)",
+    "A,0.00,0.00,0.00,0.00",
+    "B,0.00,10.00,0.00,0.00",
+    "C,10.00,10.00,0.00,0.00",
+  ]
 }
 
 test "the page fits a phone, with no reading cut short" {
