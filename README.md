@@ -71,8 +71,8 @@ are only tested, and the proofs take the first three as right.
 - From and To copied the wrong way round isn't among the mistakes that are tried.
 - A mistake that's smaller than the expected error goes unnoticed.
 - A length's first zero isn't put back, so if 10.58 was miscopied as 01.58 and shown as 1.58, the
-  slip isn't found. Nor is an angle's last zero, as when 040.5 was miscopied as 045.0 and shown as
-  45. A good reading may be suspected instead.
+  slip isn't found. Nor is an angle's last zero, as when 040.5 was miscopied as 045.0 and shown
+  as 45. A good reading may be suspected instead.
 - A file to import has to be UTF-8.
 - Import knows a heading by its beginning alone, so "bearing backsight" is taken as an ordinary
   bearing.
